@@ -1,0 +1,51 @@
+// Sets of clubs. A guest belongs to one, and each patch of ground lies under the blankets of one.
+
+pub const max_clubs = 5
+
+// A club's position in its picnic's list, which is also the position of its blanket.
+pub type Club = Int where 0 <= it < max_clubs
+
+// One bit for each club, so that two sets are equal whatever order they were built in.
+pub type Clubs { bits: u8 = 0 }
+
+pub fn Clubs.empty() -> Clubs {
+  claim every club: Club { not result.has(club) }
+
+  Clubs {}
+}
+
+pub fn Clubs.of(clubs: [Club]) -> Clubs {
+  claim every club: Club { result.has(club) == clubs.has(club) }
+
+  var set = Clubs.empty()
+  for done, club in clubs {
+    invariant every other: Club { set.has(other) == clubs[..done].has(other) }
+
+    set = set.plus(club)
+  }
+
+  set
+}
+
+pub fn Clubs.has(self, club: Club) -> Bool { ((@bits >> club) & 1) == 1 }
+
+pub fn Clubs.plus(self, club: Club) -> Clubs {
+  claim every other: Club { result.has(other) == (other == club or @has(other)) }
+
+  Clubs { bits: @bits | (u8(1) << club) }
+}
+
+pub fn Clubs.is_empty(self) -> Bool { @bits == 0 }
+
+pub fn Clubs.list(self) -> List<Club> {
+  var found = List<Club>()
+  for club in 0..max_clubs {
+    if @has(club) { found.push(club) }
+  }
+
+  found
+}
+
+expect Clubs.of([2, 0, 2]) == Clubs.of([0, 2])
+expect Clubs.of([4, 1]).list() == [1, 4]
+expect Clubs.of([]).is_empty() and not Clubs.of([0]).is_empty()
