@@ -1,0 +1,113 @@
+// A blanket as the player handles it: a shape with a place, a size and an angle.
+import ./lawn
+import ./outline { Component, Hem, Outline, Reach, steps }
+import ./polygon { Polygon }
+import ./vector { Vector }
+
+pub table Shape | label: Str {
+  rectangle     | "Rectangle"
+  oval          | "Oval"
+  triangle      | "Triangle"
+  hexagon       | "Hexagon"
+  half_moon     | "Half moon"
+}
+
+// The smallest blanket of any shape still has room for one guest.
+pub const min_side = 80.0
+
+const corner_radius = 6.0
+
+// Each corner is rounded by short hems, which turn by at most this many degrees. Without them, a
+// guest couldn't sit close to the tip of another club's triangle.
+const sharpest_turn = 30.0
+
+pub data Blanket { shape: Shape, center: Vector, width: F64, height: F64, degrees: F64 = 0.0 }
+
+pub fn Blanket.new(shape: Shape, at: (F64, F64), size: (F64, F64), degrees: F64 = 0.0) -> Blanket {
+  Blanket { shape, center: Vector { x: at.0, y: at.1 }, width: size.0, height: size.1, degrees }
+}
+
+// The shape's corners, clockwise, in a square that goes from -1 to 1.
+fn Shape.corners(self) -> List<Vector> {
+  match self {
+    :rectangle => at([(-1.0, -1.0), (1.0, -1.0), (1.0, 1.0), (-1.0, 1.0)])
+    :triangle => at([(0.0, -1.0), (1.0, 1.0), (-1.0, 1.0)])
+    :hexagon => at([(-0.5, -1.0), (0.5, -1.0), (1.0, 0.0), (0.5, 1.0), (-0.5, 1.0), (-1.0, 0.0)])
+    :oval => List.filled_by(60, i => Vector.toward(6.0 * F64(i)))
+    :half_moon => List.filled_by(31, i => {
+      on_circle = Vector.toward(180.0 + 6.0 * F64(i))
+      Vector { x: on_circle.x, y: 2.0 * on_circle.y + 1.0 }
+    })
+  }
+}
+
+fn at(pairs: [(F64, F64)]) -> List<Vector> { pairs.map(((x, y)) => Vector { x, y }) }
+
+// Where a position that's measured along the blanket's own width and height is on the lawn.
+pub fn Blanket.on_lawn(self, offset: Vector) -> Vector { @center + offset.turned(@degrees) }
+
+// The blanket is all that's within `corner_radius` of this polygon.
+fn Blanket.core(self) -> Polygon {
+  (across, down) = (@width / 2.0 - corner_radius, @height / 2.0 - corner_radius)
+  Polygon {
+    corners: @shape.corners().map(it => @on_lawn(Vector { x: it.x * across, y: it.y * down })),
+  }
+}
+
+pub fn Blanket.outline(self) -> Outline {
+  core = @core()
+  facings = List.filled_by(core.corners.size, i => {
+    (core.corner_after(i) - core.corners[i]).degrees() - 90.0
+  })
+
+  var hems = List<Hem>()
+  for i, facing in facings {
+    turn = (facings[(i + 1) % facings.size] - facing).floor_mod(360.0)
+    parts = (turn / sharpest_turn).ceil().to_int_clamped(1, 12)
+    for part in 0..parts {
+      hems.push(hem_round(core.corner_after(i), facing + turn * F64(part) / F64(parts)))
+    }
+  }
+
+  Outline { hems }
+}
+
+// The hem that faces this way and just clears a corner of the core.
+fn hem_round(corner: Vector, facing: F64) -> Hem {
+  // One step is left spare, so that rounding can't make the vector too long.
+  exact = Vector.toward(facing) * F64(steps - 1)
+  away = Vector { x: exact.x.round(), y: exact.y.round() }
+  reach = (away.dot(corner) + corner_radius * away.length()).round()
+  Hem {
+    across: Component(whole(away.x)),
+    down: Component(whole(away.y)),
+    reach: Reach(whole(reach)),
+  }
+}
+
+fn whole(number: F64) -> Int {
+  number.to_int() else panic("a blanket's measurements are finite")
+}
+
+// The same blanket, slid back onto the lawn, and made smaller first if it wouldn't fit. That way no
+// overlap can be hidden past the edge of the picture.
+pub fn Blanket.kept_on_lawn(self) -> Blanket {
+  var blanket = Blanket { ..self, width: max(@width, min_side), height: max(@height, min_side) }
+  (right, bottom) = (F64(lawn.width) - corner_radius, F64(lawn.height) - corner_radius)
+  loop {
+    bounds = blanket.core().bounds()
+    scale = min(
+      (right - corner_radius) / (bounds.right - bounds.left),
+      (bottom - corner_radius) / (bounds.bottom - bounds.top),
+    )
+
+    if scale >= 1.0 {
+      blanket.center.x += max(corner_radius - bounds.left, 0.0) + min(right - bounds.right, 0.0)
+      blanket.center.y += max(corner_radius - bounds.top, 0.0) + min(bottom - bounds.bottom, 0.0)
+      return blanket
+    }
+
+    blanket.width = max((blanket.width * scale).ceil() - 1.0, min_side)
+    blanket.height = max((blanket.height * scale).ceil() - 1.0, min_side)
+  }
+}
