@@ -26,7 +26,7 @@ pub fn find(outlines: [Outline]) -> List<Region> {
     regions = regions.flat_map(region => region.split(Club(club), outline))
   }
 
-  regions
+  regions.sorted_by(region => region.clubs.list())
 }
 
 fn Region.split(self, club: Club, outline: Outline) -> List<Region> {

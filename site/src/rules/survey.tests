@@ -1,0 +1,45 @@
+import ./clubs { Club }
+import ./samples { rectangle }
+
+// Two blankets, of which the second begins at `left`, and the first ends at 400.
+fn survey(left: F64, guests: [List<Club>]) -> Survey {
+  blankets = [rectangle(100.0, 100.0, 400.0, 200.0), rectangle(left, 90.0, 700.0, 300.0)]
+  Survey(blankets, guests.map(clubs => Clubs.of(clubs)))
+}
+
+fn Survey.report(self) -> List<Text> {
+  @patches.map(
+    it => "{it.clubs.list().map(club => "{club}").join("+")} {it.seated}/{it.invited} {it.verdict.name}"
+  )
+}
+
+const five: List<List<Club>> = [[0, 1], [0], [0, 1], [1], [0, 1]]
+
+test "an overlap is missing, then crowded, and then roomy as it grows" {
+  expect survey(450.0, five).report() == ["0+1 0/3 missing", "0 1/1 roomy", "1 1/1 roomy"]
+  expect survey(390.0, five).report()[0] == "0+1 0/3 crowded"
+  expect survey(355.0, five).report()[0] == "0+1 2/3 crowded"
+  expect survey(300.0, five).report()[0] == "0+1 3/3 roomy"
+  expect survey(300.0, five).is_perfect() and not survey(355.0, five).is_everyone_seated()
+}
+
+test "a long thin region is crowded, though its area would be enough" {
+  thin = Survey(
+    [rectangle(0.0, 0.0, 900.0, 300.0), rectangle(0.0, 265.0, 900.0, 600.0)],
+    [Clubs.of([0, 1])],
+  )
+  expect thin.region_of(Clubs.of([0, 1])) is some(region) and region.area() > 30_000.0
+  expect thin.report()[0] == "0+1 0/1 crowded"
+}
+
+test "a region that nobody belongs in is reported, but the grass isn't" {
+  spare = survey(300.0, [[0], [1]])
+  expect spare.report() == ["0 1/1 roomy", "1 1/1 roomy", "0+1 0/0 nobodys"]
+  expect spare.is_everyone_seated() and spare.spare_count() == 1 and not spare.is_perfect()
+}
+
+test "a guest who's in no club sits on the grass" {
+  expect survey(450.0, [[], [0], [1]]).report() == [" 1/1 roomy", "0 1/1 roomy", "1 1/1 roomy"]
+}
+
+expect survey(450.0, []).report() == ["0 0/0 nobodys", "1 0/0 nobodys"]
