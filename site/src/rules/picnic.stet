@@ -1,0 +1,74 @@
+// A puzzle: the clubs, the guests, and how long the rain will hold off.
+import ./blanket { Blanket, Shape }
+import ./clubs { Club, Clubs, max_clubs }
+import ./survey { Survey }
+
+// The path below the lawn has room for this many to wait.
+pub const max_guests = 40
+
+pub data Guest { name: Text, clubs: Clubs }
+
+// A blanket for each club, in the clubs' order.
+pub type Layout = List<Blanket> where it.size <= max_clubs
+
+pub data Picnic {
+  title: Text,
+  story: Text,
+  club_names: List<Text>,
+  guests: List<Guest>,
+  seconds: Int,
+  start: Layout,
+  // A perfect layout. Nobody knows of one for clubs that were typed in.
+  answer: Layout? = none,
+}
+
+pub fn Picnic.survey(self, layout: Layout) -> Survey {
+  claim result.seating.guests == @guests.map(guest => guest.clubs)
+
+  Survey(layout.map(blanket => blanket.outline()), @guests.map(guest => guest.clubs))
+}
+
+// A set of clubs in words, such as "Chess + Choir".
+pub fn Picnic.describe(self, clubs: Clubs) -> Text {
+  match clubs.list() {
+    [] => "No club"
+    [only] => "{@club_names[only]} only"
+    else => clubs.list().map(club => @club_names[club]).join(" + ")
+  }
+}
+
+// Small blankets in one or two rows, with none touching another.
+pub fn spread_out(shapes: [Shape]) -> Layout {
+  require shapes.size <= max_clubs
+
+  in_front = shapes.size / 2
+  at_back = shapes.size - in_front
+  Layout(List.filled_by(shapes.size, i => {
+    (column, columns, y) = if i < at_back {
+      (i, at_back, 190.0)
+    } else {
+      (i - at_back, in_front, 450.0)
+    }
+
+    x = 450.0 + (F64(column) - F64(columns - 1) / 2.0) * if columns == 3 { 290.0 } else { 380.0 }
+    Blanket(shapes[i], (x, y), (240.0, 180.0))
+  }))
+}
+
+const first_names = [
+  "Ada", "Bashir", "Cleo", "Dev", "Elif", "Femi", "Greta", "Hugo", "Ines", "Jun",
+  "Kofi", "Lena", "Mateo", "Nia", "Omar", "Pia", "Quinn", "Rosa", "Sami", "Tove",
+  "Umar", "Vera", "Wen", "Ximena", "Yusuf", "Zoe", "Arlo", "Bea", "Chidi", "Dara",
+  "Emre", "Freya", "Gil", "Hana", "Ivo", "Jo", "Kai", "Lola", "Milo", "Noor",
+]
+
+// Some guests who all belong to the same clubs.
+pub data Party { size: Int, clubs: Clubs }
+
+pub fn Party.new(size: Int, clubs: [Club]) -> Party { Party { size, clubs: Clubs.of(clubs) } }
+
+// Makes up a name for each member of each party.
+pub fn invite(parties: [Party]) -> List<Guest> {
+  memberships = parties.flat_map(party => List.filled(party.size, party.clubs))
+  List.filled_by(memberships.size, i => Guest { name: first_names[i], clubs: memberships[i] })
+}
