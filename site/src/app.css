@@ -1,0 +1,26 @@
+main {
+  /* The picture is as large as the window's height allows. */
+  --picture-width: calc((100dvh - 6.25rem) * 900 / 752);
+
+  display: grid;
+  grid-template: "header play" auto "notes play" 1fr / 21rem minmax(0, max(var(--picture-width), 30rem));
+  justify-content: center;
+  gap: 1rem 1.75rem;
+  min-height: 100dvh;
+  padding: 1rem 1.25rem;
+}
+
+header { grid-area: header; display: grid; gap: 0.5rem }
+h1 { font-size: 1.65rem; line-height: 1.2; color: var(--primary-text) }
+h2 { font-size: 1.2rem }
+.story { color: var(--muted-foreground) }
+
+.play { grid-area: play; position: sticky; top: 1rem; align-self: start; display: grid; gap: 0.75rem }
+.frame { position: relative; overflow: hidden; border-radius: 1rem; box-shadow: 0 6px 24px #2f3d1a38 }
+
+@media (width < 56rem) {
+  main { grid-template: "header" auto "play" auto "notes" 1fr / minmax(0, 1fr); padding: 0.75rem 0.5rem }
+  header { padding-inline: 0.25rem }
+  h1 { font-size: 1.3rem }
+  .play { position: static }
+}

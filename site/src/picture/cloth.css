@@ -1,0 +1,9 @@
+.shadow { fill: #2f5a1d; opacity: 0.28; transform: translate(3px, 6px) }
+.undyed { fill: #fffaf0 }
+.dye { mix-blend-mode: multiply }
+.wash { fill: var(--club); opacity: 0.24 }
+.thread > * { fill: var(--club); opacity: 0.17 }
+.thread > .bold { opacity: 0.36 }
+.hem, .stitches { fill: none; stroke-linejoin: round }
+.hem { stroke: var(--club); stroke-width: 5 }
+.stitches { stroke: #fffaf0; stroke-width: 1.3; stroke-dasharray: 5 6 }
