@@ -1,4 +1,6 @@
 svg {
+  --control-scale: 1;
+
   display: block;
   width: 100%;
   touch-action: none;
@@ -10,4 +12,11 @@ svg {
   font-size: 14px;
   font-weight: 700;
   text-anchor: middle;
+}
+
+.dragging { cursor: grabbing }
+
+/* The picture shrinks on a phone, but fingers don't. */
+@media (width < 36rem) {
+  svg { --control-scale: 1.7 }
 }

@@ -1,15 +1,50 @@
-// The picture of the picnic.
+// The picture of the picnic, and what a pointer does to it.
 import ./game
 import ./picture/cloth
+import ./picture/handles
 import ./picture/people
 import ./picture/scenery
+import ./rules/grip
 import ./rules/lawn
+import ./rules/vector { Vector }
+
+// How many of the lawn's units there are to a pixel.
+fn scale(event: PointerEvent) -> F64 { F64(lawn.width) / max(event.width, 1.0) }
+
+fn position(event: PointerEvent) -> Vector { Vector { x: event.x, y: event.y } * scale(event) }
+
+fn press(event: PointerEvent) {
+  if event.button != 0 { return }
+
+  at = position(event)
+  reach = scale(event) * if event.touch { 24.0 } else { 16.0 }
+  if game.selected is some(club) and grip.handle_at(game.layout[club], at, reach) is some(handle) {
+    game.grab(event.id, club, handle, at)
+  } else if grip.blanket_at(game.layout, game.selected, at) is some(club) {
+    game.grab(event.id, club, :slide, at)
+  } else {
+    game.select(none)
+  }
+}
 
 pub view Board() {
-  <svg id="lawn" viewBox="0 0 {lawn.width} {scenery.height}" role="group" aria-label="The lawn">
+  <svg
+    id="lawn"
+    viewBox="0 0 {lawn.width} {scenery.height}"
+    role="group"
+    aria-label="The lawn"
+    class.dragging={game.is_dragging}
+    on.pointerdown={press(event)}
+    on.pointermove={game.drag_to(event.id, position(event))}
+    on.pointerup={game.drop(event.id)}
+    on.pointercancel={game.lose(event.id)}
+  >
     <scenery.Scenery/>
     <cloth.Blankets layout={game.layout} outlines={game.survey.seating.blankets}/>
     <Guests/>
+    if game.selected is some(club) and game.layout.get(club) is some(blanket) {
+      <handles.Handles blanket={blanket} club={club}/>
+    }
   </svg>
 }
 

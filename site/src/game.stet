@@ -1,7 +1,57 @@
 // The picnic that's being played. Other files read it, and change it only through the functions
 // here.
+import ./rules/blanket { Blanket }
+import ./rules/clubs { Club }
+import ./rules/grip { Grip, pull }
 import ./rules/levels
+import ./rules/picnic { Layout, Picnic }
+import ./rules/vector { Vector }
 
-pub var picnic = levels.all[0]
-pub live layout = @picnic.start
+// A drag doesn't change `laid` until it's dropped, so calling one off is just forgetting it.
+data Drag { pointer: Int, club: Club, grip: Grip, from: Vector, to: Vector }
+
+pub var picnic: Picnic = levels.all[0]
+pub var selected: Club? = none
+var laid: Layout = levels.all[0].start
+var drag: Drag? = none
+
+pub live layout = if @drag is some(drag) {
+  replacing(@laid, drag.club, pull(@laid[drag.club], drag.grip, drag.from, drag.to))
+} else {
+  @laid
+}
+
 pub live survey = @picnic.survey(@layout)
+pub live is_dragging = @drag is not none
+
+fn replacing(blankets: Layout, club: Club, blanket: Blanket) -> Layout {
+  Layout(List.filled_by(blankets.size, i => if i == club { blanket } else { blankets[i] }))
+}
+
+pub fn select(club: Club?) {
+  if not @is_dragging { @selected = club }
+}
+
+// Only one pointer drags at a time, and any others are ignored.
+pub fn grab(pointer: Int, club: Club, grip: Grip, at: Vector) {
+  if @is_dragging { return }
+  @selected = club
+  @drag = Drag { pointer, club, grip, from: at, to: at }
+}
+
+pub fn drag_to(pointer: Int, at: Vector) {
+  if edit @drag is some(drag) and drag.pointer == pointer { drag.to = at }
+}
+
+pub fn drop(pointer: Int) {
+  if @drag?.pointer == pointer { lay(@layout) }
+}
+
+pub fn lose(pointer: Int) {
+  if @drag?.pointer == pointer { @drag = none }
+}
+
+fn lay(take blankets: Layout) {
+  @drag = none
+  @laid = blankets
+}

@@ -3,3 +3,35 @@ import test_tabs { BrowserTab, css }
 
 pub fn seated(tab: BrowserTab) -> Int { tab.count(css(".guest.seated")) }
 pub fn waiting(tab: BrowserTab) -> Int { tab.count(css(".guest:not(.seated)")) }
+
+pub fn point(tab: BrowserTab, at: (F64, F64)) { tab.point_at(css("#lawn"), at.0, at.1) }
+
+// Drags from one position on the lawn to another, and doesn't let go.
+pub fn hold(tab: BrowserTab, from: (F64, F64), to: (F64, F64)) {
+  point(tab, from)
+  tab.pointer_down()
+  point(tab, to)
+}
+
+pub fn drag(tab: BrowserTab, from: (F64, F64), to: (F64, F64)) {
+  hold(tab, from, to)
+  tab.pointer_up()
+}
+
+// The corners of a path that's made of straight lines.
+pub fn corners(tab: BrowserTab, selector: Str) -> List<(F64, F64)> {
+  path = tab.attribute(css(selector), "d") else panic("{selector} has no path")
+  numbers = path.replace("M", " ").replace("L", " ").replace("Z", " ").words().list()
+  numbers.chunks(2).map(pair => (number(pair[0]), number(pair[1])))
+}
+
+pub fn number(text: Str) -> F64 { text.to_float() else panic("{text} isn't a number") }
+
+// Whether a club's blanket is drawn with about this left, top, right and bottom.
+pub fn spans(tab: BrowserTab, club: Int, box: (Int, Int, Int, Int)) -> Bool {
+  drawn = corners(tab, ".club-{club} > .hem")
+  (xs, ys) = (drawn.map(it => it.0), drawn.map(it => it.1))
+  [(xs.min(), box.0), (ys.min(), box.1), (xs.max(), box.2), (ys.max(), box.3)].all(
+    ((found, wanted)) => { found is some(edge) and edge.is_near(F64(wanted), 2.5) }
+  )
+}

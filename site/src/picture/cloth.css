@@ -1,6 +1,6 @@
 .shadow { fill: #2f5a1d; opacity: 0.28; transform: translate(3px, 6px) }
 .undyed { fill: #fffaf0 }
-.dye { mix-blend-mode: multiply }
+.dye { mix-blend-mode: multiply; cursor: grab }
 .wash { fill: var(--club); opacity: 0.24 }
 .thread > * { fill: var(--club); opacity: 0.17 }
 .thread > .bold { opacity: 0.36 }

@@ -1,0 +1,57 @@
+import test_tabs { css, open_blank_tab, open_tab }
+import ./helpers { drag, hold, point, seated, spans, waiting }
+
+with test_tabs
+
+// The chess club's rectangle, as the first picnic begins.
+const chess_at_first = (140, 100, 380, 280)
+
+test "guests sit down while a blanket is still being dragged" {
+  tab = open_tab("/")
+  expect spans(tab, 0, chess_at_first)
+  hold(tab, (200.0, 130.0), (460.0, 130.0))
+  expect spans(tab, 0, (400, 100, 640, 280))
+  expect seated(tab) == 10 and waiting(tab) == 3
+
+  tab.pointer_up()
+  point(tab, (100.0, 400.0))
+  expect spans(tab, 0, (400, 100, 640, 280))
+}
+
+test "a selected blanket is stretched by its handles, and turned by its knob" {
+  tab = open_tab("/")
+  drag(tab, (200.0, 130.0), (200.0, 230.0))
+  drag(tab, (380.0, 290.0), (440.0, 310.0))
+  expect spans(tab, 0, (140, 200, 440, 380))
+  drag(tab, (290.0, 156.0), (500.0, 290.0))
+  expect spans(tab, 0, (200, 140, 380, 440))
+}
+
+test "a press on the grass puts the handles away" {
+  tab = open_tab("/")
+  drag(tab, (200.0, 130.0), (200.0, 130.0))
+  expect tab.count(css(".stretcher")) == 8
+  drag(tab, (60.0, 500.0), (200.0, 500.0))
+  expect tab.count(css(".stretcher")) == 0 and spans(tab, 0, chess_at_first)
+}
+
+test "a blanket can't be dragged off the lawn" {
+  tab = open_tab("/")
+  drag(tab, (360.0, 120.0), (5.0, 740.0))
+  expect spans(tab, 0, (0, 460, 240, 640))
+}
+
+test "a second finger is ignored, and a touch that's interrupted puts the blanket back" {
+  tab = open_blank_tab()
+  tab.add_touch_screen()
+  tab.visit("/")
+  tab.finger_down(css("#lawn"), 200.0, 130.0)
+  tab.finger_move(css("#lawn"), 200.0, 430.0)
+  tab.finger_down(css("#lawn"), 640.0, 130.0, finger: 2)
+  tab.finger_move(css("#lawn"), 200.0, 130.0, finger: 2)
+  tab.finger_up(finger: 2)
+  expect spans(tab, 0, (140, 400, 380, 580)) and spans(tab, 1, (520, 100, 760, 280))
+
+  tab.cancel_touch()
+  expect spans(tab, 0, chess_at_first)
+}

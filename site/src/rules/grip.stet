@@ -1,0 +1,97 @@
+// The ways to take hold of a blanket, and what pulling on each one does.
+import ./blanket { Blanket, min_side }
+import ./clubs { Club }
+import ./picnic { Layout }
+import ./polygon { Polygon, distance_past }
+import ./vector { Vector }
+
+// A stretch names a side or a corner, in a square that goes from -1 to 1.
+pub type Grip = slide | stretch(side: Vector) | turn
+
+pub data Handle { grip: Grip, at: Vector }
+
+const sides = [
+  (1.0, 0.0), (1.0, 1.0), (0.0, 1.0), (-1.0, 1.0), (-1.0, 0.0), (-1.0, -1.0), (0.0, -1.0),
+  (1.0, -1.0),
+]
+
+const knob_distance = 44.0
+const handle_margin = 10.0
+
+// The handles stay in the picture even where a corner of the blanket's frame doesn't.
+pub fn handles(blanket: Blanket) -> List<Handle> {
+  stretchers = sides.map(((x, y)) => {
+    side = Vector { x, y }
+    Handle { grip: :stretch(side), at: side_of(blanket, side).kept_on_lawn(handle_margin) }
+  })
+
+  stretchers + [Handle { grip: :turn, at: knob(blanket) }]
+}
+
+pub fn side_of(blanket: Blanket, side: Vector) -> Vector {
+  blanket.on_lawn(Vector { x: side.x * blanket.width / 2.0, y: side.y * blanket.height / 2.0 })
+}
+
+// The knob for turning is beyond the first side that leaves room for it, or else inside the top.
+fn knob(blanket: Blanket) -> Vector {
+  for side in [Vector { y: -1.0 }, Vector { y: 1.0 }, Vector { x: 1.0 }, Vector { x: -1.0 }] {
+    at = side_of(blanket, side) + side.turned(blanket.degrees) * knob_distance
+    if at.kept_on_lawn(2.0 * handle_margin) == at { return at }
+  }
+
+  blanket.on_lawn(Vector { y: knob_distance - blanket.height / 2.0 })
+}
+
+// The handle that's within `reach` of a press. The middle of a blanket is always left for sliding,
+// however small the blanket is and however large the finger.
+pub fn handle_at(blanket: Blanket, press: Vector, reach: F64) -> Grip? {
+  nearest = try handles(blanket).min_by(handle => (handle.at - press).length())
+  if (nearest.at - press).length() > min(reach, (blanket.center - press).length()) { return none }
+  nearest.grip
+}
+
+// Where blankets overlap, a press takes the smallest, which has the least ground elsewhere to be
+// taken by. The one that's already selected counts as half its size.
+pub fn blanket_at(layout: Layout, selected: Club?, press: Vector) -> Club? {
+  var under = List<(Club, F64)>()
+  for club, blanket in layout {
+    outline = blanket.outline()
+    if outline.hems.any(hem => distance_past(hem, press) > 4.0) { continue }
+    under.push(
+      (Club(club), Polygon.of(outline).area() * if selected == Club(club) { 0.5 } else { 1.0 })
+    )
+  }
+
+  under.min_by(((_, area)) => area).map(((club, _)) => club)
+}
+
+// What a blanket becomes when a grip is pulled from one position to another.
+pub fn pull(blanket: Blanket, grip: Grip, from: Vector, to: Vector) -> Blanket {
+  if from == to { return blanket }
+
+  pulled = match grip {
+    :slide => Blanket { ..blanket, center: blanket.center + to - from }
+    :stretch(side) => stretched(blanket, side, to.kept_on_lawn(0.0) - from.kept_on_lawn(0.0))
+    :turn => {
+      swept = (to - blanket.center).degrees() - (from - blanket.center).degrees()
+      Blanket { ..blanket, degrees: snapped(blanket.degrees + swept) }
+    }
+  }
+
+  pulled.kept_on_lawn()
+}
+
+// The opposite side stays where it is.
+fn stretched(blanket: Blanket, side: Vector, moved: Vector) -> Blanket {
+  along = moved.turned(-blanket.degrees)
+  width = max(blanket.width + side.x * along.x, min_side)
+  height = max(blanket.height + side.y * along.y, min_side)
+  growth = Vector { x: side.x * (width - blanket.width), y: side.y * (height - blanket.height) }
+  Blanket { ..blanket, width, height, center: blanket.on_lawn(growth / 2.0) }
+}
+
+// A blanket that's nearly square to the lawn settles there.
+fn snapped(degrees: F64) -> F64 {
+  square = (degrees / 90.0).round() * 90.0
+  (if degrees.is_near(square, 2.5) { square } else { degrees.round() }).floor_mod(360.0)
+}

@@ -1,0 +1,53 @@
+import ./samples { Sample }
+
+const rug = Blanket(:rectangle, (400.0, 300.0), (200.0, 100.0))
+
+fn at(x: F64, y: F64) -> Vector { Vector { x, y } }
+
+test "stretching a side leaves the opposite one where it was" {
+  wider = pull(rug, :stretch(at(1.0, 0.0)), at(500.0, 300.0), at(560.0, 340.0))
+  expect wider == Blanket(:rectangle, (430.0, 300.0), (260.0, 100.0))
+
+  larger = pull(rug, :stretch(at(-1.0, -1.0)), at(300.0, 250.0), at(280.0, 210.0))
+  expect larger == Blanket(:rectangle, (390.0, 280.0), (220.0, 140.0))
+}
+
+test "a turned blanket stretches along its own length" {
+  upright = Blanket { ..rug, degrees: 90.0 }
+  longer = pull(upright, :stretch(at(1.0, 0.0)), at(400.0, 400.0), at(400.0, 460.0))
+  expect longer.width.is_near(260.0, 1e-9) and longer.height == 100.0
+  expect (longer.center - at(400.0, 330.0)).length() < 1e-9
+}
+
+test "a side that's pulled past the opposite one stops at the smallest size" {
+  narrow = pull(rug, :stretch(at(1.0, 0.0)), at(500.0, 300.0), at(100.0, 300.0))
+  expect narrow == Blanket(:rectangle, (340.0, 300.0), (80.0, 100.0))
+}
+
+test "a blanket turns with the pointer, and settles when it's nearly square" {
+  expect pull(rug, :turn, at(400.0, 200.0), at(500.0, 200.0)).degrees == 45.0
+  expect pull(rug, :turn, at(400.0, 200.0), at(300.0, 303.0)).degrees == 270.0
+}
+
+test "a press takes the nearest handle, but never from the middle" {
+  expect handle_at(rug, at(505.0, 302.0), 12.0) == Grip.stretch(at(1.0, 0.0))
+  expect handle_at(rug, at(400.0, 206.0), 12.0) == Grip.turn
+  expect handle_at(rug, at(520.0, 300.0), 12.0) is none
+  expect handle_at(rug, at(400.0, 310.0), 60.0) is none
+}
+
+test "a press takes the selected blanket, unless a much smaller one is there too" {
+  large = Blanket { ..rug, width: 600.0, height: 400.0 }
+  layout: Layout = [large, rug, Blanket { ..rug, width: 240.0 }]
+  expect blanket_at(layout, none, rug.center) == 1
+  expect blanket_at(layout, 2, rug.center) == 2
+  expect blanket_at(layout, 0, rug.center) == 1
+  expect blanket_at(layout, 1, at(150.0, 300.0)) == 0
+  expect blanket_at(layout, 1, at(20.0, 20.0)) is none
+}
+
+test "every handle is in the picture" (sample: Sample) {
+  for handle in handles(sample.loose().kept_on_lawn()) {
+    expect handle.at.kept_on_lawn(0.0) == handle.at
+  }
+}
