@@ -4,6 +4,7 @@
 
 :root {
   --font-heading: "Iowan Old Style", Georgia, "Liberation Serif", serif;
+  --paper: light-dark(#fffdf7, #2a2721);
   --radius: 0.7rem;
 }
 

@@ -11,9 +11,12 @@ main {
 }
 
 header { grid-area: header; display: grid; gap: 0.5rem }
+h1, h2, p { margin: 0 }
 h1 { font-size: 1.65rem; line-height: 1.2; color: var(--primary-text) }
 h2 { font-size: 1.2rem }
 .story { color: var(--muted-foreground) }
+
+.notes { grid-area: notes; display: grid; gap: 0.75rem; align-content: start }
 
 .play { grid-area: play; position: sticky; top: 1rem; align-self: start; display: grid; gap: 0.75rem }
 .frame { position: relative; overflow: hidden; border-radius: 1rem; box-shadow: 0 6px 24px #2f3d1a38 }

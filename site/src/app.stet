@@ -3,6 +3,7 @@
 import site
 import ./board { Board }
 import ./game
+import ./ledger { Ledger }
 
 const config = site.Config { base: "./" }
 
@@ -16,5 +17,6 @@ view Page() {
     <section class="play" aria-label="The picnic">
       <div class="frame"><Board/></div>
     </section>
+    <section class="notes" aria-label="Notes"><Ledger/></section>
   </main>
 }

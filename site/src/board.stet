@@ -1,12 +1,20 @@
 // The picture of the picnic, and what a pointer does to it.
 import ./game
+import ./ledger
 import ./picture/cloth
 import ./picture/handles
+import ./picture/marks
 import ./picture/people
 import ./picture/scenery
 import ./rules/grip
 import ./rules/lawn
 import ./rules/vector { Vector }
+
+// The guest that the pointer is resting on.
+var pointed_at: Size? = none
+
+live waiting = game.survey.seating.waiting_count()
+live places = game.survey.seating.places()
 
 // How many of the lawn's units there are to a pixel.
 fn scale(event: PointerEvent) -> F64 { F64(lawn.width) / max(event.width, 1.0) }
@@ -41,28 +49,44 @@ pub view Board() {
   >
     <scenery.Scenery/>
     <cloth.Blankets layout={game.layout} outlines={game.survey.seating.blankets}/>
+    <marks.Hatching survey={game.survey} spotlight={ledger.spotlight}/>
     <Guests/>
+    <marks.Pins survey={game.survey}/>
     if game.selected is some(club) and game.layout.get(club) is some(blanket) {
       <handles.Handles blanket={blanket} club={club}/>
     }
+    <Introduction/>
   </svg>
 }
 
 view Guests() {
-  live waiting = game.survey.seating.waiting_count()
-
   if @waiting > 0 {
     <text class="queue" x={lawn.width / 2} y={lawn.height + 23}>
       "{@waiting} waiting for a seat"
     </text>
   }
-  for number, place in game.survey.seating.places() key number {
+  for number, place in @places key number {
     guest = game.picnic.guests.get(number) else continue
     <people.Person
       number={number}
       guest={guest}
       at={people.position_of(place, @waiting)}
       is_seated={place is :seated(_)}
+      is_dimmed={ledger.spotlight is some(clubs) and clubs != guest.clubs}
+      on.point={@pointed_at = if value { number } else { none }}
     />
   }
+}
+
+view Introduction() {
+  if game.is_dragging { return }
+
+  number = @pointed_at else return
+  guest = game.picnic.guests.get(number) else return
+  place = @places.get(number) else return
+
+  <people.Bubble
+    text="{guest.name}: {game.picnic.describe(guest.clubs)}"
+    at={people.position_of(place, @waiting)}
+  />
 }

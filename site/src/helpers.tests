@@ -35,3 +35,9 @@ pub fn spans(tab: BrowserTab, club: Int, box: (Int, Int, Int, Int)) -> Bool {
     ((found, wanted)) => { found is some(edge) and edge.is_near(F64(wanted), 2.5) }
   )
 }
+
+// Each line of the list beside the lawn, as in "Chess + Choir: Crowded".
+pub fn verdicts(tab: BrowserTab) -> List<Text> {
+  (clubs, said) = (tab.texts(css(".ledger b")), tab.texts(css(".ledger .verdict")))
+  List.filled_by(clubs.size, i => "{clubs[i]}: {said[i]}")
+}

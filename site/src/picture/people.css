@@ -1,4 +1,6 @@
 .guest { transition: translate 0.45s cubic-bezier(0.3, 0, 0.2, 1), opacity 0.2s }
+.seated { cursor: grab }
+.dimmed { opacity: 0.3 }
 .body { fill: #fffdf7; stroke: #3a2e2259; stroke-width: 1 }
 .scarf { fill: none; stroke: var(--club); stroke-width: 6; rotate: 90deg }
 .head { fill: var(--skin) }
@@ -6,6 +8,10 @@
 .eyes, .mouth { fill: none; stroke: #2b1c14; stroke-linecap: round }
 .eyes { stroke-width: 2.6 }
 .mouth { stroke-width: 1.5 }
+
+.bubble { pointer-events: none }
+.bubble rect { fill: #2f2a24 }
+.bubble text { fill: #fff; font-size: 16px; font-weight: 600; text-anchor: middle }
 
 .skin-0 { --skin: #f7d3b5 }
 .skin-1 { --skin: #c68a5c }

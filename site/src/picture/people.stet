@@ -23,10 +23,20 @@ pub fn position_of(place: Place, waiting: Int) -> Vector {
   }
 }
 
-pub view Person(number: Int, guest: Guest, at: Vector, is_seated: Bool) {
+pub view Person(
+  number: Int,
+  guest: Guest,
+  at: Vector,
+  is_seated: Bool,
+  is_dimmed: Bool,
+  on.point: Bool,
+) {
   <g
     class="guest skin-{number % 5} hair-{number * 3 % 7}"
     class.seated={is_seated}
+    class.dimmed={is_dimmed}
+    on.pointerenter={on.point(true)}
+    on.pointerleave={on.point(false)}
     data-name={guest.name}
     style.translate="{at.x}px {at.y}px"
   >
@@ -59,4 +69,16 @@ table hairstyle(style: Int) -> Str {
   1    => "M-11.5 5a12.5 12.5 0 1 1 23 0q-1-10-11.5-12q-10.5 2-11.5 12z"
   2    => "M-12.2-3a12.6 12.6 0 0 1 24.4 0q-3 2-6.1-1.5q-3 3-6.1 0q-3 3-6.1 0q-3 3.5-6.1 1.5z"
   else => "M-12 3a12.5 12.5 0 1 1 24 0l-3-7.5h-18z"
+}
+
+// Says who a guest is. It slides along so as to stay in the picture.
+pub view Bubble(text: Str, at: Vector) {
+  width = min(F64(text.char_count()) * 8.2 + 24.0, F64(lawn.width) - 8.0)
+  x = at.x.clamp(width / 2.0 + 4.0, F64(lawn.width) - width / 2.0 - 4.0)
+  y = if at.y < 64.0 { at.y + 40.0 } else { at.y - 40.0 }
+
+  <g class="bubble" transform="translate({x} {y})">
+    <rect x={-width / 2.0} y="-14" width={width} height="28" rx="14"/>
+    <text y="5" textLength={width - 24.0} lengthAdjust="spacingAndGlyphs">{text}</text>
+  </g>
 }
