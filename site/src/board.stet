@@ -6,12 +6,17 @@ import ./picture/handles
 import ./picture/marks
 import ./picture/people
 import ./picture/scenery
+import ./picture/tags
+import ./rules/clubs { Club }
 import ./rules/grip
 import ./rules/lawn
 import ./rules/vector { Vector }
 
 // The guest that the pointer is resting on.
 var pointed_at: Size? = none
+
+// A press on a name tag is noted here, and then bubbles up to the picture, which knows where it is.
+var pressed_tag: Club? = none
 
 live waiting = game.survey.seating.waiting_count()
 live places = game.survey.seating.places()
@@ -22,11 +27,15 @@ fn scale(event: PointerEvent) -> F64 { F64(lawn.width) / max(event.width, 1.0) }
 fn position(event: PointerEvent) -> Vector { Vector { x: event.x, y: event.y } * scale(event) }
 
 fn press(event: PointerEvent) {
+  tag = @pressed_tag.take()
   if event.button != 0 { return }
 
   at = position(event)
   reach = scale(event) * if event.touch { 24.0 } else { 16.0 }
-  if game.selected is some(club) and grip.handle_at(game.layout[club], at, reach) is some(handle) {
+  if tag is some(club) {
+    game.grab(event.id, club, :slide, at)
+  } else if game.selected is some(club)
+      and grip.handle_at(game.layout[club], at, reach) is some(handle) {
     game.grab(event.id, club, handle, at)
   } else if grip.blanket_at(game.layout, game.selected, at) is some(club) {
     game.grab(event.id, club, :slide, at)
@@ -52,6 +61,7 @@ pub view Board() {
     <marks.Hatching survey={game.survey} spotlight={ledger.spotlight}/>
     <Guests/>
     <marks.Pins survey={game.survey}/>
+    <Tags/>
     if game.selected is some(club) and game.layout.get(club) is some(blanket) {
       <handles.Handles blanket={blanket} club={club}/>
     }
@@ -74,6 +84,22 @@ view Guests() {
       is_seated={place is :seated(_)}
       is_dimmed={ledger.spotlight is some(clubs) and clubs != guest.clubs}
       on.point={@pointed_at = if value { number } else { none }}
+    />
+  }
+}
+
+view Tags() {
+  live positions = tags.positions(game.picnic.club_names, game.layout, game.survey.seating)
+
+  for club, name in game.picnic.club_names key club {
+    at = @positions.get(club) else continue
+    <tags.Tag
+      name={name}
+      club={club}
+      at={at}
+      is_selected={game.selected == Club(club)}
+      on.press={@pressed_tag = Club(club)}
+      on.select={game.select(Club(club))}
     />
   }
 }

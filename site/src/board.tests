@@ -55,3 +55,17 @@ test "a second finger is ignored, and a touch that's interrupted puts the blanke
   tab.cancel_touch()
   expect spans(tab, 0, chess_at_first)
 }
+
+test "a blanket can be picked up by its name tag" {
+  tab = open_tab("/")
+  expect tab.texts(css(".tag")) == ["Chess", "Choir", "Swimmers"]
+  tab.click("Choir blanket")
+  expect tab.attribute("Choir blanket", "aria-pressed") == "true"
+  expect tab.attribute("Chess blanket", "aria-pressed") == "false"
+
+  tab.hover("Chess blanket")
+  tab.pointer_down()
+  point(tab, (5.0, 700.0))
+  tab.pointer_up()
+  expect spans(tab, 0, (0, 460, 240, 640))
+}

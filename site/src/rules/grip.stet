@@ -2,7 +2,7 @@
 import ./blanket { Blanket, min_side }
 import ./clubs { Club }
 import ./picnic { Layout }
-import ./polygon { Polygon, distance_past }
+import ./polygon { Polygon, distance_outside }
 import ./vector { Vector }
 
 // A stretch names a side or a corner, in a square that goes from -1 to 1.
@@ -56,7 +56,7 @@ pub fn blanket_at(layout: Layout, selected: Club?, press: Vector) -> Club? {
   var under = List<(Club, F64)>()
   for club, blanket in layout {
     outline = blanket.outline()
-    if outline.hems.any(hem => distance_past(hem, press) > 4.0) { continue }
+    if distance_outside(outline, press) > 4.0 { continue }
     under.push(
       (Club(club), Polygon.of(outline).area() * if selected == Club(club) { 0.5 } else { 1.0 })
     )

@@ -19,8 +19,16 @@ pub fn Polygon.of(outline: Outline) -> Polygon { Polygon.whole_lawn().within(out
 pub fn Polygon.is_empty(self) -> Bool { @corners.size < 3 }
 
 // How far a position is outside a hem, in the lawn's units.
-pub fn distance_past(hem: Hem, position: Vector) -> F64 {
+fn distance_past(hem: Hem, position: Vector) -> F64 {
   (F64(hem.across) * position.x + F64(hem.down) * position.y - F64(hem.reach)) / F64(outline.steps)
+}
+
+// About how far a position is outside a blanket, which is negative if it's inside.
+pub fn distance_outside(blanket: Outline, position: Vector) -> F64 {
+  var furthest = -F64.infinity()
+  for hem in blanket.hems { furthest = max(furthest, distance_past(hem, position)) }
+
+  furthest
 }
 
 pub fn Polygon.inside(self, hem: Hem) -> Polygon { @cut(hem, 1.0) }

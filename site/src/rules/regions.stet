@@ -2,7 +2,7 @@
 // set of blankets, so it may be in several places. The bare grass is the region of no clubs.
 import ./clubs { Club, Clubs, max_clubs }
 import ./outline { Outline }
-import ./polygon { Polygon, distance_past }
+import ./polygon { Polygon, distance_outside }
 import ./vector { Vector }
 
 // Blankets that only touch can leave a speck through rounding, which nobody could see.
@@ -73,15 +73,8 @@ fn spots_in(piece: Polygon) -> List<Vector> {
 
 fn clearance(spot: Vector, outlines: [Outline], crowd: [Vector]) -> F64 {
   var least = F64.infinity()
-  for outline in outlines { least = min(least, distance_to_edge(outline, spot)) }
+  for outline in outlines { least = min(least, distance_outside(outline, spot).abs()) }
   for other in crowd { least = min(least, (other - spot).length() / 4.0) }
 
   least
-}
-
-fn distance_to_edge(outline: Outline, spot: Vector) -> F64 {
-  var furthest = -F64.infinity()
-  for hem in outline.hems { furthest = max(furthest, distance_past(hem, spot)) }
-
-  furthest.abs()
 }
