@@ -14,6 +14,7 @@ header { grid-area: header; display: grid; gap: 0.5rem }
 h1, h2, p { margin: 0 }
 h1 { font-size: 1.65rem; line-height: 1.2; color: var(--primary-text) }
 h2 { font-size: 1.2rem }
+nav { display: flex; flex-wrap: wrap; gap: 0.375rem; margin-block: 0.125rem 0.5rem }
 .story { color: var(--muted-foreground) }
 
 .notes { grid-area: notes; display: grid; gap: 0.75rem; align-content: start }

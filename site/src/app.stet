@@ -1,22 +1,42 @@
 // A puzzle in which the player overlaps picnic blankets, so that each guest can sit on just the
 // blankets of their own clubs.
+import icons { Icon }
 import site
+import widgets/tooltips
 import ./board { Board }
 import ./game
+import ./help { Help }
+import ./keys
 import ./ledger { Ledger }
+import ./toolbar { Toolbar }
 
 const config = site.Config { base: "./" }
 
+type Sheet = help
+
+var sheet: Sheet? = none
+
 view Page() {
-  <main>
+  <main on.keydown={keys.press(event)}>
     <header>
       <h1>"Blankets at the Picnic"</h1>
+      <nav>
+        <button class="small" on.click={@sheet = :help}>
+          <Icon name={icons.circle_help}/>"Help"
+        </button>
+      </nav>
       <h2>{game.picnic.title}</h2>
       <p class="story">{game.picnic.story}</p>
     </header>
     <section class="play" aria-label="The picnic">
+      <Toolbar/>
       <div class="frame"><Board/></div>
     </section>
     <section class="notes" aria-label="Notes"><Ledger/></section>
+    match @sheet {
+      some(:help) => <Help on.close={@sheet = none}/>
+      none => {}
+    }
+    <tooltips.Tooltips/>
   </main>
 }

@@ -1,10 +1,7 @@
 import test_tabs { css, open_blank_tab, open_tab }
-import ./helpers { drag, hold, point, seated, spans, waiting }
+import ./helpers { chess_at_first, drag, hold, point, seated, spans, waiting }
 
 with test_tabs
-
-// The chess club's rectangle, as the first picnic begins.
-const chess_at_first = (140, 100, 380, 280)
 
 test "guests sit down while a blanket is still being dragged" {
   tab = open_tab("/")

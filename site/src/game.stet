@@ -1,8 +1,9 @@
 // The picnic that's being played. Other files read it, and change it only through the functions
 // here.
+import extra/undo { History }
 import ./rules/blanket { Blanket }
 import ./rules/clubs { Club }
-import ./rules/grip { Grip, pull }
+import ./rules/grip { Grip, Nudge, nudged, pull }
 import ./rules/levels
 import ./rules/picnic { Layout, Picnic }
 import ./rules/vector { Vector }
@@ -14,6 +15,7 @@ pub var picnic: Picnic = levels.all[0]
 pub var selected: Club? = none
 var laid: Layout = levels.all[0].start
 var drag: Drag? = none
+var history = History<Layout>.new()
 
 pub live layout = if @drag is some(drag) {
   replacing(@laid, drag.club, pull(@laid[drag.club], drag.grip, drag.from, drag.to))
@@ -23,6 +25,8 @@ pub live layout = if @drag is some(drag) {
 
 pub live survey = @picnic.survey(@layout)
 pub live is_dragging = @drag is not none
+pub live can_undo = @history.can_undo()
+pub live can_redo = @history.can_redo()
 
 fn replacing(blankets: Layout, club: Club, blanket: Blanket) -> Layout {
   Layout(List.filled_by(blankets.size, i => if i == club { blanket } else { blankets[i] }))
@@ -51,7 +55,33 @@ pub fn lose(pointer: Int) {
   if @drag?.pointer == pointer { @drag = none }
 }
 
-fn lay(take blankets: Layout) {
+// Calls off a drag if there is one, and otherwise puts the handles away.
+pub fn let_go() {
+  if @is_dragging { @drag = none } else { @selected = none }
+}
+
+// A key that's held down makes one step to undo.
+pub fn nudge(change: Nudge, is_repeat: Bool = false) {
+  if @is_dragging { return }
+  club = @selected else return
+  lay(
+    replacing(@laid, club, nudged(@laid[club], change)),
+    is_new_step: not (is_repeat and @can_undo and not @can_redo),
+  )
+}
+
+fn lay(take blankets: Layout, is_new_step: Bool = true) {
   @drag = none
+  if blankets == @laid { return }
+  if is_new_step { @history.record(@laid) }
   @laid = blankets
+}
+
+// During a drag, the drag is what's undone.
+pub fn undo() {
+  if @is_dragging { @drag = none } else { @history.undo(edit @laid) }
+}
+
+pub fn redo() {
+  if not @is_dragging { @history.redo(edit @laid) }
 }

@@ -1,6 +1,9 @@
 // Steps and questions that the page's tests share.
 import test_tabs { BrowserTab, css }
 
+// The chess club's rectangle, as the first picnic begins.
+pub const chess_at_first = (140, 100, 380, 280)
+
 pub fn seated(tab: BrowserTab) -> Int { tab.count(css(".guest.seated")) }
 pub fn waiting(tab: BrowserTab) -> Int { tab.count(css(".guest:not(.seated)")) }
 

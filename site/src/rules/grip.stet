@@ -81,6 +81,19 @@ pub fn pull(blanket: Blanket, grip: Grip, from: Vector, to: Vector) -> Blanket {
   pulled.kept_on_lawn()
 }
 
+// What one press of a key does. A blanket grows about its center.
+pub type Nudge = slide(Vector) | grow(Vector) | turn(F64)
+
+pub fn nudged(blanket: Blanket, nudge: Nudge) -> Blanket {
+  moved = match nudge {
+    :slide(by) => Blanket { ..blanket, center: blanket.center + by }
+    :grow(by) => Blanket { ..blanket, width: blanket.width + by.x, height: blanket.height + by.y }
+    :turn(by) => Blanket { ..blanket, degrees: (blanket.degrees + by).floor_mod(360.0) }
+  }
+
+  moved.kept_on_lawn()
+}
+
 // The opposite side stays where it is.
 fn stretched(blanket: Blanket, side: Vector, moved: Vector) -> Blanket {
   along = moved.turned(-blanket.degrees)

@@ -1,0 +1,30 @@
+// How to play.
+import widgets/dialog
+import widgets/shortcuts
+import ./keys
+
+pub view Help(on.close) {
+  <dialog.Dialog class="help" aria-label="How to play" on.close={on.close()}>
+    <h2 tabindex="-1" autofocus>"How to play"</h2>
+    <p>
+      "Each guest wears the colors of their clubs. They'll only sit where they're wholly on each of "
+      "those blankets, wholly off all the others, and on nobody's lap. Until then they wait on the path."
+    </p>
+    <p>
+      "Drag a blanket to move it. Then pull its white dots to stretch it, or its round arrow to turn it."
+    </p>
+    <ul class="legend">
+      <li>
+        <b class="crowded">"+2"</b>"This patch is crowded. Two of its guests are still waiting."
+      </li>
+      <li>
+        <b class="nobodys">"?"</b>"This patch is nobody's. No guest is in exactly these clubs."
+      </li>
+    </ul>
+    <details>
+      <summary>"Playing with the keyboard"</summary>
+      <shortcuts.Sheet commands={keys.all}/>
+    </details>
+    <footer><button class="primary" on.click={on.close()}>"Back to the lawn"</button></footer>
+  </dialog.Dialog>
+}

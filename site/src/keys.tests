@@ -1,0 +1,76 @@
+import test_tabs { css, open_tab, role }
+import ./helpers { chess_at_first, drag, hold, point, spans }
+
+with test_tabs
+
+test "the keys slide, stretch and turn the blanket that was picked up" {
+  tab = open_tab("/")
+  tab.press("right")
+  expect spans(tab, 0, chess_at_first)
+
+  for key in ["1", "right", "right", "down"] { tab.press(key) }
+  expect spans(tab, 0, (156, 108, 396, 288))
+  for key in ["shift+right", "shift+down"] { tab.press(key) }
+  expect spans(tab, 0, (148, 116, 404, 280))
+  for _ in 0..30 { tab.press("e") }
+  expect spans(tab, 0, (194, 70, 358, 326))
+
+  for key in ["escape", "left", "4"] { tab.press(key) }
+  expect spans(tab, 0, (194, 70, 358, 326)) and tab.count(css(".stretcher")) == 0
+}
+
+test "tabbing to a name tag picks up its blanket" {
+  tab = open_tab("/")
+  tab.focus("Choir blanket")
+  tab.press("up")
+  expect spans(tab, 1, (520, 92, 760, 272))
+}
+
+test "a drag is one step to undo, and a press that moves nothing is none" {
+  tab = open_tab("/")
+  drag(tab, (200.0, 130.0), (200.0, 130.0))
+  expect tab.is_disabled("Undo") and tab.is_disabled("Redo")
+
+  hold(tab, (200.0, 130.0), (220.0, 130.0))
+  point(tab, (250.0, 160.0))
+  tab.pointer_up()
+  tab.click("Undo")
+  expect spans(tab, 0, chess_at_first) and tab.is_disabled("Undo")
+  tab.press("ctrl+shift+z")
+  expect spans(tab, 0, (190, 130, 430, 310)) and tab.is_disabled("Redo")
+}
+
+test "a key that's held down is one step to undo" {
+  tab = open_tab("/")
+  tab.press("1")
+  tab.press("down")
+  tab.key_down("right")
+  for _ in 0..4 { tab.key_repeat("right") }
+  tab.key_up("right")
+  expect spans(tab, 0, (180, 108, 420, 288))
+  tab.press("ctrl+z")
+  expect spans(tab, 0, (140, 108, 380, 288))
+}
+
+test "Escape or Undo calls off a drag, and other keys wait for it" {
+  tab = open_tab("/")
+  for key in ["escape", "ctrl+z"] {
+    hold(tab, (200.0, 130.0), (200.0, 330.0))
+    for other in ["2", "right"] { tab.press(other) }
+    expect spans(tab, 0, (140, 300, 380, 480)) and spans(tab, 1, (520, 100, 760, 280))
+    tab.press(key)
+    point(tab, (300.0, 330.0))
+    tab.pointer_up()
+    expect spans(tab, 0, chess_at_first) and tab.is_disabled("Undo")
+  }
+}
+
+test "the keys leave the blankets alone while Help is open" {
+  tab = open_tab("/")
+  tab.press("1")
+  tab.click("Help")
+  expect tab.is_visible(role(:dialog, "How to play"))
+  tab.press("right")
+  tab.click("Back to the lawn")
+  expect spans(tab, 0, chess_at_first) and tab.count(role(:dialog)) == 0
+}
