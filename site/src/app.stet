@@ -8,20 +8,19 @@ import ./game
 import ./help { Help }
 import ./keys
 import ./ledger { Ledger }
+import ./outcome { Outcome }
+import ./sheets
+import ./stars { Goals }
 import ./toolbar { Toolbar }
 
 const config = site.Config { base: "./" }
-
-type Sheet = help
-
-var sheet: Sheet? = none
 
 view Page() {
   <main on.keydown={keys.press(event)}>
     <header>
       <h1>"Blankets at the Picnic"</h1>
       <nav>
-        <button class="small" on.click={@sheet = :help}>
+        <button class="small" on.click={sheets.open(:help)}>
           <Icon name={icons.circle_help}/>"Help"
         </button>
       </nav>
@@ -30,11 +29,17 @@ view Page() {
     </header>
     <section class="play" aria-label="The picnic">
       <Toolbar/>
-      <div class="frame"><Board/></div>
+      <div class="stage">
+        <div class="frame"><Board/></div>
+        <Outcome/>
+      </div>
     </section>
-    <section class="notes" aria-label="Notes"><Ledger/></section>
-    match @sheet {
-      some(:help) => <Help on.close={@sheet = none}/>
+    <section class="notes" aria-label="Notes">
+      <Goals/>
+      <Ledger/>
+    </section>
+    match sheets.current {
+      some(:help) => <Help on.close={sheets.close()}/>
       none => {}
     }
     <tooltips.Tooltips/>

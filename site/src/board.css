@@ -14,7 +14,10 @@ svg {
   text-anchor: middle;
 }
 
+.prompt { fill: #21430f; font: italic 700 calc(24px * var(--control-scale)) var(--font-heading); text-anchor: middle; pointer-events: none }
 .dragging { cursor: grabbing }
+.over { touch-action: auto }
+.over :global(*) { cursor: default }
 
 /* The picture shrinks on a phone, but fingers don't. */
 @media (width < 36rem) {

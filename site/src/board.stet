@@ -7,6 +7,7 @@ import ./picture/marks
 import ./picture/people
 import ./picture/scenery
 import ./picture/tags
+import ./picture/weather
 import ./rules/clubs { Club }
 import ./rules/grip
 import ./rules/lawn
@@ -51,6 +52,7 @@ pub view Board() {
     role="group"
     aria-label="The lawn"
     class.dragging={game.is_dragging}
+    class.over={not game.round.is_open()}
     on.pointerdown={press(event)}
     on.pointermove={game.drag_to(event.id, position(event))}
     on.pointerup={game.drop(event.id)}
@@ -60,10 +62,15 @@ pub view Board() {
     <cloth.Blankets layout={game.layout} outlines={game.survey.seating.blankets}/>
     <marks.Hatching survey={game.survey} spotlight={ledger.spotlight}/>
     <Guests/>
+    <weather.Sky gloom={game.round.gloom()} is_raining={game.round.is_raining()}/>
+    if game.round.phase is :done(_) { <weather.Bunting colors={game.layout.size}/> }
     <marks.Pins survey={game.survey}/>
     <Tags/>
     if game.selected is some(club) and game.layout.get(club) is some(blanket) {
       <handles.Handles blanket={blanket} club={club}/>
+    }
+    if game.round.phase == :ready and game.selected is none {
+      <text class="prompt" x={lawn.width / 2} y="52">"Drag a blanket to begin"</text>
     }
     <Introduction/>
   </svg>

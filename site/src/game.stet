@@ -6,12 +6,17 @@ import ./rules/clubs { Club }
 import ./rules/grip { Grip, Nudge, nudged, pull }
 import ./rules/levels
 import ./rules/picnic { Layout, Picnic }
+import ./rules/round { Round }
 import ./rules/vector { Vector }
+import ./sheets
+
+const tick = 250ms
 
 // A drag doesn't change `laid` until it's dropped, so calling one off is just forgetting it.
 data Drag { pointer: Int, club: Club, grip: Grip, from: Vector, to: Vector }
 
 pub var picnic: Picnic = levels.all[0]
+pub var round = Round(levels.all[0].seconds)
 pub var selected: Club? = none
 var laid: Layout = levels.all[0].start
 var drag: Drag? = none
@@ -25,26 +30,29 @@ pub live layout = if @drag is some(drag) {
 
 pub live survey = @picnic.survey(@layout)
 pub live is_dragging = @drag is not none
-pub live can_undo = @history.can_undo()
-pub live can_redo = @history.can_redo()
+pub live can_undo = @round.is_open() and @history.can_undo()
+pub live can_redo = @round.is_open() and @history.can_redo()
 
 fn replacing(blankets: Layout, club: Club, blanket: Blanket) -> Layout {
   Layout(List.filled_by(blankets.size, i => if i == club { blanket } else { blankets[i] }))
 }
 
 pub fn select(club: Club?) {
-  if not @is_dragging { @selected = club }
+  if @round.is_open() and not @is_dragging { @selected = club }
 }
 
 // Only one pointer drags at a time, and any others are ignored.
 pub fn grab(pointer: Int, club: Club, grip: Grip, at: Vector) {
-  if @is_dragging { return }
+  if @is_dragging or not @round.is_open() { return }
   @selected = club
   @drag = Drag { pointer, club, grip, from: at, to: at }
 }
 
 pub fn drag_to(pointer: Int, at: Vector) {
-  if edit @drag is some(drag) and drag.pointer == pointer { drag.to = at }
+  if edit @drag is some(drag) and drag.pointer == pointer {
+    drag.to = at
+    if at != drag.from { @round.begin() }
+  }
 }
 
 pub fn drop(pointer: Int) {
@@ -75,13 +83,62 @@ fn lay(take blankets: Layout, is_new_step: Bool = true) {
   if blankets == @laid { return }
   if is_new_step { @history.record(@laid) }
   @laid = blankets
+  note_move()
+}
+
+fn note_move() {
+  @round.note_move(@survey)
+  put_handles_away_if_over()
+}
+
+fn put_handles_away_if_over() {
+  if not @round.is_open() { @selected = none }
 }
 
 // During a drag, the drag is what's undone.
 pub fn undo() {
-  if @is_dragging { @drag = none } else { @history.undo(edit @laid) }
+  if @is_dragging {
+    @drag = none
+  } else if @can_undo {
+    @history.undo(edit @laid)
+    note_move()
+  }
 }
 
 pub fn redo() {
-  if not @is_dragging { @history.redo(edit @laid) }
+  if @is_dragging or not @can_redo { return }
+  @history.redo(edit @laid)
+  note_move()
+}
+
+task bring_the_rain {
+  run while @round.phase == :racing and sheets.current is none
+
+  loop {
+    await sleep(tick)
+    if Window.is_visible() { pass(tick) }
+  }
+}
+
+// If the time runs out during a drag, the blanket is put down where it is.
+fn pass(time: Duration) {
+  ms = Size(time.ms())
+  if ms >= @round.left_ms { lay(@layout) }
+  @round.pass(ms, @survey)
+  put_handles_away_if_over()
+}
+
+pub fn finish() {
+  lay(@layout)
+  @round.finish(@survey)
+  put_handles_away_if_over()
+}
+
+pub fn carry_on() { @round.carry_on() }
+
+pub fn start_over() {
+  (@drag, @selected) = (none, none)
+  @laid = @picnic.start
+  @history.clear()
+  @round = Round(@picnic.seconds)
 }

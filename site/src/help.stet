@@ -21,6 +21,10 @@ pub view Help(on.close) {
         <b class="nobodys">"?"</b>"This patch is nobody's. No guest is in exactly these clubs."
       </li>
     </ul>
+    <p>
+      "Seating everyone earns a star. There's another for leaving no patch that's nobody's, and a "
+      "third for beating the rain. The clock starts at your first move, and stops while you read this."
+    </p>
     <details>
       <summary>"Playing with the keyboard"</summary>
       <shortcuts.Sheet commands={keys.all}/>

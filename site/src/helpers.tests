@@ -44,3 +44,24 @@ pub fn verdicts(tab: BrowserTab) -> List<Text> {
   (clubs, said) = (tab.texts(css(".ledger b")), tab.texts(css(".ledger .verdict")))
   List.filled_by(clubs.size, i => "{clubs[i]}: {said[i]}")
 }
+
+pub fn press(tab: BrowserTab, key: Str, times: Int = 1) {
+  for _ in 0..times { tab.press(key) }
+}
+
+// The first picnic takes two moves. This one brings the chess blanket over the choir's.
+pub fn seat_chess_singers(tab: BrowserTab) {
+  tab.press("1")
+  press(tab, "right", times: 27)
+}
+
+// This one brings the swimmers' blanket up from below the choir's, until the round is won.
+pub fn seat_swimming_singers(tab: BrowserTab) {
+  tab.press("3")
+  press(tab, "right", times: 34)
+  press(tab, "up", times: 25)
+}
+
+pub fn outcome(tab: BrowserTab) -> List<Text> { tab.texts(css(".outcome b")) }
+pub fn stars(tab: BrowserTab) -> Text? { tab.attribute(css(".award .stars"), "aria-label") }
+pub fn forecast(tab: BrowserTab) -> List<Text> { tab.texts(css("[role=timer]")) }

@@ -1,7 +1,7 @@
 // A line for each set of clubs, which says who belongs to it and whether they have room.
 import icons { Icon }
 import ./game
-import ./rules/clubs { Clubs }
+import ./rules/clubs { Club, Clubs }
 import ./rules/survey { Patch }
 
 // The set of clubs that the pointer is resting on. The picture lights up its region and its guests.
@@ -36,7 +36,7 @@ pub view Ledger() {
 view Dots(clubs: Clubs) {
   <span class="dots" aria-hidden="true">
     for club in 0..game.picnic.club_names.size {
-      <i class="club-{club}" class.member={clubs.list().has(club)}></i>
+      <i class="club-{club}" class.member={clubs.has(Club(club))}></i>
     }
   </span>
 }

@@ -44,7 +44,7 @@ pub fn positions(names: [Text], layout: [Blanket], seating: Seating) -> List<Vec
   var placed = List<Vector>()
   for club, blanket in layout {
     half = half_width(names[club])
-    obstacles = crowd + grip.handles(blanket).map(handle => handle.at)
+    obstacles = grip.handles(blanket).map(handle => handle.at) + crowd
     candidates = along_hem(Polygon.of(seating.blankets[club])).map(at => in_picture(at, half))
     best = candidates.max_by(at => {
       // Where there's a choice, the top left is the usual place.

@@ -87,3 +87,9 @@ pub fn Round.pass(edit self, ms: Size, survey: Survey) {
 pub fn Round.carry_on(edit self) {
   if @phase == :rained_off { @phase = :wet }
 }
+
+// A time in minutes and seconds. It's rounded up, so it only says 0:00 once the rain has come.
+pub fn clock(ms: Int) -> Text {
+  seconds = ms.ceil_div(1000)
+  "{seconds / 60}:{(seconds % 60).zero_pad(2)}"
+}

@@ -46,3 +46,5 @@ test "after the rain, nothing counts until the player carries on, and then a sta
   round.finish(untidy())
   expect stars(round) == 1
 }
+
+expect clock(125_000) == "2:05" and clock(59_001) == "1:00" and clock(1) == "0:01"

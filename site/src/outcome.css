@@ -1,0 +1,33 @@
+/* The card lies on the path, which is empty once everyone has a seat. */
+.outcome {
+  position: absolute;
+  inset: auto 1rem 0.9rem;
+  display: flex;
+  flex-wrap: wrap;
+  align-items: center;
+  gap: 0.5rem 1rem;
+  width: fit-content;
+  margin-inline: auto;
+  padding: 0.65rem 1.1rem;
+  border-radius: 0.9rem;
+  background: var(--paper);
+  box-shadow: 0 4px 18px #0004;
+  animation: rise 0.35s ease-out;
+}
+
+/* Those who were caught in the rain are still on the path, and shouldn't be hidden. */
+.soaked { bottom: 17% }
+
+p { flex: 1 1 auto; margin: 0 }
+b { display: block; font: 700 1.25rem var(--font-heading) }
+.award { display: flex; font-size: 1.6rem }
+
+@keyframes rise { from { translate: 0 1rem; opacity: 0 } }
+
+@media (width < 64rem) {
+  .outcome { position: static; width: auto; margin-top: 0.6rem; box-shadow: 0 1px 6px #0003 }
+}
+
+@media (prefers-reduced-motion: reduce) {
+  .outcome { animation: none }
+}

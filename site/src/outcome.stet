@@ -1,0 +1,62 @@
+// The card that says how a round has ended, or that it could end now.
+import ./game
+import ./rules/round { Score, clock }
+import ./stars { Stars }
+
+pub view Outcome() {
+  live waiting = game.survey.seating.waiting_count()
+  live spare = game.survey.spare_count()
+
+  <div role="status">
+    match game.round.phase {
+      :done(score) => <div class="outcome">
+        <span class="award"><Stars earned={score.stars()}/></span>
+        <p>
+          <b>{headline(score.is_tidy, score.is_dry)}</b>{remark(score, @spare, game.round.left_ms)}
+        </p>
+        <div class="row">
+          <button autofocus on.click={game.start_over()}>"Play again"</button>
+        </div>
+      </div>
+      :rained_off => <div class="outcome soaked">
+        <p>
+          <b>"Here comes the rain!"</b>
+          "{@waiting.with_noun("guest is", "guests are")} still on the path, getting wet."
+        </p>
+        <div class="row">
+          <button on.click={game.start_over()}>"Try again"</button>
+          <button class="primary" autofocus on.click={game.carry_on()}>
+            "Carry on in the rain"
+          </button>
+        </div>
+      </div>
+      else => if @waiting == 0 and not game.is_dragging {
+        <div class="outcome">
+          <p>
+            <b>"Everyone has a seat"</b>
+            if @spare > 0 {
+              "{@spare.with_noun("patch belongs", "patches belong")} to nobody. Tidy up for another star."
+            }
+          </p>
+          <button on.click={game.finish()}>"Start the picnic"</button>
+        </div>
+      }
+    }
+  </div>
+}
+
+table headline(is_tidy: Bool, is_dry: Bool) -> Str {
+  true  | true  => "A perfect picnic!"
+  false | true  => "Seated before the rain"
+  true  | false => "Damp, but beautifully laid out"
+  false | false => "Soggy sandwiches all round"
+}
+
+fn remark(score: Score, spare: Int, left_ms: Int) -> Text {
+  if spare > 0 {
+    return "Everyone has a seat, with {spare.with_noun("patch", "patches")} wasted."
+  }
+
+  if not score.is_dry { return "Everyone has a seat, and no patch is wasted." }
+  "Everyone has a seat, with {clock(left_ms)} to spare."
+}

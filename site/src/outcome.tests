@@ -1,0 +1,90 @@
+import test_tabs { BrowserTab, css, open_tab, wait }
+import ./helpers {
+  chess_at_first, drag, forecast, hold, outcome, point, seat_chess_singers, seat_swimming_singers,
+  spans, stars, waiting,
+}
+
+with test_tabs
+
+fn goals_met(tab: BrowserTab) -> List<Text> {
+  tab.texts(css(".goals .met")).map(goal => goal.replace(" (on course)", ""))
+}
+
+test "the clock starts at the first move, and stops for Help and for a hidden tab" {
+  tab = open_tab("/")
+  tab.press("1")
+  wait(30s)
+  expect forecast(tab) == ["Rain in 2:00"]
+
+  tab.press("right")
+  wait(10100ms)
+  expect forecast(tab) == ["Rain in 1:50"]
+
+  tab.click("Help")
+  wait(5m)
+  tab.click("Back to the lawn")
+  tab.hide()
+  wait(5m)
+  tab.show()
+  wait(5100ms)
+  expect forecast(tab) == ["Rain in 1:45"]
+}
+
+test "a perfect layout wins three stars, and then the blankets and the clock stay still" {
+  tab = open_tab("/")
+  seat_chess_singers(tab)
+  wait(20100ms)
+  expect goals_met(tab) == ["Waste no patch", "Beat the rain"] and outcome(tab) == []
+  seat_swimming_singers(tab)
+  expect outcome(tab) == ["A perfect picnic!"] and stars(tab) == "3 of 3 stars"
+  expect tab.has_text(css(".outcome"), "with 1:40 to spare") and waiting(tab) == 0
+
+  for key in ["1", "left", "ctrl+z"] { tab.press(key) }
+  wait(5m)
+  expect spans(tab, 0, (356, 100, 596, 280)) and forecast(tab) == ["Rain in 1:40"]
+
+  tab.click("Play again")
+  expect spans(tab, 0, chess_at_first) and forecast(tab) == ["Rain in 2:00"]
+  expect outcome(tab) == [] and tab.is_disabled("Undo")
+}
+
+test "with a patch that's nobody's, the picnic can still start, for two stars" {
+  tab = open_tab("/")
+  drag(tab, (450.0, 450.0), (640.0, 260.0))
+  drag(tab, (200.0, 130.0), (430.0, 130.0))
+  expect outcome(tab) == ["Everyone has a seat"]
+  expect tab.has_text(css(".outcome"), "2 patches belong to nobody")
+  expect goals_met(tab) == ["Seat everyone", "Beat the rain"]
+
+  tab.click("Start the picnic")
+  expect outcome(tab) == ["Seated before the rain"] and stars(tab) == "2 of 3 stars"
+}
+
+test "the rain stops play, and carrying on in it costs a star" {
+  tab = open_tab("/")
+  seat_chess_singers(tab)
+  wait(119s)
+  expect outcome(tab) == [] and tab.count(css(".rain")) == 0
+  wait(2s)
+  expect outcome(tab) == ["Here comes the rain!"] and tab.count(css(".rain")) == 1
+  expect tab.has_text(css(".outcome"), "3 guests are still") and forecast(tab) == ["Raining"]
+
+  seat_swimming_singers(tab)
+  expect waiting(tab) == 3
+
+  tab.click("Carry on in the rain")
+  seat_swimming_singers(tab)
+  expect stars(tab) == "2 of 3 stars" and goals_met(tab) == ["Seat everyone", "Waste no patch"]
+}
+
+test "a blanket that's being dragged when the rain comes is put down where it is" {
+  tab = open_tab("/")
+  hold(tab, (200.0, 130.0), (200.0, 230.0))
+  wait(121s)
+  point(tab, (300.0, 330.0))
+  tab.pointer_up()
+  expect spans(tab, 0, (140, 200, 380, 380)) and outcome(tab) == ["Here comes the rain!"]
+
+  tab.click("Try again")
+  expect spans(tab, 0, chess_at_first) and tab.count(css(".rain")) == 0
+}

@@ -1,0 +1,35 @@
+// Stars, and the three ways to earn one.
+import icons { Icon }
+import ./game
+
+pub view Stars(earned: Int) {
+  <span class="stars" role="img" aria-label="{earned} of 3 stars">
+    for i in 0..3 { <Star is_lit={i < earned}/> }
+  </span>
+}
+
+view Star(is_lit: Bool) {
+  <span class="star" class.lit={is_lit}><Icon name={icons.star}/></span>
+}
+
+// The stars that the lawn would earn as it lies now.
+pub view Goals() {
+  live is_dry = match game.round.phase {
+    :done(score) => score.is_dry
+    else => not game.round.is_raining()
+  }
+
+  <ul class="goals" aria-label="Goals">
+    <Goal is_met={game.survey.is_everyone_seated()} words="Seat everyone"/>
+    <Goal is_met={game.survey.spare_count() == 0} words="Waste no patch"/>
+    <Goal is_met={@is_dry} words="Beat the rain"/>
+  </ul>
+}
+
+view Goal(is_met: Bool, words: Str) {
+  <li class.met={is_met}>
+    <Star is_lit={is_met}/>
+    {words}
+    if is_met { <span class="sr-only">" (on course)"</span> }
+  </li>
+}
