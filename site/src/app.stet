@@ -3,12 +3,14 @@
 import icons { Icon }
 import site
 import widgets/tooltips
+import ./address
 import ./board { Board }
 import ./game
 import ./help { Help }
 import ./keys
 import ./ledger { Ledger }
 import ./outcome { Outcome }
+import ./picker { Picker }
 import ./sheets
 import ./stars { Goals }
 import ./toolbar { Toolbar }
@@ -20,11 +22,21 @@ view Page() {
     <header>
       <h1>"Blankets at the Picnic"</h1>
       <nav>
+        <button class="small" on.click={sheets.open(:picker)}>
+          <Icon name={icons.layout_grid}/>"Picnics"
+        </button>
         <button class="small" on.click={sheets.open(:help)}>
           <Icon name={icons.circle_help}/>"Help"
         </button>
       </nav>
-      <h2>{game.picnic.title}</h2>
+      if address.is_broken {
+        <p class="alert warning" role="alert">
+          "That link doesn't lead to a picnic, so here's another."
+        </p>
+      }
+      <h2>
+        if game.choice is :level(number) { "{number}. " } {game.picnic.title}
+      </h2>
       <p class="story">{game.picnic.story}</p>
     </header>
     <section class="play" aria-label="The picnic">
@@ -40,6 +52,7 @@ view Page() {
     </section>
     match sheets.current {
       some(:help) => <Help on.close={sheets.close()}/>
+      some(:picker) => <Picker on.close={sheets.close()}/>
       none => {}
     }
     <tooltips.Tooltips/>

@@ -1,10 +1,12 @@
 // The picnic that's being played. Other files read it, and change it only through the functions
 // here.
 import extra/undo { History }
+import ./address
+import ./progress
 import ./rules/blanket { Blanket }
+import ./rules/choice { Choice }
 import ./rules/clubs { Club }
 import ./rules/grip { Grip, Nudge, nudged, pull }
-import ./rules/levels
 import ./rules/picnic { Layout, Picnic }
 import ./rules/round { Round }
 import ./rules/vector { Vector }
@@ -15,10 +17,11 @@ const tick = 250ms
 // A drag doesn't change `laid` until it's dropped, so calling one off is just forgetting it.
 data Drag { pointer: Int, club: Club, grip: Grip, from: Vector, to: Vector }
 
-pub var picnic: Picnic = levels.all[0]
-pub var round = Round(levels.all[0].seconds)
+pub var choice = address.choice
+pub var picnic: Picnic = @choice.picnic()
+pub var round = Round(@picnic.seconds)
 pub var selected: Club? = none
-var laid: Layout = levels.all[0].start
+var laid: Layout = @picnic.start
 var drag: Drag? = none
 var history = History<Layout>.new()
 
@@ -88,11 +91,15 @@ fn lay(take blankets: Layout, is_new_step: Bool = true) {
 
 fn note_move() {
   @round.note_move(@survey)
-  put_handles_away_if_over()
+  wrap_up_if_over()
 }
 
-fn put_handles_away_if_over() {
-  if not @round.is_open() { @selected = none }
+fn wrap_up_if_over() {
+  if @round.is_open() { return }
+  @selected = none
+  if @round.phase is :done(score) and @choice is :level(level) {
+    progress.record(level, score.stars())
+  }
 }
 
 // During a drag, the drag is what's undone.
@@ -125,13 +132,13 @@ fn pass(time: Duration) {
   ms = Size(time.ms())
   if ms >= @round.left_ms { lay(@layout) }
   @round.pass(ms, @survey)
-  put_handles_away_if_over()
+  wrap_up_if_over()
 }
 
 pub fn finish() {
   lay(@layout)
   @round.finish(@survey)
-  put_handles_away_if_over()
+  wrap_up_if_over()
 }
 
 pub fn carry_on() { @round.carry_on() }
@@ -141,4 +148,19 @@ pub fn start_over() {
   @laid = @picnic.start
   @history.clear()
   @round = Round(@picnic.seconds)
+}
+
+// Choosing the picnic that's under way leaves it as it is.
+pub fn play(wanted: Choice) {
+  if wanted == @choice and not @round.is_open() { start_over() }
+  address.go_to(wanted)
+}
+
+task follow_the_address {
+  restart on address.choice
+
+  if address.choice == @choice { return }
+  @choice = address.choice
+  @picnic = @choice.picnic()
+  start_over()
 }

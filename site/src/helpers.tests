@@ -65,3 +65,10 @@ pub fn seat_swimming_singers(tab: BrowserTab) {
 pub fn outcome(tab: BrowserTab) -> List<Text> { tab.texts(css(".outcome b")) }
 pub fn stars(tab: BrowserTab) -> Text? { tab.attribute(css(".award .stars"), "aria-label") }
 pub fn forecast(tab: BrowserTab) -> List<Text> { tab.texts(css("[role=timer]")) }
+
+pub fn title(tab: BrowserTab) -> List<Text> { tab.texts(css("header > h2")) }
+
+pub fn win_first_level(tab: BrowserTab) {
+  seat_chess_singers(tab)
+  seat_swimming_singers(tab)
+}

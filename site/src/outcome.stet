@@ -1,6 +1,7 @@
 // The card that says how a round has ended, or that it could end now.
 import ./game
 import ./rules/round { Score, clock }
+import ./sheets
 import ./stars { Stars }
 
 pub view Outcome() {
@@ -15,7 +16,14 @@ pub view Outcome() {
           <b>{headline(score.is_tidy, score.is_dry)}</b>{remark(score, @spare, game.round.left_ms)}
         </p>
         <div class="row">
-          <button autofocus on.click={game.start_over()}>"Play again"</button>
+          <button on.click={game.start_over()}>"Play again"</button>
+          if game.choice.next() is some(next) {
+            <button class="primary" autofocus on.click={game.play(next)}>"Next picnic"</button>
+          } else {
+            <button class="primary" autofocus on.click={sheets.open(:picker)}>
+              "More picnics"
+            </button>
+          }
         </div>
       </div>
       :rained_off => <div class="outcome soaked">

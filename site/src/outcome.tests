@@ -78,6 +78,7 @@ test "the rain stops play, and carrying on in it costs a star" {
 }
 
 test "a blanket that's being dragged when the rain comes is put down where it is" {
+  set_time_limit(120s)
   tab = open_tab("/")
   hold(tab, (200.0, 130.0), (200.0, 230.0))
   wait(121s)

@@ -1,6 +1,6 @@
 // Which dialog is open, if any. The rain waits while one is.
 
-pub type Sheet = help
+pub type Sheet = help | picker
 
 pub var current: Sheet? = none
 

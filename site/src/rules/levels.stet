@@ -2,6 +2,8 @@
 import ./blanket { Blanket }
 import ./picnic { Layout, Party, Picnic, invite, spread_out }
 
+pub const count = 8
+
 pub const all: List<Picnic> = [
   first_overlap(), joiners(), club_within_a_club(), hollow_middle(), big_huddle(), band(),
   venns_four(), five_pairs(),

@@ -22,3 +22,5 @@ test "a set of clubs is put into words" {
   expect picnic.describe(Party(1, [1]).clubs) == "Choir only"
   expect picnic.describe(Party(1, []).clubs) == "No club"
 }
+
+expect all.size == count

@@ -1,0 +1,12 @@
+// The picnic that the page's address asks for.
+import router
+import ./progress
+import ./rules/choice { Choice }
+
+// This is worked out once, so that winning a level doesn't whisk it away.
+var usual = Choice.level(progress.first_level_to_win())
+
+pub live choice = Choice.read(router.fragment()) else @usual
+pub live is_broken = router.fragment() != "" and Choice.read(router.fragment()) is none
+
+pub fn go_to(wanted: Choice) { router.push("#{wanted.fragment()}") }

@@ -1,0 +1,73 @@
+import test_tabs { BrowserTab, css, open_tab, role, wait }
+import ./helpers {
+  forecast, outcome, seat_chess_singers, seat_swimming_singers, spans, title, win_first_level,
+}
+
+with test_tabs
+
+fn saved_stars(tab: BrowserTab, level: Int) -> Int {
+  tab.click("Picnics")
+  count = tab.count(css(".level:nth-child({level}) .lit"))
+  tab.click("Close")
+  count
+}
+
+test "another picnic starts afresh, and Back returns to the last" {
+  tab = open_tab("/")
+  seat_chess_singers(tab)
+  wait(10s)
+  tab.click("Picnics")
+  expect tab.texts(css(".level small"))[7] == "5 clubs, 15 guests"
+  tab.click(css(".level b", text: "8. Wish upon it"))
+  expect title(tab) == ["8. Wish upon it"] and tab.count(css(".tag")) == 5
+  expect forecast(tab) == ["Rain in 7:00"] and tab.is_disabled("Undo")
+
+  // The fifth blanket is in hand as we go back to a picnic that has only three.
+  tab.press("5")
+  tab.back()
+  expect title(tab) == ["1. Room for two clubs"] and tab.count(css(".stretcher")) == 0
+  expect tab.texts(css(".count")) == ["8 of 13 seated"]
+}
+
+test "choosing the picnic that's under way keeps the blankets where they are" {
+  tab = open_tab("/")
+  seat_chess_singers(tab)
+  tab.click("Picnics")
+  tab.click(css(".level b", text: "1. Room for two clubs"))
+  expect spans(tab, 0, (356, 100, 596, 280))
+}
+
+test "stars are saved, and the next visit begins at the first level that has none" {
+  tab = open_tab("/")
+  win_first_level(tab)
+  expect title(tab) == ["1. Room for two clubs"]
+  tab.click("Next picnic")
+  expect title(tab) == ["2. Those who join everything"] and outcome(tab) == []
+
+  later = open_tab("/")
+  expect title(later) == ["2. Those who join everything"]
+  expect saved_stars(later, 1) == 3 and saved_stars(later, 2) == 0
+}
+
+test "a worse round doesn't take stars away, and a lost one gives none" {
+  tab = open_tab("/#level-1")
+  for best in [2, 3] {
+    seat_chess_singers(tab)
+    wait(121s)
+    expect saved_stars(tab, 1) == if best == 2 { 0 } else { 3 }
+    tab.click("Carry on in the rain")
+    seat_swimming_singers(tab)
+    expect saved_stars(tab, 1) == best
+
+    tab.click("Play again")
+    win_first_level(tab)
+    tab.click("Play again")
+  }
+}
+
+test "a link that leads nowhere says so" {
+  tab = open_tab("/#level-99")
+  expect title(tab) == ["1. Room for two clubs"] and tab.count(role(:alert)) == 1
+  tab.visit("/#level-4")
+  expect title(tab) == ["4. Nobody has time for three"] and tab.count(role(:alert)) == 0
+}

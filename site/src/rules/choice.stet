@@ -1,0 +1,48 @@
+// Which picnic to play. It's kept in the page's address, so that a link, a reload and the Back
+// button all lead to the same one.
+import ./levels
+import ./picnic { Picnic }
+
+pub type Level = Int where 1 <= it <= levels.count
+
+pub type Choice = level(Level)
+
+pub fn Choice.picnic(self) -> Picnic {
+  match self {
+    :level(number) => levels.all[number - 1]
+  }
+}
+
+// The level after this one, if there is one.
+pub fn Choice.next(self) -> Choice? {
+  match self {
+    :level(number) => :level(try Level.of(number + 1))
+  }
+}
+
+// What follows the # in the address.
+pub fn Choice.fragment(self) -> Text {
+  match self {
+    :level(number) => "level-{number}"
+  }
+}
+
+pub fn Choice.read(fragment: Str) -> Choice? {
+  (kind, some(rest)) = fragment.cut('-') else return none
+  match kind {
+    "level" => :level(try Level.of(try rest.to_int()))
+    else => none
+  }
+}
+
+expect Choice.read("level-8") == Choice.level(8) and Choice.level(8).next() is none
+
+test "an address that names no picnic is refused" {
+  for fragment in ["", "level", "level-0", "level-9", "level-x", "lunch-1"] {
+    expect Choice.read(fragment) is none
+  }
+}
+
+test "a choice reads back from its address" (choice: Choice) {
+  expect Choice.read(choice.fragment()) == choice
+}
