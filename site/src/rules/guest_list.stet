@@ -1,0 +1,99 @@
+// Reads a guest list that someone has typed, with lines such as "Ada, Jun: chess, choir".
+import unicode
+import ./blanket { Shape }
+import ./clubs { Club, Clubs, max_clubs }
+import ./picnic { Guest, Picnic, max_guests, spread_out }
+
+// A longer name wouldn't fit on a blanket's tag.
+const max_name_length = 24
+
+pub data Problem { line: Int?, message: Text }
+
+pub type GuestList {
+  pub readonly club_names: List<Text> = [],
+  pub readonly guests: List<Guest> = [],
+}
+  claim @club_names.size <= max_clubs and @guests.size <= max_guests
+
+pub fn read(text: Str) -> GuestList {
+  var list = GuestList {}
+  for index, line in text.lines() {
+    if unicode.trim(line).is_empty() { continue }
+    list.add_line(line) catch Refusal(refusal) {
+      fail Problem { line: index + 1, message: refusal.message }
+    }
+  }
+
+  if list.club_names.is_empty() {
+    fail Problem { line: none, message: "Put at least one guest in a club." }
+  }
+
+  list
+}
+
+data Refusal { message: Text }
+
+fn refuse(take message: Text) -> never { fail Refusal { message } }
+
+fn GuestList.add_line(edit self, line: Str) {
+  (before, some(after)) = line.cut(':') else refuse("Put a colon between the name and the clubs.")
+  if after.has(':') {
+    refuse("Use one colon, and start a new line for the next guest.")
+  }
+
+  names = names_in(before)
+  if names.is_empty() { refuse("Put a name before the colon.") }
+
+  var clubs = Clubs.empty()
+  for name in names_in(after) { clubs = clubs.plus(@club_named(name)) }
+  for name in names { @add_guest(Guest { name, clubs }) }
+}
+
+fn names_in(text: Str) -> List<Text> {
+  var names = List<Text>()
+  for part in text.split(',') {
+    name = unicode.trim(part).words().list().join(" ")
+    if name.char_count() > max_name_length {
+      refuse("Keep each name to {max_name_length} letters.")
+    }
+
+    if not name.is_empty() { names.push(name) }
+  }
+
+  names
+}
+
+fn is_same_name(a: Str, b: Str) -> Bool { unicode.name_key(a) == unicode.name_key(b) }
+
+// A club keeps the spelling that it was first given.
+fn GuestList.club_named(edit self, name: Str) -> Club {
+  if @club_names.find_where(known => is_same_name(known, name)) is some(club) { return Club(club) }
+  if @club_names.size == max_clubs {
+    refuse("There are only {max_clubs} blankets, so there's none left for “{name}”.")
+  }
+
+  @club_names.push(name)
+  Club(@club_names.size - 1)
+}
+
+// Someone who was listed twice would be seated twice, and neither time with all of their clubs.
+fn GuestList.add_guest(edit self, take guest: Guest) {
+  if @guests.any(other => is_same_name(other.name, guest.name)) {
+    refuse("{guest.name} is listed twice. Put all their clubs on one line, or add an initial.")
+  }
+
+  if @guests.size == max_guests { refuse("The lawn only has room for {max_guests} guests.") }
+  @guests.push(guest)
+}
+
+pub fn GuestList.picnic(self) -> Picnic {
+  mixes = Set.of(@guests.map(guest => guest.clubs)).size
+  Picnic {
+    title: "Your own picnic",
+    story: "Pick up a blanket to change its shape. Real life is messy, so a perfect layout may not exist.",
+    club_names: @club_names,
+    guests: @guests,
+    seconds: 90 + 30 * mixes,
+    start: spread_out(Shape.all[..@club_names.size]),
+  }
+}

@@ -1,0 +1,50 @@
+test "names and clubs are read whatever their case and spacing" {
+  list = read("  Ada ,Jun:Chess,  Late   Swim,\r\n\nZoë: late swim, CHESS, chess\nGran:")
+  expect list.club_names == ["Chess", "Late Swim"]
+  expect list.guests.map(guest => guest.name) == ["Ada", "Jun", "Zoë", "Gran"]
+  expect list.guests.map(guest => guest.clubs.list()) == [[0, 1], [0, 1], [0, 1], []]
+  expect list.picnic().seconds == 150
+}
+
+fn complaint(text: Str) -> Text {
+  _ = read(text) catch problem { return "{problem.line else 0}: {problem.message}" }
+  "none"
+}
+
+test "a mistake is reported with its line" {
+  expect complaint("Ada: chess\n\nJun chess") == "3: Put a colon between the name and the clubs."
+  expect complaint("Ada: chess, Jun: choir").starts_with("1: Use one colon")
+  expect complaint(" , : chess") == "1: Put a name before the colon."
+  expect complaint("Zoë: chess\nZOË: choir").starts_with("2: ZOË is listed twice.")
+  expect complaint("") == "0: Put at least one guest in a club."
+  expect complaint("Gran:") == complaint("")
+}
+
+test "a list can go right up to each limit, and no further" {
+  expect complaint("Ada: a, b, c, d, e\nJun: E") == "none"
+  expect complaint("Ada: a, b, c, d, e\nJun: f").ends_with("none left for “f”.")
+  expect complaint("Ada: {"é".repeat(24)}") == "none"
+  expect complaint("Ada: {"é".repeat(25)}") == "1: Keep each name to 24 letters."
+
+  forty = List.filled_by(40, i => "Guest {i}: chess").join("\n")
+  expect complaint(forty) == "none"
+  expect complaint("{forty}\nAda: chess") == "41: The lawn only has room for 40 guests."
+}
+
+test "each guest gets just the clubs that were typed for them" (rows: List<List<Club>>) {
+  typed = [[Club(2)]] + rows[..min(rows.size, max_guests - 1)].map(row => row)
+  lines =
+    List.filled_by(typed.size, i => "Guest {i}: {typed[i].map(club => "Club {club}").join(",")}")
+  list = read(lines.join("\n"))
+  expect list.guests.size == typed.size
+  for i, guest in list.guests {
+    found = guest.clubs.list().map(club => list.club_names[club])
+    expect found.sorted() == Clubs.of(typed[i]).list().map(club => "Club {club}")
+  }
+}
+
+test "any text is read or refused, and what's read can be played" (name: Text, club: Text) {
+  list = read("{name}:{club}") catch _ { return }
+  picnic = list.picnic()
+  expect picnic.survey(picnic.start).seating.places().size == list.guests.size
+}
