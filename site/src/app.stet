@@ -2,9 +2,12 @@
 // blankets of their own clubs.
 import icons { Icon }
 import site
+import widgets/toasts
 import widgets/tooltips
 import ./address
 import ./board { Board }
+import ./editor { Editor }
+import ./extras { ShapePicker, ShareButton }
 import ./game
 import ./help { Help }
 import ./keys
@@ -24,6 +27,9 @@ view Page() {
       <nav>
         <button class="small" on.click={sheets.open(:picker)}>
           <Icon name={icons.layout_grid}/>"Picnics"
+        </button>
+        <button class="small" on.click={sheets.open(:editor)}>
+          <Icon name={icons.pencil}/>"Your own clubs"
         </button>
         <button class="small" on.click={sheets.open(:help)}>
           <Icon name={icons.circle_help}/>"Help"
@@ -47,14 +53,22 @@ view Page() {
       </div>
     </section>
     <section class="notes" aria-label="Notes">
+      if game.choice is :own(_) {
+        <div class="row">
+          <ShapePicker/>
+          <ShareButton/>
+        </div>
+      }
       <Goals/>
       <Ledger/>
     </section>
     match sheets.current {
       some(:help) => <Help on.close={sheets.close()}/>
       some(:picker) => <Picker on.close={sheets.close()}/>
+      some(:editor) => <Editor on.close={sheets.close()}/>
       none => {}
     }
+    <toasts.ToastList/>
     <tooltips.Tooltips/>
   </main>
 }

@@ -33,6 +33,7 @@ pub live layout = if @drag is some(drag) {
 
 pub live survey = @picnic.survey(@layout)
 pub live is_dragging = @drag is not none
+pub live is_untouched = @round.phase == :ready and @laid == @picnic.start
 pub live can_undo = @round.is_open() and @history.can_undo()
 pub live can_redo = @round.is_open() and @history.can_redo()
 
@@ -160,7 +161,13 @@ task follow_the_address {
   restart on address.choice
 
   if address.choice == @choice { return }
-  @choice = address.choice
-  @picnic = @choice.picnic()
+  next = address.choice.picnic()
+
+  // Adding a friend to your own picnic shouldn't undo your work.
+  is_an_edit =
+    @choice is :own(_) and address.choice is :own(_) and next.club_names == @picnic.club_names
+  blankets = if is_an_edit { copy @laid } else { copy next.start }
+  (@choice, @picnic) = (address.choice, next)
   start_over()
+  @laid = blankets
 }

@@ -16,7 +16,7 @@ pub view Toolbar() {
       <Tool label="Redo" disabled={not game.can_redo} on.click={game.redo()}>
         <Icon name={icons.redo_2}/>
       </Tool>
-      <Tool label="Start over" disabled={game.round.phase == :ready} on.click={game.start_over()}>
+      <Tool label="Start over" disabled={game.is_untouched} on.click={game.start_over()}>
         <Icon name={icons.refresh_ccw}/>
       </Tool>
     </div>

@@ -44,11 +44,11 @@ pub fn positions(names: [Text], layout: [Blanket], seating: Seating) -> List<Vec
   var placed = List<Vector>()
   for club, blanket in layout {
     half = half_width(names[club])
-    obstacles = grip.handles(blanket).map(handle => handle.at) + crowd
+    handles = grip.handles(blanket).map(handle => handle.at)
     candidates = along_hem(Polygon.of(seating.blankets[club])).map(at => in_picture(at, half))
     best = candidates.max_by(at => {
       // Where there's a choice, the top left is the usual place.
-      2.0 * room_at(at, half, obstacles)
+      2.0 * min(room_at(at, half, crowd), room_at(at, half, handles))
         + room_from_others(at, club, seating.blankets)
         - at.y / 50.0
         - at.x / 200.0

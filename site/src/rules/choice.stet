@@ -1,15 +1,17 @@
 // Which picnic to play. It's kept in the page's address, so that a link, a reload and the Back
 // button all lead to the same one.
+import ./guest_list { GuestList }
 import ./levels
 import ./picnic { Picnic }
 
 pub type Level = Int where 1 <= it <= levels.count
 
-pub type Choice = level(Level)
+pub type Choice = level(Level) | own(GuestList)
 
 pub fn Choice.picnic(self) -> Picnic {
   match self {
     :level(number) => levels.all[number - 1]
+    :own(list) => list.picnic()
   }
 }
 
@@ -17,6 +19,7 @@ pub fn Choice.picnic(self) -> Picnic {
 pub fn Choice.next(self) -> Choice? {
   match self {
     :level(number) => :level(try Level.of(number + 1))
+    :own(_) => none
   }
 }
 
@@ -24,6 +27,7 @@ pub fn Choice.next(self) -> Choice? {
 pub fn Choice.fragment(self) -> Text {
   match self {
     :level(number) => "level-{number}"
+    :own(list) => "guests-{list.typed}"
   }
 }
 
@@ -31,6 +35,7 @@ pub fn Choice.read(fragment: Str) -> Choice? {
   (kind, some(rest)) = fragment.cut('-') else return none
   match kind {
     "level" => :level(try Level.of(try rest.to_int()))
+    "guests" => :own(guest_list.read(rest) catch _ { return none })
     else => none
   }
 }
@@ -38,11 +43,13 @@ pub fn Choice.read(fragment: Str) -> Choice? {
 expect Choice.read("level-8") == Choice.level(8) and Choice.level(8).next() is none
 
 test "an address that names no picnic is refused" {
-  for fragment in ["", "level", "level-0", "level-9", "level-x", "lunch-1"] {
+  for fragment in ["", "level", "level-0", "level-9", "level-x", "lunch-1", "guests-Ada"] {
     expect Choice.read(fragment) is none
   }
 }
 
-test "a choice reads back from its address" (choice: Choice) {
-  expect Choice.read(choice.fragment()) == choice
+test "a choice reads back from its address" (level: Level) {
+  for choice in [Choice.level(level), :own(guest_list.read("Jo-Ann: five-a-side\nGran:"))] {
+    expect Choice.read(choice.fragment()) == choice
+  }
 }

@@ -1,5 +1,5 @@
 // The ways to take hold of a blanket, and what pulling on each one does.
-import ./blanket { Blanket, min_side }
+import ./blanket { Blanket, Shape, min_side }
 import ./clubs { Club }
 import ./picnic { Layout }
 import ./polygon { Polygon, distance_outside }
@@ -81,14 +81,15 @@ pub fn pull(blanket: Blanket, grip: Grip, from: Vector, to: Vector) -> Blanket {
   pulled.kept_on_lawn()
 }
 
-// What one press of a key does. A blanket grows about its center.
-pub type Nudge = slide(Vector) | grow(Vector) | turn(F64)
+// What one press of a key or a button does. A blanket grows about its center.
+pub type Nudge = slide(Vector) | grow(Vector) | turn(F64) | reshape(Shape)
 
 pub fn nudged(blanket: Blanket, nudge: Nudge) -> Blanket {
   moved = match nudge {
     :slide(by) => Blanket { ..blanket, center: blanket.center + by }
     :grow(by) => Blanket { ..blanket, width: blanket.width + by.x, height: blanket.height + by.y }
     :turn(by) => Blanket { ..blanket, degrees: (blanket.degrees + by).floor_mod(360.0) }
+    :reshape(shape) => Blanket { ..blanket, shape }
   }
 
   moved.kept_on_lawn()

@@ -10,13 +10,14 @@ const max_name_length = 24
 pub data Problem { line: Int?, message: Text }
 
 pub type GuestList {
+  pub readonly typed: Text,
   pub readonly club_names: List<Text> = [],
   pub readonly guests: List<Guest> = [],
 }
   claim @club_names.size <= max_clubs and @guests.size <= max_guests
 
 pub fn read(text: Str) -> GuestList {
-  var list = GuestList {}
+  var list = GuestList { typed: text }
   for index, line in text.lines() {
     if unicode.trim(line).is_empty() { continue }
     list.add_line(line) catch Refusal(refusal) {

@@ -37,22 +37,20 @@ pub fn Picnic.describe(self, clubs: Clubs) -> Text {
   }
 }
 
-// Small blankets in one or two rows, with none touching another.
+// Small blankets, with none touching another.
 pub fn spread_out(shapes: [Shape]) -> Layout {
   require shapes.size <= max_clubs
 
-  in_front = shapes.size / 2
-  at_back = shapes.size - in_front
-  Layout(List.filled_by(shapes.size, i => {
-    (column, columns, y) = if i < at_back {
-      (i, at_back, 190.0)
-    } else {
-      (i - at_back, in_front, 450.0)
-    }
+  centers = starting_centers(shapes.size)
+  Layout(List.filled_by(shapes.size, i => Blanket(shapes[i], centers[i], (240.0, 180.0))))
+}
 
-    x = 450.0 + (F64(column) - F64(columns - 1) / 2.0) * if columns == 3 { 290.0 } else { 380.0 }
-    Blanket(shapes[i], (x, y), (240.0, 180.0))
-  }))
+table starting_centers(count: Int) -> List<(F64, F64)> {
+  1    => [(450.0, 320.0)]
+  2    => [(260.0, 320.0), (640.0, 320.0)]
+  3    => [(260.0, 190.0), (640.0, 190.0), (450.0, 450.0)]
+  4    => [(260.0, 190.0), (640.0, 190.0), (260.0, 450.0), (640.0, 450.0)]
+  else => [(160.0, 190.0), (450.0, 190.0), (740.0, 190.0), (290.0, 450.0), (610.0, 450.0)]
 }
 
 const first_names = [

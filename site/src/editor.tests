@@ -1,0 +1,95 @@
+import test_tabs { BrowserTab, css, open_tab }
+import ./helpers { corners, outcome, press, spans, stars, title, verdicts }
+
+with test_tabs
+
+// These names have characters that mean something in an address.
+const friends = "Jo-Ann, Zoë: R&B #1, 100% vegan\nLi: r&b #1\nMo: 100% Vegan\nGran:"
+
+fn type_in(tab: BrowserTab, list: Str) {
+  tab.click("Your own clubs")
+  tab.type("Guest list", list)
+  tab.click("Lay out the blankets")
+}
+
+test "a typed list becomes a picnic that can be won, and earns no level's stars" {
+  tab = open_tab("/")
+  type_in(tab, friends)
+  expect title(tab) == ["Your own picnic"] and tab.texts(css(".tag")) == ["R&B #1", "100% vegan"]
+  expect verdicts(tab) == [
+    "R&B #1 + 100% vegan: No patch",
+    "R&B #1 only: Roomy",
+    "100% vegan only: Roomy",
+    "No club: Roomy",
+  ]
+  expect tab.texts(css(".ledger small")) == ["Waiting: Jo-Ann, Zoë", "Li", "Mo", "Gran"]
+
+  tab.press("1")
+  press(tab, "right", times: 27)
+  expect stars(tab) == "3 of 3 stars"
+  tab.click("More picnics")
+  expect tab.count(css(".level")) == 8 and tab.count(css(".level .lit")) == 0
+}
+
+test "the list is summed up as it's typed, and a mistake holds it back" {
+  tab = open_tab("/")
+  tab.click("Your own clubs")
+  expect tab.texts(css(".reading > *"))
+    == ["9 guests", "Book club (4)", "Five-a-side (5)", "Pub quiz (3)"]
+  tab.type("Guest list", "Ada: chess\nJun choir")
+  expect tab.texts(css(".reading")) == ["Line 2: Put a colon between the name and the clubs."]
+  expect tab.is_disabled("Lay out the blankets")
+}
+
+test "a half-typed list outlasts closing the dialog, and a reload" {
+  tab = open_tab("/")
+  tab.click("Your own clubs")
+  tab.type("Guest list", "Ada: chess\nJu")
+  tab.press("escape")
+  tab.reload()
+  tab.click("Your own clubs")
+  expect tab.value("Guest list") == "Ada: chess\nJu"
+}
+
+test "the link opens the same picnic for a friend, and leaves their own list alone" {
+  tab = open_tab("/")
+  type_in(tab, friends)
+  tab.click("Copy link")
+  (_, fragment) = (tab.copied() else panic("nothing was copied")).cut('#')
+
+  friend = open_tab("/#{fragment else ""}", browser: "friend")
+  expect verdicts(friend) == verdicts(tab) and verdicts(friend).size == 4
+  friend.click("Your own clubs")
+  expect friend.value("Guest list").starts_with("Me: Book club")
+  friend.click("Use the list that's on the lawn")
+  expect friend.value("Guest list") == friends
+}
+
+test "adding a guest keeps the blankets, but adding a club starts them again" {
+  tab = open_tab("/")
+  type_in(tab, friends)
+  for key in ["1", "down"] { tab.press(key) }
+  type_in(tab, "{friends}\nAl: 100% vegan")
+  expect spans(tab, 0, (140, 238, 380, 418)) and tab.texts(css(".count")) == ["4 of 6 seated"]
+  type_in(tab, "{friends}\nAl: Judo")
+  expect spans(tab, 0, (140, 100, 380, 280))
+}
+
+test "a blanket's shape can be changed, and changed back by Undo" {
+  tab = open_tab("/")
+  type_in(tab, friends)
+  expect tab.is_disabled("Oval")
+  tab.press("1")
+  tab.click("Oval")
+  expect tab.attribute("Oval", "aria-pressed") == "true"
+    and corners(tab, ".club-0 > .hem").size == 60
+  tab.click("Undo")
+  expect tab.attribute("Rectangle", "aria-pressed") == "true"
+}
+
+test "a picnic that needs no moves can be started at once" {
+  tab = open_tab("/")
+  type_in(tab, "Ada: chess")
+  tab.click("Start the picnic")
+  expect outcome(tab) == ["A perfect picnic!"]
+}

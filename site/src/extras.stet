@@ -1,0 +1,58 @@
+// What can be done with a picnic that isn't one of the levels.
+import browser
+import icons { Icon }
+import widgets/toasts
+import ./game
+import ./rules/blanket { Shape }
+
+action copy_link() {
+  skip if running
+
+  if await Clipboard.write(window.location.href) {
+    toasts.show("Copied. The link opens this picnic, with its guests' names.", kind: :success)
+  } else {
+    toasts.show("This browser wouldn't copy it. Use the address bar instead.", kind: :error)
+  }
+}
+
+pub view ShareButton() {
+  <button class="small" on.click={copy_link()}><Icon name={icons.link}/>"Copy link"</button>
+}
+
+pub view ShapePicker() {
+  live shape = game.selected.map(club => game.layout[club].shape)
+
+  <div class="segmented" role="group" aria-label="Shape of the blanket">
+    for option in Shape.all {
+      <button
+        class="icon"
+        aria-label={option.label}
+        data-tip={option.label}
+        aria-pressed={@shape == option}
+        disabled={@shape is none}
+        on.click={game.nudge(:reshape(option))}
+      >
+        <svg
+          viewBox="0 0 20 20"
+          width="18"
+          height="18"
+          fill="none"
+          stroke="currentColor"
+          stroke-width="1.8"
+          stroke-linejoin="round"
+          aria-hidden="true"
+        >
+          <path d={sketch(option)}/>
+        </svg>
+      </button>
+    }
+  </div>
+}
+
+table sketch(shape: Shape) -> Str {
+  :rectangle => "M2 4h16v12H2z"
+  :oval      => "M1 10a9 6.5 0 0 0 18 0a9 6.5 0 0 0-18 0"
+  :triangle  => "M10 3l8 14H2z"
+  :hexagon   => "M6 3h8l4.5 7L14 17H6l-4.5-7z"
+  :half_moon => "M1.5 15a8.5 10 0 0 1 17 0z"
+}
