@@ -53,9 +53,9 @@ view Page() {
       </div>
     </section>
     <section class="notes" aria-label="Notes">
-      if game.choice is :own(_) {
+      if game.choice is not :level(_) {
         <div class="row">
-          <ShapePicker/>
+          if game.choice is :own(_) { <ShapePicker/> }
           <ShareButton/>
         </div>
       }

@@ -1,4 +1,5 @@
 // The dialog in which to choose a picnic.
+import icons { Icon }
 import widgets/dialog
 import ./address
 import ./game
@@ -9,6 +10,7 @@ import ./rules/lawn
 import ./rules/levels
 import ./rules/picnic { Layout }
 import ./rules/polygon { Polygon }
+import ./rules/surprise { Seed, seed_count }
 import ./stars { Stars }
 
 pub view Picker(on.close) {
@@ -24,7 +26,12 @@ pub view Picker(on.close) {
         <LevelCard level={Level(number)} on.click={pick(:level(Level(number)))}/>
       }
     </div>
-    <footer><button on.click={on.close()}>"Close"</button></footer>
+    <footer>
+      <button on.click={pick(:surprise(Seed(Random.below(seed_count))))}>
+        <Icon name={icons.dices}/>"Surprise me"
+      </button>
+      <button on.click={on.close()}>"Close"</button>
+    </footer>
   </dialog.Dialog>
 }
 

@@ -71,3 +71,13 @@ test "a link that leads nowhere says so" {
   tab.visit("/#level-4")
   expect title(tab) == ["4. Nobody has time for three"] and tab.count(role(:alert)) == 0
 }
+
+test "a surprise picnic is the same one after a reload" {
+  tab = open_tab("/")
+  tab.click("Picnics")
+  tab.click("Surprise me")
+  before = tab.texts(css("header > h2, .ledger li"))
+  expect before[0].starts_with("Surprise picnic no. ") and before.size > 4
+  tab.reload()
+  expect tab.texts(css("header > h2, .ledger li")) == before
+}

@@ -3,22 +3,25 @@
 import ./guest_list { GuestList }
 import ./levels
 import ./picnic { Picnic }
+import ./surprise { Seed }
 
 pub type Level = Int where 1 <= it <= levels.count
 
-pub type Choice = level(Level) | own(GuestList)
+pub type Choice = level(Level) | surprise(Seed) | own(GuestList)
 
 pub fn Choice.picnic(self) -> Picnic {
   match self {
     :level(number) => levels.all[number - 1]
+    :surprise(seed) => surprise.picnic_for(seed)
     :own(list) => list.picnic()
   }
 }
 
-// The level after this one, if there is one.
+// The picnic after this one, if there is one.
 pub fn Choice.next(self) -> Choice? {
   match self {
     :level(number) => :level(try Level.of(number + 1))
+    :surprise(seed) => :surprise((seed + 1) % surprise.seed_count)
     :own(_) => none
   }
 }
@@ -27,6 +30,7 @@ pub fn Choice.next(self) -> Choice? {
 pub fn Choice.fragment(self) -> Text {
   match self {
     :level(number) => "level-{number}"
+    :surprise(seed) => "surprise-{seed}"
     :own(list) => "guests-{list.typed}"
   }
 }
@@ -35,6 +39,7 @@ pub fn Choice.read(fragment: Str) -> Choice? {
   (kind, some(rest)) = fragment.cut('-') else return none
   match kind {
     "level" => :level(try Level.of(try rest.to_int()))
+    "surprise" => :surprise(try Seed.of(try rest.to_int()))
     "guests" => :own(guest_list.read(rest) catch _ { return none })
     else => none
   }
@@ -48,8 +53,12 @@ test "an address that names no picnic is refused" {
   }
 }
 
-test "a choice reads back from its address" (level: Level) {
-  for choice in [Choice.level(level), :own(guest_list.read("Jo-Ann: five-a-side\nGran:"))] {
+test "a choice reads back from its address" (level: Level, seed: Seed) {
+  for choice in [
+    Choice.level(level),
+    :surprise(seed),
+    :own(guest_list.read("Jo-Ann: five-a-side\nGran:")),
+  ] {
     expect Choice.read(choice.fragment()) == choice
   }
 }

@@ -1,0 +1,87 @@
+// Makes up a picnic by working backward. It throws some blankets on the lawn, and then invites
+// guests to suit the regions, so there's always a perfect answer.
+import random { Rng }
+import ./blanket { Blanket, Shape }
+import ./picnic { Layout, Party, Picnic, invite, max_guests, spread_out }
+import ./regions
+import ./usher
+
+pub const seed_count = 1_000_000
+pub type Seed = Int where 0 <= it < seed_count
+
+const club_counts = [3, 4, 4, 5]
+const throws = 60
+const largest_party = 4
+
+const club_names: List<Text> = [
+  "Archers", "Bell ringers", "Bowlers", "Brass band", "Chess", "Choir", "Divers", "Fencers",
+  "Foragers", "Gamers", "Kite fliers", "Magicians", "Painters", "Skaters", "Swimmers", "Tango",
+  "Weavers", "Yodelers",
+]
+
+pub fn picnic_for(seed: Seed) -> Picnic {
+  var rng = random.new(seed)
+  answer = tangle(club_counts[rng.below(club_counts.size)], edit rng)
+  spaces = spaces_in(answer)
+  most = min(largest_party, max_guests / spaces.size)
+
+  // A seat is left spare in each region, so that the player needn't be exact.
+  parties = spaces.map(space => Party { ..space, size: 1 + rng.below(min(space.size - 1, most)) })
+  Picnic {
+    title: "Surprise picnic no. {seed}",
+    story: "Nobody planned this one, but it does have a perfect layout.",
+    club_names: rng.sample(club_names, answer.size),
+    guests: invite(parties.sorted_by(party => party.clubs.list().size)),
+    seconds: 30 * (parties.size + 1),
+    start: spread_out(answer.map(blanket => blanket.shape)),
+    answer: Layout(answer),
+  }
+}
+
+// If the next blanket won't go anywhere, the last one is taken up again.
+fn tangle(count: Int, edit rng: Rng) -> List<Blanket> {
+  var laid = List<Blanket>()
+  while laid.size < count {
+    if good_throw(laid, edit rng) is some(blanket) { laid.push(blanket) } else { _ = laid.pop() }
+  }
+
+  laid
+}
+
+// A blanket that makes a few new regions, and leaves at least two seats in every region.
+fn good_throw(laid: [Blanket], edit rng: Rng) -> Blanket? {
+  shape = Shape.all[rng.below(Shape.all.size)]
+  wanted = spaces_in(laid).size + min(laid.size + 1, 2 + rng.below(2))
+  for _ in 0..throws {
+    blanket = thrown(shape, edit rng)
+    spaces = spaces_in(laid + [blanket])
+    if spaces.size >= wanted and spaces.all(space => space.size >= 2) { return blanket }
+  }
+
+  none
+}
+
+fn thrown(shape: Shape, edit rng: Rng) -> Blanket {
+  at = (F64(200 + rng.below(500)), F64(160 + rng.below(320)))
+  size = (F64(280 + rng.below(380)), F64(150 + rng.below(200)))
+  Blanket(shape, at, size, degrees: F64(15 * rng.below(24))).kept_on_lawn()
+}
+
+// For each region but the grass, the party that would fill it, up to one more than is ever invited.
+fn spaces_in(blankets: [Blanket]) -> List<Party> {
+  outlines = blankets.map(blanket => blanket.outline())
+  regions.find(outlines).filter(region => not region.clubs.is_empty()).map(region => Party {
+    size: usher.find_seats(outlines, region, largest_party + 1).size,
+    clubs: region.clubs,
+  })
+}
+
+test "a surprise needs solving, and can be solved perfectly" (seed: Seed) {
+  surprise = picnic_for(seed)
+  expect surprise.club_names.size >= 3 and surprise.guests.size <= max_guests
+  expect not surprise.survey(surprise.start).is_everyone_seated()
+  expect surprise.answer is some(answer) and surprise.survey(answer).is_perfect()
+}
+
+// An earlier version ran out of throws for this seed, and settled for two clubs.
+expect picnic_for(922_445).club_names.size >= 3
