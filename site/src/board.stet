@@ -65,6 +65,7 @@ pub view Board() {
     <weather.Sky gloom={game.round.gloom()} is_raining={game.round.is_raining()}/>
     if game.round.phase is :done(_) { <weather.Bunting colors={game.layout.size}/> }
     <marks.Pins survey={game.survey}/>
+    if game.ghost is some(answer) { <cloth.Ghosts layout={answer}/> }
     <Tags/>
     if game.selected is some(club) and game.layout.get(club) is some(blanket) {
       <handles.Handles blanket={blanket} club={club}/>

@@ -13,6 +13,8 @@ import ./rules/vector { Vector }
 import ./sheets
 
 const tick = 250ms
+const peek_length = 6s
+pub const peek_cost_seconds = 15
 
 // A drag doesn't change `laid` until it's dropped, so calling one off is just forgetting it.
 data Drag { pointer: Int, club: Club, grip: Grip, from: Vector, to: Vector }
@@ -36,6 +38,14 @@ pub live is_dragging = @drag is not none
 pub live is_untouched = @round.phase == :ready and @laid == @picnic.start
 pub live can_undo = @round.is_open() and @history.can_undo()
 pub live can_redo = @round.is_open() and @history.can_redo()
+
+// A peek is never allowed to bring the rain itself.
+pub live can_peek = @picnic.answer is not none
+  and @round.is_open()
+  and not peek.running
+  and (@round.is_raining() or @round.left_ms > peek_cost_seconds * 1000)
+
+pub live ghost = if peek.running and @round.is_open() { @picnic.answer } else { none }
 
 fn replacing(blankets: Layout, club: Club, blanket: Blanket) -> Layout {
   Layout(List.filled_by(blankets.size, i => if i == club { blanket } else { blankets[i] }))
@@ -136,6 +146,14 @@ fn pass(time: Duration) {
   wrap_up_if_over()
 }
 
+pub action peek() {
+  skip if running
+
+  @round.begin()
+  pass(1s * peek_cost_seconds)
+  await sleep(peek_length)
+}
+
 pub fn finish() {
   lay(@layout)
   @round.finish(@survey)
@@ -148,6 +166,7 @@ pub fn start_over() {
   (@drag, @selected) = (none, none)
   @laid = @picnic.start
   @history.clear()
+  peek.stop()
   @round = Round(@picnic.seconds)
 }
 

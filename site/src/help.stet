@@ -1,6 +1,7 @@
 // How to play.
 import widgets/dialog
 import widgets/shortcuts
+import ./game
 import ./keys
 
 pub view Help(on.close) {
@@ -24,6 +25,9 @@ pub view Help(on.close) {
     <p>
       "Seating everyone earns a star. There's another for leaving no patch that's nobody's, and a "
       "third for beating the rain. The clock starts at your first move, and stops while you read this."
+    </p>
+    <p>
+      "If you're stuck, Peek shows one answer for a moment, and brings the rain {game.peek_cost_seconds} seconds closer."
     </p>
     <details>
       <summary>"Playing with the keyboard"</summary>

@@ -16,5 +16,6 @@
   .toolbar { gap: 0.5rem; padding-left: 0.25rem }
   .count b { font-size: 1em }
   .forecast { flex: none }
+  .peek { padding-inline: 0.6rem }
   .track { display: none }
 }

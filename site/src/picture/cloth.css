@@ -7,3 +7,7 @@
 .hem, .stitches { fill: none; stroke-linejoin: round }
 .hem { stroke: var(--club); stroke-width: 5 }
 .stitches { stroke: #fffaf0; stroke-width: 1.3; stroke-dasharray: 5 6 }
+
+.ghosts { fill: none; stroke-linejoin: round; pointer-events: none }
+.halo { stroke: #fff; stroke-width: 9; opacity: 0.85 }
+.ghost-hem { stroke: var(--club); stroke-width: 4; stroke-dasharray: 12 7 }

@@ -36,6 +36,17 @@ pub view Blankets(layout: List<Blanket>, outlines: List<Outline>) {
   </g>
 }
 
+// The outlines of an answer, to lay the blankets by.
+pub view Ghosts(layout: List<Blanket>) {
+  <g class="ghosts" aria-hidden="true">
+    for club, blanket in layout key club {
+      edge = path_of([Polygon.of(blanket.outline())])
+      <path class="halo" d={edge}/>
+      <path class="ghost-hem club-{club}" d={edge}/>
+    }
+  </g>
+}
+
 // Each club has a weave as well as a color, for those who can't tell the colors apart.
 view Weave(club: Int) {
   <rect class="wash" width="36" height="36"/>
