@@ -10,9 +10,10 @@
 
 body { background: light-dark(#fbf5e6, #1d1b17) }
 
-/* Each club's color, and a darker one that white words can be read on. */
+/* Each club has a color, a darker one for fine lines, and a pair for its name tag. */
+[class*="club-"] { --club-tag: var(--club-dark); --club-ink: #fff }
 .club-0 { --club: #e03e36; --club-dark: #b92a24 }
 .club-1 { --club: #2478dc; --club-dark: #1a5fb4 }
-.club-2 { --club: #f2ae00; --club-dark: #8f6200 }
+.club-2 { --club: #f2ae00; --club-dark: #8f6200; --club-tag: #f7bc1f; --club-ink: #3d2a00 }
 .club-3 { --club: #a04ad0; --club-dark: #7f32ac }
 .club-4 { --club: #009c8c; --club-dark: #00756a }

@@ -27,5 +27,7 @@ nav { display: flex; flex-wrap: wrap; gap: 0.375rem; margin-block: 0.125rem 0.5r
   main { grid-template: "header" auto "play" auto "notes" 1fr / minmax(0, 1fr); padding: 0.75rem 0.5rem }
   header { padding-inline: 0.25rem }
   h1 { font-size: 1.3rem }
-  .play { position: static }
+
+  /* On a phone that's held sideways, this leaves room beside the lawn to scroll by. */
+  .play { position: static; justify-self: center; width: min(100%, max(var(--picture-width), 24rem)) }
 }

@@ -19,6 +19,21 @@ var pointed_at: Size? = none
 // A press on a name tag is noted here, and then bubbles up to the picture, which knows where it is.
 var pressed_tag: Club? = none
 
+// The picture shrinks on a phone, but fingers and eyes don't, so its labels and handles grow.
+var zoom = zoom_for(Window.size())
+
+fn zoom_for(window: (Int, Int)) -> F64 {
+  if window.0 < 576 or window.1 < 520 { 1.7 } else { 1.0 }
+}
+
+task follow_the_window {
+  loop {
+    await Window.wait_for(["resize"])
+    @zoom = zoom_for(Window.size())
+  }
+}
+
+live in_hand = game.selected.map(club => game.layout[club])
 live waiting = game.survey.seating.waiting_count()
 live places = game.survey.seating.places()
 
@@ -51,6 +66,7 @@ pub view Board() {
     viewBox="0 0 {lawn.width} {scenery.height}"
     role="group"
     aria-label="The lawn"
+    style.--control-scale={@zoom}
     class.dragging={game.is_dragging}
     class.over={not game.round.is_open()}
     on.pointerdown={press(event)}
@@ -61,13 +77,14 @@ pub view Board() {
     <scenery.Scenery/>
     <cloth.Blankets layout={game.layout} outlines={game.survey.seating.blankets}/>
     <marks.Hatching survey={game.survey} spotlight={ledger.spotlight}/>
-    <Guests/>
     <weather.Sky gloom={game.round.gloom()} is_raining={game.round.is_raining()}/>
     if game.round.phase is :done(_) { <weather.Bunting colors={game.layout.size}/> }
-    <marks.Pins survey={game.survey}/>
     if game.ghost is some(answer) { <cloth.Ghosts layout={answer}/> }
+    if @in_hand is some(blanket) { <handles.Frame blanket={blanket}/> }
+    <Guests/>
     <Tags/>
-    if game.selected is some(club) and game.layout.get(club) is some(blanket) {
+    <marks.Pins survey={game.survey}/>
+    if game.selected is some(club) and @in_hand is some(blanket) {
       <handles.Handles blanket={blanket} club={club}/>
     }
     if game.round.phase == :ready and game.selected is none {
@@ -79,7 +96,7 @@ pub view Board() {
 
 view Guests() {
   if @waiting > 0 {
-    <text class="queue" x={lawn.width / 2} y={lawn.height + 23}>
+    <text class="queue" x={lawn.width / 2} y={F64(lawn.height + 15) + 8.0 * @zoom}>
       "{@waiting} waiting for a seat"
     </text>
   }
@@ -97,7 +114,7 @@ view Guests() {
 }
 
 view Tags() {
-  live positions = tags.positions(game.picnic.club_names, game.layout, game.survey.seating)
+  live positions = tags.positions(game.picnic.club_names, game.layout, game.survey.seating, @zoom)
 
   for club, name in game.picnic.club_names key club {
     at = @positions.get(club) else continue
@@ -122,5 +139,6 @@ view Introduction() {
   <people.Bubble
     text="{guest.name}: {game.picnic.describe(guest.clubs)}"
     at={people.position_of(place, @waiting)}
+    zoom={@zoom}
   />
 }

@@ -32,16 +32,7 @@ pub view ShapePicker() {
         disabled={@shape is none}
         on.click={game.nudge(:reshape(option))}
       >
-        <svg
-          viewBox="0 0 20 20"
-          width="18"
-          height="18"
-          fill="none"
-          stroke="currentColor"
-          stroke-width="1.8"
-          stroke-linejoin="round"
-          aria-hidden="true"
-        >
+        <svg viewBox="0 0 20 20" aria-hidden="true">
           <path d={sketch(option)}/>
         </svg>
       </button>

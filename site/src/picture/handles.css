@@ -1,4 +1,4 @@
-.bounds { fill: none; stroke: #fff; stroke-width: 1.5; stroke-dasharray: 2 5; stroke-linecap: round }
+.bounds { pointer-events: none; fill: none; stroke: #fff; stroke-width: 1.5; stroke-dasharray: 2 5; stroke-linecap: round }
 .stretcher, .knob { scale: var(--control-scale) }
 .stretcher, .knob circle { fill: #fff; stroke: var(--club-dark); stroke-width: 3 }
 .knob { cursor: alias }

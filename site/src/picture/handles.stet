@@ -3,20 +3,23 @@ import ../rules/blanket { Blanket }
 import ../rules/grip
 import ./paths { pair }
 
+pub view Frame(blanket: Blanket) {
+  <rect
+    class="bounds"
+    transform="translate({pair(blanket.center)}) rotate({blanket.degrees})"
+    x={-blanket.width / 2.0}
+    y={-blanket.height / 2.0}
+    width={blanket.width}
+    height={blanket.height}
+  />
+}
+
 pub view Handles(blanket: Blanket, club: Int) {
   <g class="club-{club}" aria-hidden="true">
-    <rect
-      class="bounds"
-      transform="translate({pair(blanket.center)}) rotate({blanket.degrees})"
-      x={-blanket.width / 2.0}
-      y={-blanket.height / 2.0}
-      width={blanket.width}
-      height={blanket.height}
-    />
     for i, handle in grip.handles(blanket) key i {
       <g transform="translate({pair(handle.at)})">
         if handle.grip is :stretch(side) {
-          <circle class="stretcher cursor-{eighth(side.degrees() + blanket.degrees)}" r="8"/>
+          <circle class="stretcher cursor-{cursor_for(side.degrees() + blanket.degrees)}" r="8"/>
         } else {
           <g class="knob">
             <circle r="15"/>
@@ -29,4 +32,4 @@ pub view Handles(blanket: Blanket, club: Int) {
 }
 
 // Which of the four resizing cursors points most nearly this way.
-fn eighth(degrees: F64) -> Int { (degrees / 45.0).round().to_int_clamped().floor_mod(4) }
+fn cursor_for(degrees: F64) -> Int { (degrees / 45.0).round().to_int_clamped().floor_mod(4) }

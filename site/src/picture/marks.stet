@@ -3,6 +3,7 @@ import ../rules/clubs { Clubs }
 import ../rules/survey { Patch, Survey }
 import ../rules/vector { Vector }
 import ./paths { pair, path_of }
+import ./people { crowd_of }
 
 // The hatching goes under the guests.
 pub view Hatching(survey: Survey, spotlight: Clubs?) {
@@ -58,6 +59,5 @@ pub view Pins(survey: Survey) {
 }
 
 fn pin_spot(survey: Survey, patch: Patch) -> Vector? {
-  crowd = survey.seating.seats.filter_map(seat => seat.map(point => Vector.at(point)))
-  (try survey.region_of(patch.clubs)).open_spot(survey.seating.blankets, crowd)
+  (try survey.region_of(patch.clubs)).open_spot(survey.seating.blankets, crowd_of(survey.seating))
 }

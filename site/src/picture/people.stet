@@ -2,7 +2,7 @@
 import ../rules/clubs { Clubs }
 import ../rules/lawn { guest_radius }
 import ../rules/picnic { Guest, max_guests }
-import ../rules/seating { Place }
+import ../rules/seating { Place, Seating }
 import ../rules/vector { Vector }
 
 const row_length = max_guests / 2
@@ -21,6 +21,10 @@ pub fn position_of(place: Place, waiting: Int) -> Vector {
       }
     }
   }
+}
+
+pub fn crowd_of(seating: Seating) -> List<Vector> {
+  seating.seats.filter_map(seat => seat.map(point => Vector.at(point)))
 }
 
 pub view Person(
@@ -72,12 +76,15 @@ table hairstyle(style: Int) -> Str {
 }
 
 // Says who a guest is. It slides along so as to stay in the picture.
-pub view Bubble(text: Str, at: Vector) {
-  width = min(F64(text.char_count()) * 8.2 + 24.0, F64(lawn.width) - 8.0)
-  x = at.x.clamp(width / 2.0 + 4.0, F64(lawn.width) - width / 2.0 - 4.0)
-  y = if at.y < 64.0 { at.y + 40.0 } else { at.y - 40.0 }
+pub view Bubble(text: Str, at: Vector, zoom: F64) {
+  width = F64(text.char_count()) * 8.2 + 24.0
+  scale = min(zoom, (F64(lawn.width) - 20.0) / width)
+  half = width * scale / 2.0 + 4.0
+  x = at.x.clamp(half, F64(lawn.width) - half)
+  lift = F64(guest_radius) + 20.0 * scale
+  y = if at.y < 2.0 * lift { at.y + lift } else { at.y - lift }
 
-  <g class="bubble" transform="translate({x} {y})">
+  <g class="bubble" transform="translate({x} {y}) scale({scale})">
     <rect x={-width / 2.0} y="-14" width={width} height="28" rx="14"/>
     <text y="5" textLength={width - 24.0} lengthAdjust="spacingAndGlyphs">{text}</text>
   </g>

@@ -7,11 +7,12 @@ import ../rules/polygon { Polygon, distance_outside }
 import ../rules/seating { Seating }
 import ../rules/vector { Vector }
 import ./paths { pair }
+import ./people { crowd_of }
 
 const candidate_spacing = 20.0
 
 // Once a tag is this far from something, being further is no better.
-const ample_room = 28.0
+const ample_room = 24.0
 
 pub view Tag(name: Str, club: Int, at: Vector, is_selected: Bool, on.press, on.select) {
   <g
@@ -38,24 +39,24 @@ pub view Tag(name: Str, club: Int, at: Vector, is_selected: Bool, on.press, on.s
 fn half_width(name: Str) -> F64 { F64(name.char_count()) * 4.2 + 9.0 }
 
 // Each tag goes where it's on no other blanket, and covers no guest, handle or earlier tag, as far
-// as that can be done.
-pub fn positions(names: [Text], layout: [Blanket], seating: Seating) -> List<Vector> {
-  var crowd = seating.seats.filter_map(seat => seat.map(point => Vector.at(point)))
+// as that can be done. Tags are drawn at `zoom` times their usual size.
+pub fn positions(names: [Text], layout: [Blanket], seating: Seating, zoom: F64) -> List<Vector> {
+  var crowd = crowd_of(seating)
   var placed = List<Vector>()
   for club, blanket in layout {
-    half = half_width(names[club])
+    half = Vector { x: half_width(names[club]), y: 12.0 } * zoom
     handles = grip.handles(blanket).map(handle => handle.at)
     candidates = along_hem(Polygon.of(seating.blankets[club])).map(at => in_picture(at, half))
     best = candidates.max_by(at => {
       // Where there's a choice, the top left is the usual place.
-      2.0 * min(room_at(at, half, crowd), room_at(at, half, handles))
+      3.0 * room_at(at, half, crowd)
+        + room_at(at, half - Vector { x: 12.0, y: 12.0 }, handles)
         + room_from_others(at, club, seating.blankets)
-        - at.y / 50.0
-        - at.x / 200.0
+        - (at.y + at.x / 4.0) / 50.0
     }) else blanket.center
 
     placed.push(best)
-    crowd.extend([best - Vector { x: half }, best, best + Vector { x: half }])
+    crowd.extend([best - Vector { x: half.x - half.y }, best, best + Vector { x: half.x - half.y }])
   }
 
   placed
@@ -72,14 +73,19 @@ fn along_hem(edge: Polygon) -> List<Vector> {
   found
 }
 
-fn in_picture(at: Vector, half: F64) -> Vector {
-  Vector { ..at.kept_on_lawn(16.0), x: at.x.clamp(half + 4.0, F64(lawn.width) - half - 4.0) }
+fn in_picture(at: Vector, half: Vector) -> Vector {
+  Vector { ..at.kept_on_lawn(half.y + 4.0), x: at.kept_on_lawn(half.x + 4.0).x }
 }
 
-fn room_at(at: Vector, half: F64, obstacles: [Vector]) -> F64 {
+// How far the nearest obstacle is from a box that reaches `half` each way.
+fn room_at(at: Vector, half: Vector, obstacles: [Vector]) -> F64 {
   var least = ample_room
   for obstacle in obstacles {
-    gap = Vector { x: max((obstacle.x - at.x).abs() - half + 12.0, 0.0), y: obstacle.y - at.y }
+    gap = Vector {
+      x: max((obstacle.x - at.x).abs() - half.x, 0.0),
+      y: max((obstacle.y - at.y).abs() - half.y, 0.0),
+    }
+
     least = min(least, gap.length())
   }
 

@@ -1,7 +1,7 @@
 .sky, .bunting { pointer-events: none }
 .clouds { fill: #1e2f52; opacity: 0.13; transition: translate 0.25s linear }
 .rain { animation: arrive 1s }
-.rain rect { fill: #27395e; opacity: 0.16 }
+.rain rect { fill: #27395e; opacity: 0.1 }
 .rain path { stroke: #eef6ff; stroke-width: 1.8; stroke-linecap: round; opacity: 0.75; animation: fall 1.1s linear infinite }
 
 .bunting { animation: unfurl 0.7s cubic-bezier(0.2, 1.4, 0.5, 1) }
