@@ -72,3 +72,10 @@ pub fn win_first_level(tab: BrowserTab) {
   seat_chess_singers(tab)
   seat_swimming_singers(tab)
 }
+
+// Where a guest is drawn.
+pub fn spot_of(tab: BrowserTab, name: Str) -> (F64, F64) {
+  style = tab.attribute(css("[data-name='{name}']"), "style") else panic("{name} has no style")
+  words = style.replace("px", " ").replace(":", " ").words().list()
+  (number(words[1]), number(words[2]))
+}

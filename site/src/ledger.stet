@@ -2,7 +2,7 @@
 import icons { Icon }
 import ./game
 import ./rules/clubs { Club, Clubs }
-import ./rules/survey { Patch }
+import ./rules/survey { Patch, Verdict }
 
 // The set of clubs that the pointer is resting on. The picture lights up its region and its guests.
 var pointed_at: Clubs? = none
@@ -11,8 +11,11 @@ pub live spotlight =
   game.survey.patches.first_where(patch => @pointed_at == patch.clubs).map(it => it.clubs)
 
 pub view Ledger() {
+  // What still needs doing comes first, since a long list runs off the screen.
+  live patches = game.survey.patches.sorted_by(patch => patch.verdict == :roomy)
+
   <ul class="ledger" aria-label="Who sits where">
-    for patch in game.survey.patches key patch.clubs {
+    for patch in @patches key patch.clubs {
       <li
         class="is-{patch.verdict.name}"
         on.pointerenter={@pointed_at = patch.clubs}
@@ -25,7 +28,7 @@ pub view Ledger() {
         </span>
         <span class="verdict">
           if patch.verdict == :roomy { <Icon name={icons.check}/> }
-          {verdict_of(patch)}
+          {label_for(patch.verdict)}
         </span>
       </li>
     }
@@ -41,13 +44,11 @@ view Dots(clubs: Clubs) {
   </span>
 }
 
-fn verdict_of(patch: Patch) -> Text {
-  match patch.verdict {
-    :roomy => "Roomy"
-    :crowded => "Crowded"
-    :missing => "No patch"
-    :nobodys => "Nobody's"
-  }
+table label_for(verdict: Verdict) -> Str {
+  :roomy   => "Roomy"
+  :crowded => "Crowded"
+  :missing => "No patch"
+  :nobodys => "Nobody's"
 }
 
 fn roll_call(patch: Patch) -> Text {

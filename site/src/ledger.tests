@@ -3,21 +3,21 @@ import ./helpers { corners, drag, point, verdicts }
 
 with test_tabs
 
-test "each set of clubs is listed with its members" {
+test "each set of clubs is listed with its members, and those who wait come first" {
   tab = open_tab("/")
   expect verdicts(tab) == [
+    "Chess + Choir: No patch",
+    "Choir + Swimmers: No patch",
     "Chess only: Roomy",
     "Choir only: Roomy",
     "Swimmers only: Roomy",
-    "Chess + Choir: No patch",
-    "Choir + Swimmers: No patch",
   ]
   expect tab.texts(css(".ledger small")) == [
+    "Waiting: Ines, Jun",
+    "Waiting: Kofi, Lena, Mateo",
     "Ada, Bashir, Cleo",
     "Dev, Elif, Femi",
     "Greta, Hugo",
-    "Waiting: Ines, Jun",
-    "Waiting: Kofi, Lena, Mateo",
   ]
   expect tab.count(css(".pin")) == 0
 }
@@ -25,7 +25,7 @@ test "each set of clubs is listed with its members" {
 test "an overlap that's too small is marked, with how many are left out" {
   tab = open_tab("/")
   drag(tab, (200.0, 130.0), (360.0, 130.0))
-  expect verdicts(tab)[3] == "Chess + Choir: Crowded" and tab.texts(css(".pin")) == ["+2"]
+  expect verdicts(tab)[0] == "Chess + Choir: Crowded" and tab.texts(css(".pin")) == ["+2"]
 
   // The rectangle now ends at 540, and the oval begins at 520.
   expect corners(tab, "path.crowded").all(((x, _)) => 519.0 < x < 541.0)
@@ -35,13 +35,13 @@ test "an overlap that's too small is marked, with how many are left out" {
   expect tab.texts(css(".is-crowded small")) == ["Ines. Waiting: Jun"]
 
   drag(tab, (382.0, 130.0), (450.0, 130.0))
-  expect verdicts(tab)[3] == "Chess + Choir: Roomy" and tab.count(css(".pin, .crowded")) == 0
+  expect verdicts(tab)[4] == "Chess + Choir: Roomy" and tab.count(css(".pin, .crowded")) == 0
 }
 
 test "an overlap that belongs to nobody is marked" {
   tab = open_tab("/")
   drag(tab, (200.0, 130.0), (200.0, 390.0))
-  expect verdicts(tab).last() == "Chess + Swimmers: Nobody's" and tab.texts(css(".pin")) == ["?"]
+  expect verdicts(tab)[2] == "Chess + Swimmers: Nobody's" and tab.texts(css(".pin")) == ["?"]
   expect corners(tab, "path.nobodys").all(((x, y)) => 328.0 < x < 381.0 and 360.0 < y < 540.0)
 }
 

@@ -7,7 +7,7 @@ import ./helpers {
 with test_tabs
 
 fn goals_met(tab: BrowserTab) -> List<Text> {
-  tab.texts(css(".goals .met")).map(goal => goal.replace(" (on course)", ""))
+  tab.texts(css(".goals .met")).map(goal => goal.replace(" (met)", ""))
 }
 
 test "the clock starts at the first move, and stops for Help and for a hidden tab" {
@@ -34,9 +34,10 @@ test "a perfect layout wins three stars, and then the blankets and the clock sta
   tab = open_tab("/")
   seat_chess_singers(tab)
   wait(20100ms)
-  expect goals_met(tab) == ["Waste no patch", "Beat the rain"] and outcome(tab) == []
+  expect goals_met(tab) == [] and outcome(tab) == []
   seat_swimming_singers(tab)
   expect outcome(tab) == ["A perfect picnic!"] and stars(tab) == "3 of 3 stars"
+  expect goals_met(tab).size == 3
   expect tab.has_text(css(".outcome"), "with 1:40 to spare") and waiting(tab) == 0
 
   for key in ["1", "left", "ctrl+z"] { tab.press(key) }

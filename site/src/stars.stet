@@ -12,17 +12,18 @@ view Star(is_lit: Bool) {
   <span class="star" class.lit={is_lit}><Icon name={icons.star}/></span>
 }
 
-// The stars that the lawn would earn as it lies now.
+// The stars that the picnic would earn if it started now, which is none until everyone is seated.
 pub view Goals() {
+  live is_seated = game.survey.is_everyone_seated()
   live is_dry = match game.round.phase {
     :done(score) => score.is_dry
     else => not game.round.is_raining()
   }
 
   <ul class="goals" aria-label="Goals">
-    <Goal is_met={game.survey.is_everyone_seated()} words="Seat everyone"/>
-    <Goal is_met={game.survey.spare_count() == 0} words="Waste no patch"/>
-    <Goal is_met={@is_dry} words="Beat the rain"/>
+    <Goal is_met={@is_seated} words="Seat everyone"/>
+    <Goal is_met={game.survey.is_perfect()} words="Waste no patch"/>
+    <Goal is_met={@is_seated and @is_dry} words="Beat the rain"/>
   </ul>
 }
 
@@ -30,6 +31,6 @@ view Goal(is_met: Bool, words: Str) {
   <li class.met={is_met}>
     <Star is_lit={is_met}/>
     {words}
-    if is_met { <span class="sr-only">" (on course)"</span> }
+    if is_met { <span class="sr-only">" (met)"</span> }
   </li>
 }

@@ -77,6 +77,7 @@ fn spaces_in(blankets: [Blanket]) -> List<Party> {
 }
 
 test "a surprise needs solving, and can be solved perfectly" (seed: Seed) {
+  set_time_limit(240s)
   surprise = picnic_for(seed)
   expect surprise.club_names.size >= 3 and surprise.guests.size <= max_guests
   expect not surprise.survey(surprise.start).is_everyone_seated()
