@@ -19,7 +19,7 @@ nav { display: flex; flex-wrap: wrap; gap: 0.375rem; margin-block: 0.125rem 0.5r
 
 .notes { grid-area: notes; display: grid; gap: 0.75rem; align-content: start }
 
-.play { grid-area: play; position: sticky; top: 1rem; align-self: start; display: grid; gap: 0.75rem }
+.play { container-type: inline-size; grid-area: play; position: sticky; top: 1rem; align-self: start; display: grid; gap: 0.75rem }
 .stage { position: relative }
 .frame { overflow: hidden; border-radius: 1rem; box-shadow: 0 6px 24px #2f3d1a38 }
 

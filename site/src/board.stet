@@ -87,7 +87,7 @@ pub view Board() {
     if game.selected is some(club) and @in_hand is some(blanket) {
       <handles.Handles blanket={blanket} club={club}/>
     }
-    if game.round.phase == :ready and game.selected is none {
+    if game.is_untouched and game.selected is none {
       <text class="prompt" x={lawn.width / 2} y="52">"Drag a blanket to begin"</text>
     }
     <Introduction/>

@@ -71,7 +71,9 @@ test "adding a guest keeps the blankets, but adding a club starts them again" {
   for key in ["1", "down"] { tab.press(key) }
   type_in(tab, "{friends}\nAl: 100% vegan")
   expect spans(tab, 0, (140, 238, 380, 418)) and tab.texts(css(".count")) == ["4 of 6 seated"]
+  expect tab.count(css(".prompt")) == 0
   type_in(tab, "{friends}\nAl: Judo")
+  expect tab.count(css(".prompt")) == 1
   expect spans(tab, 0, (140, 100, 380, 280))
 }
 

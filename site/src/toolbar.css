@@ -12,10 +12,10 @@
 .cloud { color: light-dark(#4a6088, #b5c6e4); transition: left 0.25s linear }
 .cloud :global(svg) { fill: light-dark(#dbe4f3, #4a6088) }
 
-@media (width < 36rem) {
-  .toolbar { gap: 0.5rem; padding-left: 0.25rem }
+@container (width < 36rem) {
+  .toolbar { gap: 0.25rem; padding-left: 0.25rem }
   .count b { font-size: 1em }
   .forecast { flex: none }
   .peek { padding-inline: 0.6rem }
-  .track { display: none }
+  .track, .peek span { display: none }
 }

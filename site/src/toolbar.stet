@@ -18,7 +18,7 @@ pub view Toolbar() {
           disabled={not game.can_peek}
           on.click={game.peek()}
         >
-          <Icon name={icons.eye}/><span class="wide-only">"Peek"</span>
+          <Icon name={icons.eye}/><span>"Peek"</span>
         </button>
       }
       <Tool label="Undo" disabled={not game.can_undo} on.click={game.undo()}>

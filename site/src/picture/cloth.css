@@ -1,8 +1,8 @@
 .shadow { fill: #2f5a1d; opacity: 0.28; transform: translate(3px, 6px) }
 .undyed { fill: #fffaf0 }
 .dye { mix-blend-mode: multiply; cursor: grab }
-.wash { fill: var(--club); opacity: 0.24 }
-.thread > * { fill: var(--club); opacity: 0.17 }
+.wash { fill: var(--club); opacity: 0.21 }
+.thread > * { fill: var(--club); opacity: 0.14 }
 .thread > .bold { opacity: 0.36 }
 .hem, .stitches { fill: none; stroke-linejoin: round }
 .hem { stroke: var(--club); stroke-width: 5 }
