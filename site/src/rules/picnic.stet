@@ -24,6 +24,7 @@ pub data Picnic {
 
 pub fn Picnic.survey(self, layout: Layout) -> Survey {
   claim result.seating.guests == @guests.map(guest => guest.clubs)
+  claim result.seating.blankets == layout.map(blanket => blanket.outline())
 
   Survey(layout.map(blanket => blanket.outline()), @guests.map(guest => guest.clubs))
 }

@@ -46,6 +46,8 @@ spec fn is_fair(before: Round, after: Round, survey: Survey) -> Bool {
 }
 
 pub fn Round.begin(edit self) {
+  claim self == old self or (old @phase == :ready and @phase == :racing)
+
   if @phase == :ready { @phase = :racing }
 }
 
@@ -85,6 +87,8 @@ pub fn Round.pass(edit self, ms: Size, survey: Survey) {
 }
 
 pub fn Round.carry_on(edit self) {
+  claim self == old self or (old @phase == :rained_off and @phase == :wet)
+
   if @phase == :rained_off { @phase = :wet }
 }
 
