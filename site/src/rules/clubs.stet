@@ -18,11 +18,7 @@ pub fn Clubs.of(clubs: [Club]) -> Clubs {
   claim every club: Club { result.has(club) == clubs.has(club) }
 
   var set = Clubs.empty()
-  for done, club in clubs {
-    invariant every other: Club { set.has(other) == clubs[..done].has(other) }
-
-    set = set.plus(club)
-  }
+  for club in clubs { set = set.plus(club) }
 
   set
 }

@@ -112,7 +112,6 @@ fn judge(clubs: Clubs, seating: Seating, found: [Region]) -> Patch {
     invariant 0 <= seated <= invited <= guest
     invariant invited == seating.guests[..guest].count(it => it == clubs)
     invariant seated == range_list(0, guest).count(it => is_seated_in(clubs, seating, it))
-    invariant (invited > 0) == any earlier in 0..guest { seating.guests[earlier] == clubs }
     invariant (seated == invited) == every earlier in 0..guest {
       if seating.guests[earlier] == clubs { seating.seats[earlier] is not none }
     }
