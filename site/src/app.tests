@@ -11,6 +11,25 @@ test "at first, those in one club sit down and those in two wait" {
   expect tab.texts(css(".queue")) == ["5 waiting for a seat"]
 }
 
+test "a guest is as large as their seat, and their ring has a share for each club" {
+  tab = open_tab("/")
+  expect tab.attribute(css("[data-name=Kofi] .body"), "r") == "20"
+  for (club, offset) in [(1, "0"), (2, "-1")] {
+    share = css("[data-name=Kofi] .club-{club}")
+    expect tab.attribute(share, "pathLength") == "2"
+      and tab.attribute(share, "stroke-dasharray") == "1 1"
+    expect tab.attribute(share, "stroke-dashoffset") == offset
+  }
+}
+
+test "each blanket is dyed with its own club's weave" {
+  tab = open_tab("/")
+  for club in 0..3 {
+    expect tab.attribute(css(".club-{club} > .dye"), "fill") == "url(#weave-{club})"
+    expect tab.attribute(css(".club-{club} > pattern"), "id") == "weave-{club}"
+  }
+}
+
 // Forty guests, in every mix of five clubs.
 fn largest_list() -> Text {
   names = ["Amateur dramatic society", "Birders", "Cooks", "Divers", "Editors"]

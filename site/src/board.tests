@@ -66,3 +66,12 @@ test "a blanket can be picked up by its name tag" {
   tab.pointer_up()
   expect spans(tab, 0, (0, 460, 240, 640))
 }
+
+test "only the main button picks up a blanket" {
+  tab = open_tab("/")
+  point(tab, (200.0, 130.0))
+  tab.right_click(css("#lawn"))
+  expect tab.count(css(".stretcher")) == 0
+  drag(tab, (200.0, 130.0), (200.0, 130.0))
+  expect tab.count(css(".stretcher")) == 8
+}

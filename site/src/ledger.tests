@@ -1,5 +1,5 @@
 import test_tabs { css, open_tab }
-import ./helpers { corners, drag, point, verdicts }
+import ./helpers { corners, drag, number, point, verdicts }
 
 with test_tabs
 
@@ -20,6 +20,8 @@ test "each set of clubs is listed with its members, and those who wait come firs
     "Greta, Hugo",
   ]
   expect tab.count(css(".pin")) == 0
+  dots = [0, 1, 2].map(club => tab.count(css(".ledger li:first-child .member.club-{club}")))
+  expect dots == [1, 1, 0]
 }
 
 test "an overlap that's too small is marked, with how many are left out" {
@@ -43,6 +45,15 @@ test "an overlap that belongs to nobody is marked" {
   drag(tab, (200.0, 130.0), (200.0, 390.0))
   expect verdicts(tab)[2] == "Chess + Swimmers: Nobody's" and tab.texts(css(".pin")) == ["?"]
   expect corners(tab, "path.nobodys").all(((x, y)) => 328.0 < x < 381.0 and 360.0 < y < 540.0)
+
+  transform = tab.attribute(css("g:has(> .pin)"), "transform") else panic("the pin has no place")
+  pin = transform
+    .replace("translate(", "")
+    .replace(")", "")
+    .words()
+    .list()
+    .map(word => number(word))
+  expect 340.0 < pin[0] < 380.0 and 400.0 < pin[1] < 480.0
 }
 
 test "pointing at a line lights up its region and its guests" {

@@ -59,6 +59,10 @@ test "with a patch that's nobody's, the picnic can still start, for two stars" {
 
   tab.click("Start the picnic")
   expect outcome(tab) == ["Seated before the rain"] and stars(tab) == "2 of 3 stars"
+
+  // The picnic has started, so the blankets stay put.
+  drag(tab, (400.0, 130.0), (200.0, 130.0))
+  expect spans(tab, 0, (370, 100, 610, 280))
 }
 
 test "the rain stops play, and carrying on in it costs a star" {

@@ -1,6 +1,7 @@
 import test_tabs { BrowserTab, css, open_tab, role, wait }
 import ./helpers {
-  forecast, outcome, seat_chess_singers, seat_swimming_singers, spans, title, win_first_level,
+  corners, forecast, outcome, seat_chess_singers, seat_swimming_singers, spans, title,
+  win_first_level,
 }
 
 with test_tabs
@@ -80,4 +81,15 @@ test "a surprise picnic is the same one after a reload" {
   expect before[0].starts_with("Surprise picnic no. ") and before.size > 4
   tab.reload()
   expect tab.texts(css("header > h2, .ledger li")) == before
+}
+
+test "a level's picture gives away its answer only once it's won" {
+  tab = open_tab("/")
+  chess = ".level:first-child .dyed.club-0"
+  tab.click("Picnics")
+  expect corners(tab, chess).all(((_, y)) => y < 281.0)
+  tab.click("Close")
+  win_first_level(tab)
+  tab.click("Picnics")
+  expect corners(tab, chess).any(((_, y)) => y > 440.0)
 }

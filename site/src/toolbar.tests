@@ -37,3 +37,9 @@ test "starting over puts back the blankets and the clock, and ends a peek" {
   expect spans(tab, 0, chess_at_first) and forecast(tab) == ["Rain in 2:00"]
   expect tab.count(css(".ghost-hem")) == 0
 }
+
+test "the cloud is a tenth of the way to the sun once a tenth of the time has gone" {
+  tab = open_tab("/#level-2")
+  tab.click("Peek")
+  expect tab.attribute(css(".cloud"), "style") == "left: 90%;"
+}
