@@ -7,6 +7,7 @@ pub type Club = Int where 0 <= it < max_clubs
 
 // One bit for each club, so that two sets are equal whatever order they were built in.
 pub type Clubs { bits: u8 = 0 }
+  claim @bits < 1 << max_clubs  // A spare bit could tell two sets apart that no club does.
 
 pub fn Clubs.empty() -> Clubs {
   claim every club: Club { not result.has(club) }
@@ -31,15 +32,29 @@ pub fn Clubs.plus(self, club: Club) -> Clubs {
   Clubs { bits: @bits | (u8(1) << club) }
 }
 
-pub fn Clubs.is_empty(self) -> Bool { @bits == 0 }
+pub fn Clubs.is_empty(self) -> Bool {
+  claim result == every club: Club { not @has(club) }
 
+  @bits == 0
+}
+
+// Each member once, in the clubs' order.
 pub fn Clubs.list(self) -> List<Club> {
+  claim every club: Club { result.has(club) == @has(club) }
+  claim every i in 1..result.size { result[i - 1] < result[i] }
+
   var found = List<Club>()
   for club in 0..max_clubs {
     if @has(club) { found.push(club) }
   }
 
   found
+}
+
+// Guests are matched with regions by `==`, so it has to mean that the members are the same.
+pub proof fn are_equal_by_members(a: Clubs, b: Clubs) {
+  claim (a == b) == every club: Club { a.has(club) == b.has(club) }
+  claim a.is_empty() == (a == Clubs.empty())
 }
 
 expect Clubs.of([2, 0, 2]) == Clubs.of([0, 2])
