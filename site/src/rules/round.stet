@@ -6,7 +6,11 @@ pub data Score { is_tidy: Bool, is_dry: Bool }
 
 pub type Stars = Int where 1 <= it <= 3
 
-pub fn Score.stars(self) -> Stars { 1 + [@is_tidy, @is_dry].count(is_earned => is_earned) }
+pub fn Score.stars(self) -> Stars {
+  claim result == if @is_tidy and @is_dry { 3 } else if @is_tidy or @is_dry { 2 } else { 1 }
+
+  1 + [@is_tidy, @is_dry].count(is_earned => is_earned)
+}
 
 pub type Phase =
   | ready  // The clock waits for the first move.
@@ -20,16 +24,50 @@ pub type Round {
   pub readonly allowed_ms: Int,
   pub readonly left_ms: Int,
 }
-  claim 0 <= @left_ms <= @allowed_ms
+  claim 0 <= @left_ms <= @allowed_ms and @allowed_ms > 0
+  // The sky, which is drawn from the clock, agrees with the phase.
+  claim match @phase {
+    :ready => @left_ms == @allowed_ms
+    :racing => @left_ms > 0
+    :rained_off | :wet => @left_ms == 0
+    :done(score) => score.is_dry or @left_ms == 0
+  }
+  // A round only goes forward, whatever methods it's given later.
+  claim every method { @phase == old @phase or may_follow(old @phase, @phase) }
+  claim every method { @allowed_ms == old @allowed_ms }
+  claim every method except [pass] { @left_ms == old @left_ms }
+  claim every method except [carry_on] {
+    if old @phase == :rained_off { self == old self }
+  }
+
+spec fn may_follow(before: Phase, after: Phase) -> Bool {
+  match before {
+    :ready => after is :racing | :done(Score { is_dry: true, .. })
+    :racing => after is :rained_off | :done(Score { is_dry: true, .. })
+    :rained_off => after is :wet
+    :wet => after is :done(Score { is_dry: false, .. })
+    :done(_) => false
+  }
+}
 
 pub fn Round.new(seconds: Int) -> Round {
   require 0 < seconds <= 3600
+  claim result.phase == :ready and result.left_ms == seconds * 1000
 
   Round { phase: :ready, allowed_ms: seconds * 1000, left_ms: seconds * 1000 }
 }
 
-pub fn Round.is_open(self) -> Bool { @phase is :ready | :racing | :wet }
-pub fn Round.is_raining(self) -> Bool { @left_ms == 0 }
+pub fn Round.is_open(self) -> Bool {
+  claim result == (@phase is not (:rained_off | :done(_)))
+
+  @phase is :ready | :racing | :wet
+}
+
+pub fn Round.is_raining(self) -> Bool {
+  claim if @phase is not :done(_) { result == (@phase is :rained_off | :wet) }
+
+  @left_ms == 0
+}
 
 // How far the rain has come, from 0 to 1.
 pub fn Round.gloom(self) -> F64 { 1.0 - F64(@left_ms) / F64(@allowed_ms) }
@@ -46,7 +84,7 @@ spec fn is_fair(before: Round, after: Round, survey: Survey) -> Bool {
 }
 
 pub fn Round.begin(edit self) {
-  claim self == old self or (old @phase == :ready and @phase == :racing)
+  claim if old @phase == :ready { @phase == :racing } else { self == old self }
 
   if @phase == :ready { @phase = :racing }
 }
@@ -55,6 +93,9 @@ pub fn Round.begin(edit self) {
 pub fn Round.note_move(edit self, survey: Survey) {
   claim is_fair(old self, self, survey)
   claim if old @is_open() { (@phase is :done(_)) == survey.is_perfect() }
+  claim if @phase is not :done(_) {
+    @phase == if old @phase == :ready { Phase.racing } else { old @phase }
+  }
 
   @begin()
   if survey.is_perfect() { @finish(survey) }
@@ -64,6 +105,7 @@ pub fn Round.note_move(edit self, survey: Survey) {
 pub fn Round.finish(edit self, survey: Survey) {
   claim is_fair(old self, self, survey)
   claim if old @is_open() { (@phase is :done(_)) == survey.is_everyone_seated() }
+  claim @phase is :done(_) or self == old self
 
   if @is_open() and survey.is_everyone_seated() {
     @phase = :done(Score { is_tidy: survey.is_perfect(), is_dry: @phase != :wet })
@@ -73,21 +115,23 @@ pub fn Round.finish(edit self, survey: Survey) {
 // Guests who are all seated when the rain comes have beaten it, however untidily.
 pub fn Round.pass(edit self, ms: Size, survey: Survey) {
   claim is_fair(old self, self, survey)
-  claim if old @phase == :racing {
-    (@phase == :racing) == (ms < old @left_ms)
-  } else {
-    self == old self
+  claim if old @phase != :racing { self == old self }
+  claim if old @phase == :racing { (@phase == :racing) == (ms < old @left_ms) }
+  claim if old @phase == :racing { @left_ms == max(old @left_ms - ms, 0) }
+  claim if old @phase == :racing and ms >= old @left_ms {
+    (@phase == :rained_off) == any seat in survey.seating.seats { seat is none }
   }
 
   if @phase != :racing { return }
-  @left_ms -= min(ms, @left_ms)
-  if @left_ms > 0 { return }
+  if ms >= @left_ms {
+    if survey.is_everyone_seated() { @finish(survey) } else { @phase = :rained_off }
+  }
 
-  if survey.is_everyone_seated() { @finish(survey) } else { @phase = :rained_off }
+  @left_ms -= min(ms, @left_ms)
 }
 
 pub fn Round.carry_on(edit self) {
-  claim self == old self or (old @phase == :rained_off and @phase == :wet)
+  claim if old @phase == :rained_off { @phase == :wet } else { self == old self }
 
   if @phase == :rained_off { @phase = :wet }
 }

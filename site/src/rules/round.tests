@@ -47,4 +47,13 @@ test "after the rain, nothing counts until the player carries on, and then a sta
   expect stars(round) == 1
 }
 
+test "the rain comes on the last millisecond, and not before" {
+  var round = Round(10)
+  round.begin()
+  round.pass(9999, unseated())
+  expect round.phase == :racing and clock(round.left_ms) == "0:01"
+  round.pass(1, unseated())
+  expect round.phase == :rained_off and clock(round.left_ms) == "0:00"
+}
+
 expect clock(125_000) == "2:05" and clock(59_001) == "1:00" and clock(1) == "0:01"
