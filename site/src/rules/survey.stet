@@ -1,5 +1,7 @@
 // Seats everyone who can be seated, and then judges each region by who really got a seat.
 import ./clubs { Clubs, max_clubs }
+import ./gaps { is_gap }
+import ./lawn { Point }
 import ./outline { Outline }
 import ./regions { Region }
 import ./seating { Seating }
@@ -27,6 +29,18 @@ pub type Survey {
   claim every region in @regions {
     region.clubs.is_empty() or any patch in @patches { patch.clubs == region.clubs }
   }
+  claim leaves_no_gap(@seating)
+
+// Nobody waits while there's a place where they could sit down.
+spec fn leaves_no_gap(seating: Seating) -> Bool {
+  every guest, clubs in seating.guests {
+    seating.seats[guest] is not none or is_full(seating, clubs)
+  }
+}
+
+spec fn is_full(seating: Seating, clubs: Clubs) -> Bool {
+  every at: Point { not is_gap(seating, clubs, at) }
+}
 
 spec fn is_true_of(patch: Patch, seating: Seating, found: [Region]) -> Bool {
   has_guests = any clubs in seating.guests { clubs == patch.clubs }
@@ -66,6 +80,7 @@ pub fn Survey.new(blankets: [Outline], guests: [Clubs]) -> Survey {
 
 fn seat_everyone(blankets: [Outline], guests: [Clubs], found: [Region]) -> Seating {
   claim result.blankets == blankets and result.guests == guests
+  claim leaves_no_gap(result)
 
   var seating = Seating(blankets, guests)
   for region in found {
@@ -78,7 +93,29 @@ fn seat_everyone(blankets: [Outline], guests: [Clubs], found: [Region]) -> Seati
     }
   }
 
+  fill_gaps(edit seating)
   seating
+}
+
+fn fill_gaps(edit seating: Seating) {
+  claim seating.blankets == old seating.blankets and seating.guests == old seating.guests
+  claim leaves_no_gap(seating)
+
+  var full = List<Clubs>()
+  for guest in 0..seating.guests.size {
+    invariant seating.blankets == old seating.blankets and seating.guests == old seating.guests
+    invariant every clubs in full { is_full(seating, clubs) }
+    invariant every earlier in 0..guest {
+      seating.seats[earlier] is not none or full.has(seating.guests[earlier])
+    }
+
+    clubs = seating.guests[guest]
+    if seating.seats[guest] is not none or full.has(clubs) { continue }
+    match gaps.find(seating, clubs) {
+      some(seat) => seating.offer(guest, seat)
+      none => full.push(clubs)
+    }
+  }
 }
 
 spec fn is_worth_judging(clubs: Clubs, guests: [Clubs], found: [Region]) -> Bool {

@@ -32,6 +32,18 @@ test "a long thin region is crowded, though its area would be enough" {
   expect thin.report()[0] == "0+1 0/1 crowded"
 }
 
+// This strip lies between two of the usher's rows, and was once called crowded with nobody on it.
+test "a strip that's only just wide enough is filled" {
+  blankets = [rectangle(100.0, 100.0, 400.0, 301.5), rectangle(110.0, 50.0, 500.0, 259.5)]
+  expect Survey(blankets, List.filled(7, Clubs.of([0]))).report()[0] == "0 7/7 roomy"
+  expect Survey(blankets, List.filled(8, Clubs.of([0]))).report()[0] == "0 7/8 crowded"
+}
+
+test "a guest with room to spare is given the usher's seat, and not the first gap" {
+  seat = Survey([rectangle(100.0, 100.0, 500.0, 300.0)], [Clubs.of([0])]).seating.seats[0]
+  expect seat is some(at) and at.squared_distance(Point { x: 300, y: 200 }) < 64
+}
+
 test "a region that nobody belongs in is reported, but the grass isn't" {
   spare = survey(300.0, [[0], [1]])
   expect spare.report() == ["0 1/1 roomy", "1 1/1 roomy", "0+1 0/0 nobodys"]

@@ -1,5 +1,5 @@
-// Looks for seats. Nothing here is trusted: a Seating checks each seat before it's taken, so a
-// mistake in this search could only leave someone waiting.
+// Looks for seats. Nothing here is trusted: a Seating checks each seat before it's taken, and
+// gaps.stet finds any that are left over, so a mistake here could only pack the guests badly.
 import ./clubs { Club, Clubs }
 import ./lawn { Coordinate, Point, guest_radius }
 import ./outline { Outline, steps }
