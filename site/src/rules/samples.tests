@@ -1,4 +1,5 @@
 // Blankets for the rules' tests.
+import random { Rng }
 import ./blanket { Blanket, Shape }
 import ./outline { Outline }
 
@@ -13,6 +14,17 @@ pub fn Sample.loose(self) -> Blanket {
 
 pub fn outlines_of(samples: [Sample]) -> List<Outline> {
   samples[..min(samples.size, 5)].map(sample => sample.loose().kept_on_lawn().outline())
+}
+
+// Up to five blankets of any shape, size and angle, near enough to the middle to overlap. Samples
+// lean toward small blankets in one corner, and these don't.
+pub fn tangled(edit rng: Rng) -> List<Outline> {
+  List.filled_by(1 + rng.below(5), _ => {
+    at = (200.0 + 500.0 * rng.float(), 160.0 + 320.0 * rng.float())
+    size = (80.0 + 520.0 * rng.float(), 80.0 + 320.0 * rng.float())
+    shape = Shape.all[rng.below(Shape.all.size)]
+    Blanket(shape, at, size, degrees: 360.0 * rng.float()).kept_on_lawn().outline()
+  })
 }
 
 pub fn rectangle(left: F64, top: F64, right: F64, bottom: F64) -> Outline {

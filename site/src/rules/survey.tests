@@ -1,5 +1,8 @@
+import random
 import ./clubs { Club }
-import ./samples { rectangle }
+import ./polygon { Polygon }
+import ./ruler
+import ./samples { rectangle, tangled }
 
 // Two blankets, of which the second begins at `left`, and the first ends at 400.
 fn survey(left: F64, guests: [List<Club>]) -> Survey {
@@ -55,3 +58,27 @@ test "a guest who's in no club sits on the grass" {
 }
 
 expect survey(450.0, []).report() == ["0 0/0 nobodys", "1 0/0 nobodys"]
+
+// The proofs measure from hems, and this measures from the edges that the hems make. They differ
+// near a blanket's corner, where no one hem may run between it and a guest who's clear of it.
+test "by a ruler, each seat is sound, and no plain gap is left for anyone who waits" (seed: u32) {
+  var rng = random.new(Int(seed))
+  blankets = tangled(edit rng)
+  found = regions.find(blankets)
+  guests = List.filled_by(40, _ => found[rng.below(found.size)].clubs)
+  judged = Survey(blankets, guests)
+
+  edges = blankets.map(blanket => Polygon.of(blanket).corners.map(it => (it.x, it.y)))
+  spots = judged.seating.seats.map(seat => seat.map(it => (F64(it.x), F64(it.y))))
+  for guest, spot in spots {
+    if spot is some(at) {
+      expect ruler.depth_in(members(guests[guest]), at, edges) >= ruler.radius
+    }
+  }
+
+  for patch in judged.patches.filter(it => it.verdict is :crowded | :missing) {
+    expect ruler.plain_gap(members(patch.clubs), edges, spots.filter_map(it => it)) is none
+  }
+}
+
+fn members(clubs: Clubs) -> List<Int> { clubs.list().map(club => Int(club)) }
