@@ -21,11 +21,24 @@ pub fn drag(tab: BrowserTab, from: (F64, F64), to: (F64, F64)) {
   tab.pointer_up()
 }
 
-// The corners of a path that's made of straight lines.
-pub fn corners(tab: BrowserTab, selector: Str) -> List<(F64, F64)> {
+// The corners of each piece of a path that's made of straight lines.
+pub fn pieces(tab: BrowserTab, selector: Str) -> List<List<(F64, F64)>> {
   path = tab.attribute(css(selector), "d") else panic("{selector} has no path")
-  numbers = path.replace("M", " ").replace("L", " ").replace("Z", " ").words().list()
-  numbers.chunks(2).map(pair => (number(pair[0]), number(pair[1])))
+  path.split('Z').list().filter(piece => piece != "").map(piece => {
+    numbers = piece.replace("M", " ").replace("L", " ").words().list()
+    numbers.chunks(2).map(pair => (number(pair[0]), number(pair[1])))
+  })
+}
+
+pub fn corners(tab: BrowserTab, selector: Str) -> List<(F64, F64)> {
+  pieces(tab, selector).flat_map(piece => piece)
+}
+
+// Where an element's transform moves it to.
+pub fn place_of(tab: BrowserTab, selector: Str) -> (F64, F64) {
+  transform = tab.attribute(css(selector), "transform") else panic("{selector} has no place")
+  words = transform.replace("translate(", "").replace(")", "").words().list()
+  (number(words[0]), number(words[1]))
 }
 
 pub fn number(text: Str) -> F64 { text.to_float() else panic("{text} isn't a number") }

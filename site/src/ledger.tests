@@ -1,5 +1,5 @@
 import test_tabs { css, open_tab }
-import ./helpers { corners, drag, number, point, verdicts }
+import ./helpers { corners, drag, place_of, point, verdicts }
 
 with test_tabs
 
@@ -46,14 +46,8 @@ test "an overlap that belongs to nobody is marked" {
   expect verdicts(tab)[2] == "Chess + Swimmers: Nobody's" and tab.texts(css(".pin")) == ["?"]
   expect corners(tab, "path.nobodys").all(((x, y)) => 328.0 < x < 381.0 and 360.0 < y < 540.0)
 
-  transform = tab.attribute(css("g:has(> .pin)"), "transform") else panic("the pin has no place")
-  pin = transform
-    .replace("translate(", "")
-    .replace(")", "")
-    .words()
-    .list()
-    .map(word => number(word))
-  expect 340.0 < pin[0] < 380.0 and 400.0 < pin[1] < 480.0
+  pin = place_of(tab, "g:has(> .pin)")
+  expect 340.0 < pin.0 < 380.0 and 400.0 < pin.1 < 480.0
 }
 
 test "pointing at a line lights up its region and its guests" {
