@@ -52,10 +52,12 @@ fn read_blanket(tab: BrowserTab, club: Int) -> Corners {
 // Where the middle of each match really shows on the lawn, after every style and transform.
 fn on_screen(tab: BrowserTab, selector: Str) -> List<Spot> {
   lawn = tab.bounding_box(css(".grass"))
-  tab.bounding_boxes(css(selector)).map(box => (
-    (box.x + box.width / 2.0 - lawn.x) * 900.0 / lawn.width,
-    (box.y + box.height / 2.0 - lawn.y) * 640.0 / lawn.height,
-  ))
+  tab.bounding_boxes(css(selector)).map(
+    box => (
+      (box.x + box.width / 2.0 - lawn.x) * 900.0 / lawn.width,
+      (box.y + box.height / 2.0 - lawn.y) * 640.0 / lawn.height,
+    )
+  )
 }
 
 fn read_people(tab: BrowserTab, invited: [Invitee]) -> List<Person> {
@@ -105,7 +107,13 @@ fn read_pins(tab: BrowserTab) -> List<Pin> {
 fn read_lines(tab: BrowserTab, club_count: Int) -> List<Line> {
   (titles, names) = (tab.texts(css(".ledger b")), tab.texts(css(".ledger small")))
   verdicts = tab.texts(css(".ledger .verdict"))
-  var lines = List.filled_by(titles.size, i => Line { clubs: [], title: titles[i], names: names[i], verdict: verdicts[i] })
+  var lines = List.filled_by(titles.size, i => Line {
+    clubs: [],
+    title: titles[i],
+    names: names[i],
+    verdict: verdicts[i],
+  })
+
   for club in 0..club_count {
     dotted = tab.texts(css(".ledger li:has(.member.club-{club}) b"))
     for edit line in lines {
@@ -130,7 +138,8 @@ fn Sight.expect_everyone_in_place(self) {
     if person.is_seated {
       expect depth_in(person.clubs, person.at, @blankets) >= radius - blur
     } else {
-      expect radius <= person.at.0 <= 900.0 - radius and 640.0 + radius <= person.at.1 <= 752.0 - radius
+      expect radius <= person.at.0 <= 900.0 - radius
+        and 640.0 + radius <= person.at.1 <= 752.0 - radius
     }
 
     for other in @people[..i] { expect distance(person.at, other.at) >= 2.0 * radius }
@@ -162,7 +171,8 @@ fn Sight.expect_true_list(self) {
     (seated, waiting) = (@names_in(line, true).join(", "), @names_in(line, false).join(", "))
     if waiting != "" {
       expect line.verdict == "Crowded" or line.verdict == "No patch" and seated == ""
-      expect line.names == if seated == "" { "Waiting: {waiting}" } else { "{seated}. Waiting: {waiting}" }
+      expect line.names
+        == if seated == "" { "Waiting: {waiting}" } else { "{seated}. Waiting: {waiting}" }
       expect plain_gap(line.clubs, @blankets, taken) is none
     } else if seated != "" {
       expect line.verdict == "Roomy" and line.names == seated

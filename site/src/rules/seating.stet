@@ -100,6 +100,7 @@ pub proof fn sits_on_own_blankets(
 
   spec is_on_blanket = club < seating.blankets.size and seating.blankets[club].covers(point)
   claim is_on_blanket == seating.guests[guest].has(club)
+  claim 0 < point.x < lawn.width and 0 < point.y < lawn.height
 
   if club < seating.blankets.size {
     outline.answers_for_whole_guest(seating.blankets[club], seat, point)
@@ -113,7 +114,15 @@ pub proof fn has_one_place(seating: Seating, guest: Size, other: Size) {
   claim seating.places()[guest] != seating.places()[other]
 }
 
+// Turns are all different, so keeping them under the queue's length leaves no hole in it.
+pub proof fn queues_closely(seating: Seating, guest: Size) {
+  require guest < seating.guests.size
+  claim (seating.places()[guest] is :waiting(_)) == (seating.seats[guest] is none)
+  claim if seating.places()[guest] is :waiting(turn) { 0 <= turn < seating.waiting_count() }
+}
+
 pub proof fn counts_everyone_once(seating: Seating) {
+  claim seating.seated_count() == seating.places().count(place => place is :seated(_))
   claim seating.seated_count() + seating.waiting_count() == seating.guests.size
 }
 

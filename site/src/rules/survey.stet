@@ -29,6 +29,10 @@ pub type Survey {
   claim every region in @regions {
     region.clubs.is_empty() or any patch in @patches { patch.clubs == region.clubs }
   }
+  // No set of clubs is reported twice, or counted twice as wasted.
+  claim every later in 0..@patches.size {
+    every earlier in 0..later { @patches[earlier].clubs != @patches[later].clubs }
+  }
   claim leaves_no_gap(@seating)
 
 // Nobody waits while there's a place where they could sit down.
@@ -127,6 +131,9 @@ fn sets_to_judge(guests: [Clubs], found: [Region]) -> List<Clubs> {
   claim every clubs in result { is_worth_judging(clubs, guests, found) }
   claim every clubs in guests { result.has(clubs) }
   claim every region in found { region.clubs.is_empty() or result.has(region.clubs) }
+  claim every later in 0..result.size {
+    every earlier in 0..later { result[earlier] != result[later] }
+  }
 
   var sets = List<Clubs>()
   for clubs in guests {
