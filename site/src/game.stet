@@ -47,6 +47,16 @@ pub live can_peek = @picnic.answer is not none
 
 pub live ghost = if peek.running and @round.is_open() { @picnic.answer } else { none }
 
+// A round's proofs take it on trust that it's shown the picnic that's on the screen, and that
+// nothing moves once it's over.
+tested claim @round.allowed_ms == @picnic.seconds * 1000
+tested claim if not @round.is_open() { @drag is none and @selected is none }
+tested claim if @round.phase == :rained_off { not @survey.is_everyone_seated() }
+
+tested claim if @round.phase is :done(score) {
+  @survey.is_everyone_seated() and score.is_tidy == @survey.is_perfect()
+}
+
 fn replacing(blankets: Layout, club: Club, blanket: Blanket) -> Layout {
   Layout(List.filled_by(blankets.size, i => if i == club { blanket } else { blankets[i] }))
 }

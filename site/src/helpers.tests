@@ -86,6 +86,13 @@ pub fn win_first_level(tab: BrowserTab) {
   seat_swimming_singers(tab)
 }
 
+pub fn saved_stars(tab: BrowserTab, level: Int) -> Int {
+  tab.click("Picnics")
+  count = tab.count(css(".level:nth-child({level}) .lit"))
+  tab.click("Close")
+  count
+}
+
 // Where a guest is drawn.
 pub fn spot_of(tab: BrowserTab, name: Str) -> (F64, F64) {
   style = tab.attribute(css("[data-name='{name}']"), "style") else panic("{name} has no style")

@@ -1,17 +1,10 @@
-import test_tabs { BrowserTab, css, open_tab, role, wait }
+import test_tabs { css, open_tab, role, wait }
 import ./helpers {
-  corners, forecast, outcome, seat_chess_singers, seat_swimming_singers, spans, title,
+  corners, forecast, outcome, saved_stars, seat_chess_singers, seat_swimming_singers, spans, title,
   win_first_level,
 }
 
 with test_tabs
-
-fn saved_stars(tab: BrowserTab, level: Int) -> Int {
-  tab.click("Picnics")
-  count = tab.count(css(".level:nth-child({level}) .lit"))
-  tab.click("Close")
-  count
-}
 
 test "another picnic starts afresh, and Back returns to the last" {
   tab = open_tab("/")
