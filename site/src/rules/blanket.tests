@@ -1,5 +1,6 @@
 import math { pi }
-import ./lawn { Point }
+import ./lawn { Coordinate, Point }
+import ./ruler
 import ./samples { Sample }
 
 fn area(blanket: Blanket) -> F64 { Polygon.of(blanket.outline()).area() }
@@ -30,6 +31,25 @@ test "a guest can sit close to the tip of a sharp triangle" {
   outline = Blanket(:triangle, (400.0, 350.0), (80.0, 500.0)).outline()
   expect outline.covers(Point { x: 400, y: 101 })
   expect outline.misses_guest(Point { x: 400, y: 78 })
+}
+
+// That nobody waits beside a gap is proved by the hems, so they mustn't ask for much more room than
+// a ruler would. They're furthest from it round a corner.
+test "a guest with a unit to spare is never refused, even by a corner" (sample: Sample) {
+  outline = sample.loose().kept_on_lawn().outline()
+  edge = Polygon.of(outline).corners
+  corners = edge.map(corner => (corner.x, corner.y))
+  for corner in edge {
+    for degrees in 0..360 by 15 {
+      near = corner + Vector.toward(F64(degrees)) * 22.0
+      seat = Point { x: Coordinate(whole(near.x.round())), y: Coordinate(whole(near.y.round())) }
+      depth = ruler.depth((F64(seat.x), F64(seat.y)), corners)
+      if depth >= ruler.radius + 1.0 { expect outline.holds_guest(seat) }
+      if depth <= -ruler.radius - 1.0 and seat.is_well_inside() {
+        expect outline.misses_guest(seat)
+      }
+    }
+  }
 }
 
 test "the smallest blanket holds a guest" {
