@@ -137,17 +137,7 @@ fn Plot.is_taken_by(self, seat: Point?) -> Bool {
     if @has(at) {
       guest.squared_distance(at) <= guest.squared_distance(Point { x, y })
     }
-  } by {
-    if @has(at) {
-      square_grows(guest.x - at.x, guest.x - x)
-      square_grows(guest.y - at.y, guest.y - y)
-    }
   }
 
   not are_apart(guest, Point { x, y })
-}
-
-proof fn square_grows(near: Int, far: Int) {
-  require near.abs() <= far.abs()
-  claim near * near <= far * far
 }

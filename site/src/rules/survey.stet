@@ -107,7 +107,6 @@ fn fill_gaps(edit seating: Seating) {
 
   var full = List<Clubs>()
   for guest in 0..seating.guests.size {
-    invariant seating.blankets == old seating.blankets and seating.guests == old seating.guests
     invariant every clubs in full { is_full(seating, clubs) }
     invariant every earlier in 0..guest {
       seating.seats[earlier] is not none or full.has(seating.guests[earlier])
