@@ -28,30 +28,58 @@ numbers, so the test of a seat is exact. A search proposes seats, and a small pr
 or refuses each one. These are proved for any blankets and any guests.
 
 1. **A guest sits only where the blankets underneath are exactly those of their clubs.** That holds
-   at every whole-numbered point under the guest, and not just at their middle (seating.stet).
+   at every whole-numbered point under the guest, and not just at their middle, and all of those
+   points are on the lawn (seating.stet).
 2. **Every guest has one place, in a seat or in the queue,** and no two have the same place. The
-   numbers who sit and wait add up to the guest list (seating.stet).
+   queue has no holes, and the numbers who sit and wait add up to the guest list (seating.stet).
 3. **A region is called roomy only when each of its guests has a seat,** and no two seated guests
-   overlap. Every guest's set of clubs gets a verdict, and so does every region that was found,
+   overlap. Every guest's set of clubs gets one verdict, and so does every region that was found,
    apart from empty grass. "Crowded" and "No patch" mean that someone is waiting, and "Nobody's"
-   that no guest has those clubs (survey.stet).
-4. **A round is won only with everyone seated.** The star for wasting no patch is given just when
-   none of the regions that were found is nobody's, and the star for the rain just when the player
-   didn't have to carry on in it (round.stet).
+   that no guest has those clubs (survey.stet). Two sets of clubs count as the same just when they
+   have the same members, and only the empty set has none (clubs.stet).
+4. **Nobody waits while there's a gap for them.** A gap is a whole-numbered spot on the lawn where
+   they'd be inside every hem of their own blankets, outside some hem of each other blanket, and on
+   top of nobody who's seated (gaps.stet, survey.stet).
+5. **A round is won only with everyone seated.** That's worth one star. There's one more just when
+   none of the regions that were found is nobody's, and one more just when the player never carried
+   on in the rain. Nothing in a round changes a score once it's given (round.stet, diary.stet).
+6. **The rain comes when the time is up, and not before.** The clock shows the time allowed, less
+   all that the round was told had passed between its start and its win, down to zero. If someone is
+   waiting at zero, nothing counts until the player carries on, and no move brings back the dry
+   weather. That holds for any events in any order (round.stet, diary.stet).
+
+### Where the proofs stop
+
+- They start from hems and from the regions that were found, and end before anything is drawn.
+- Rule 4 doesn't move anyone who's seated. So "Crowded" means that there's no room beside those
+  guests, and not that no cleverer packing could fit everyone.
+- Rules 5 and 6 are about one round, given the layouts and the time that the page tells it of.
+  Starting over makes a new round.
+- They say nothing of a call that panics or never ends, though the search for a gap is proved to
+  end. `stet prove` lists it as assumed that `Blanket.outline` returns.
+
+Two limits are checked at run time: a layout has at most five blankets, and a round lasts from a
+second to an hour.
 
 ## What's only tested
 
 - **Finding the regions,** which uses floats. It's compared with the exact test of a point, and with
   the areas of the lawn and the blankets. A speck of less than one square unit, on a lawn of 900 by
   640, doesn't count as a region.
-- **Finding seats.** The search doesn't try every packing, so "Crowded" means that it found no room
-  for everyone, and not that none could exist.
+- **Turning a blanket's shape into hems.** Beside a corner, the hems keep a guest up to one unit
+  further off than a ruler would. Tangled layouts are also measured with a ruler, to see that each
+  seat is sound and that no gap with two units to spare is left for someone who waits.
+- **How well guests are packed,** on a few examples.
 - **That the picnics can be won.** Each of the eight has a perfect answer, and so does each surprise
   that the tests try. Clubs that you type in may have none.
-- **Turning a blanket's shape into hems,** and reading a typed guest list.
-- **The page itself:** the gestures, the clock, undo, saving, links, and that the picture and the
-  list show what the rules worked out. Guests take about half a second to walk to a new place, and
-  may cross other blankets on the way.
+- **That the picture and the list tell the truth.** In 48 layouts of two to five blankets, in all
+  shapes and at odd angles, every guest, mark, pin and line of the list is held against the drawn
+  blankets (layouts.tests). Guests take about half a second to walk to a new place, and may cross
+  other blankets on the way.
+- **That the page keeps time and score.** Runs of moves, undos, peeks and waits are compared with a
+  tally, down to the stars that are saved (scoring.tests). After every event of every page test,
+  four tested claims check that the round agrees with the picnic that's on the screen (game.stet).
+- **The rest of the page:** the gestures, undo, saving, links, and reading a typed guest list.
 
 ## The code
 

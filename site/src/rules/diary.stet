@@ -42,9 +42,9 @@ spec fn watch(seconds: Int, events: [Event]) -> Diary {
   diary
 }
 
-// The fourth rule, for a whole round with any events in any order. The clock shows the time that
-// was allowed, less all that passed between the first move and the win. The star for the rain goes
-// to just those who never carried on in it, and nobody has to until their time is up.
+// Whatever happens, and in whatever order, the clock shows the time that was allowed, less all that
+// passed between the first move and the win. The star for the rain goes to just those who never
+// carried on in it, and nobody has to until their time is up.
 pub proof fn scores_whole_round(seconds: Int, events: [Event]) {
   require 0 < seconds <= 3600
 
