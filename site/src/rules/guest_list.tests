@@ -6,6 +6,12 @@ test "names and clubs are read whatever their case and spacing" {
   expect list.picnic().seconds == 150
 }
 
+test "a club that's pasted with a no-break space or a hidden mark is still the same club" {
+  list = read("Ada: Book club\nJun: Book\u{a0}club\nLi: \u{200e}Book club\nGran: \u{200b}")
+  expect list.club_names == ["Book club"]
+  expect list.guests.map(guest => guest.clubs.list()) == [[0], [0], [0], []]
+}
+
 fn complaint(text: Str) -> Text {
   _ = read(text) catch problem { return "{problem.line else 0}: {problem.message}" }
   "none"
