@@ -54,3 +54,28 @@ test "any text is read or refused, and what's read can be played" (name: Text, c
   picnic = list.picnic()
   expect picnic.survey(picnic.start).seating.places().size == list.guests.size
 }
+
+type Spacing = plain | tab | no_break | narrow | wide
+type Hidden = nothing | direction_mark | zero_width_space | soft_hyphen | byte_order_mark
+
+// One way to write a name of two words, which a reader couldn't tell from any other but by its
+// case.
+data Writing { spacing: Spacing, hidden: Hidden, hidden_at: u8, is_capitals: Bool }
+
+fn Writing.of(self, first: Str, second: Str) -> Text {
+  space = ["  ", "\t", "\u{a0}", "\u{202f}", "\u{3000}"][Int(@spacing)]
+  var parts: List<Text> = [space, first, space, space, second, space]
+  parts.insert(@hidden_at % 7, ["", "\u{200e}", "\u{200b}", "\u{ad}", "\u{feff}"][Int(@hidden)])
+  if @is_capitals { unicode.upper(parts.join("")) } else { parts.join("") }
+}
+
+test "names that read the same are the same, and others aren't" (one: Writing, other: Writing) {
+  club = one.of("Café", "club")
+  expect read("Ada:{club}\nJun:{other.of("Café", "club")}").club_names.size == 1
+  expect read("Ada:{club}\nJun:{other.of("Cafe", "club")}").club_names.size == 2
+  expect read("Ada:{club}\nGran:{other.of("", "")}").guests[1].clubs.is_empty()
+
+  guest = one.of("Mary", "Ann")
+  expect complaint("{guest}: chess\n{other.of("Mary", "Ann")}:").contains("is listed twice")
+  expect complaint("{guest}: chess\n{other.of("", "")}\n{other.of("Mar", "yAnn")}:") == "none"
+}
