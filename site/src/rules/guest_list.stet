@@ -19,7 +19,7 @@ pub type GuestList {
 pub fn read(text: Str) -> GuestList {
   var list = GuestList { typed: text }
   for index, line in text.lines() {
-    if unicode.trim(line).is_empty() { continue }
+    if looks_blank(line) { continue }
     list.add_line(line) catch Refusal(refusal) {
       fail Problem { line: index + 1, message: refusal.message }
     }
@@ -53,7 +53,7 @@ fn GuestList.add_line(edit self, line: Str) {
 fn names_in(text: Str) -> List<Text> {
   var names = List<Text>()
   for part in text.split(',') {
-    name = unicode.trim(part).words().list().join(" ")
+    name = unicode.words(part).filter(word => not looks_blank(word)).join(" ")
     if name.char_count() > max_name_length {
       refuse("Keep each name to {max_name_length} letters.")
     }
@@ -64,7 +64,22 @@ fn names_in(text: Str) -> List<Text> {
   names
 }
 
-fn is_same_name(a: Str, b: Str) -> Bool { unicode.name_key(a) == unicode.name_key(b) }
+// Pasted text can hold marks that nobody sees. They stay in a name, since they can shape its
+// letters, but they never tell two names apart.
+fn visible_part(text: Str) -> Text {
+  var visible = ""
+  for char in text.chars {
+    if not unicode.is_default_ignorable(char) { visible.push_char(char) }
+  }
+
+  visible
+}
+
+fn looks_blank(text: Str) -> Bool { unicode.trim(visible_part(text)).is_empty() }
+
+fn is_same_name(a: Str, b: Str) -> Bool {
+  unicode.name_key(visible_part(a)) == unicode.name_key(visible_part(b))
+}
 
 // A club keeps the spelling that it was first given.
 fn GuestList.club_named(edit self, name: Str) -> Club {
