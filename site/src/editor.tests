@@ -77,6 +77,15 @@ test "adding a guest keeps the blankets, but adding a club starts them again" {
   expect spans(tab, 0, (140, 100, 380, 280))
 }
 
+test "adding a guest at the top of the list keeps each club's blanket" {
+  tab = open_tab("/")
+  type_in(tab, friends)
+  for key in ["1", "down"] { tab.press(key) }
+  type_in(tab, "Al: 100% vegan\n{friends}")
+  expect tab.texts(css(".tag")) == ["100% vegan", "R&B #1"]
+  expect spans(tab, 1, (140, 238, 380, 418)) and spans(tab, 0, (520, 230, 760, 410))
+}
+
 test "a blanket's shape can be changed, and changed back by Undo" {
   tab = open_tab("/")
   type_in(tab, friends)
