@@ -1,3 +1,4 @@
+import random { Rng }
 import test_tabs { BrowserTab, css, open_tab }
 import ./helpers { corners, outcome, press, spans, stars, title, verdicts }
 
@@ -84,6 +85,43 @@ test "adding a guest at the top of the list keeps each club's blanket" {
   type_in(tab, "Al: 100% vegan\n{friends}")
   expect tab.texts(css(".tag")) == ["100% vegan", "R&B #1"]
   expect spans(tab, 1, (140, 238, 380, 418)) and spans(tab, 0, (520, 230, 760, 410))
+}
+
+// Any guests, in any order, who between them belong to all of these clubs.
+fn list_for(clubs: [Text], edit rng: Rng) -> Text {
+  var lines = List<Text>()
+  for theirs in [rng.sample(clubs, clubs.size)] + List.filled_by(4, _ => rng.sample(clubs, 2)) {
+    spelled = theirs.map(club => if rng.below(2) == 0 { club.upper_ascii() } else { club })
+    lines.push("Guest {lines.size}-{rng.below(100)}: {spelled.join(", ")}")
+  }
+
+  rng.shuffle(edit lines)
+  lines.join("\n")
+}
+
+// The edge of each club's blanket, in the order of the clubs' names.
+fn blankets_by_name(tab: BrowserTab) -> List<(Text, Text?)> {
+  names = tab.texts(css(".tag"))
+  List
+    .filled_by(names.size, i => {
+      (names[i].lower_ascii(), tab.attribute(css(".club-{i} > .hem"), "d"))
+    })
+    .sorted_by(((name, _)) => name)
+}
+
+test "however a list is rewritten, while its clubs stay the same they keep their blankets" {
+  set_time_limit(120s)
+  count = each(2..=5)
+  var rng = random.new(count)
+  clubs = rng.sample<Text>(["archers", "birders", "cooks", "divers", "editors"], count)
+  tab = open_tab("/")
+  type_in(tab, list_for(clubs, edit rng))
+  for _ in 0..5 {
+    for key in ["{1 + rng.below(count)}", "down", "e", "shift+right"] { tab.press(key) }
+    before = blankets_by_name(tab)
+    type_in(tab, list_for(clubs, edit rng))
+    expect before.size == count and blankets_by_name(tab) == before
+  }
 }
 
 test "a blanket's shape can be changed, and changed back by Undo" {
