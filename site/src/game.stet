@@ -190,13 +190,14 @@ task follow_the_address {
   restart on address.choice
 
   if address.choice == @choice { return }
-  next = address.choice.picnic()
 
   // Adding a friend to your own picnic shouldn't undo your work.
-  is_an_edit =
-    @choice is :own(_) and address.choice is :own(_) and next.club_names == @picnic.club_names
-  blankets = if is_an_edit { copy @laid } else { copy next.start }
-  (@choice, @picnic) = (address.choice, next)
+  kept = match (@choice, address.choice) {
+    (:own(earlier), :own(list)) => list.carry_over(earlier, @laid)
+    else => none
+  }
+
+  (@choice, @picnic) = (address.choice, address.choice.picnic())
   start_over()
-  @laid = blankets
+  if kept is some(blankets) { @laid = blankets }
 }

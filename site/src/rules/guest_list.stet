@@ -1,8 +1,8 @@
 // Reads a guest list that someone has typed, with lines such as "Ada, Jun: chess, choir".
 import unicode
-import ./blanket { Shape }
+import ./blanket { Blanket, Shape }
 import ./clubs { Club, Clubs, max_clubs }
-import ./picnic { Guest, Picnic, max_guests, spread_out }
+import ./picnic { Guest, Layout, Picnic, max_guests, spread_out }
 
 // A longer name wouldn't fit on a blanket's tag.
 const max_name_length = 24
@@ -81,9 +81,13 @@ fn is_same_name(a: Str, b: Str) -> Bool {
   unicode.name_key(visible_part(a)) == unicode.name_key(visible_part(b))
 }
 
+fn GuestList.find_club(self, name: Str) -> Club? {
+  Club(try @club_names.find_where(known => is_same_name(known, name)))
+}
+
 // A club keeps the spelling that it was first given.
 fn GuestList.club_named(edit self, name: Str) -> Club {
-  if @club_names.find_where(known => is_same_name(known, name)) is some(club) { return Club(club) }
+  if @find_club(name) is some(club) { return club }
   if @club_names.size == max_clubs {
     refuse("There are only {max_clubs} blankets, so there's none left for “{name}”.")
   }
@@ -112,4 +116,15 @@ pub fn GuestList.picnic(self) -> Picnic {
     seconds: 90 + 30 * mixes,
     start: spread_out(Shape.all[..@club_names.size]),
   }
+}
+
+// The blankets that were laid for an earlier list, in this one's order, if it had the same clubs.
+pub fn GuestList.carry_over(self, earlier: GuestList, laid: Layout) -> Layout? {
+  require laid.size == earlier.club_names.size
+
+  if @club_names.size != earlier.club_names.size { return none }
+  var blankets = List<Blanket>()
+  for name in @club_names { blankets.push(laid[try earlier.find_club(name)]) }
+
+  Layout(blankets)
 }

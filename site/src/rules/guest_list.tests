@@ -55,6 +55,16 @@ test "any text is read or refused, and what's read can be played" (name: Text, c
   expect picnic.survey(picnic.start).seating.places().size == list.guests.size
 }
 
+test "blankets are carried over by name, and only if no club came, went or was renamed" {
+  earlier = read("Ada: chess, choir, judo")
+  laid = earlier.picnic().start
+  expect read("Jun: Judo, chess, choir").carry_over(earlier, laid)
+    == Layout([laid[2], laid[0], laid[1]])
+  for clubs in ["chess, choir", "chess, choir, judo, yoga", "chess, choir, yoga"] {
+    expect read("Ada: {clubs}").carry_over(earlier, laid) is none
+  }
+}
+
 type Spacing = plain | tab | no_break | narrow | wide
 type Hidden = nothing | direction_mark | zero_width_space | soft_hyphen | byte_order_mark
 
