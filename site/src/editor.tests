@@ -7,6 +7,9 @@ with test_tabs
 // These names have characters that mean something in an address.
 const friends = "Jo-Ann, Zoë: R&B #1, 100% vegan\nLi: r&b #1\nMo: 100% Vegan\nGran:"
 
+const use_lawns_list = "Use the list that's on the lawn"
+const bring_back = "Bring back an earlier list"
+
 fn type_in(tab: BrowserTab, list: Str) {
   tab.click("Your own clubs")
   tab.type("Guest list", list)
@@ -62,8 +65,21 @@ test "the link opens the same picnic for a friend, and leaves their own list alo
   expect verdicts(friend) == verdicts(tab) and verdicts(friend).size == 4
   friend.click("Your own clubs")
   expect friend.value("Guest list").starts_with("Me: Book club")
-  friend.click("Use the list that's on the lawn")
+  friend.click(use_lawns_list)
   expect friend.value("Guest list") == friends
+}
+
+test "your own list can be brought back after a friend's has taken its place" {
+  tab = open_tab("/#guests-{friends.percent_encode()}")
+  tab.click("Your own clubs")
+  tab.type("Guest list", "Ada: chess\nJu")
+  expect not tab.is_visible(bring_back)
+  tab.click(use_lawns_list)
+  tab.reload()
+  tab.click("Your own clubs")
+  expect tab.value("Guest list") == friends
+  tab.click(bring_back)
+  expect tab.value("Guest list") == "Ada: chess\nJu"
 }
 
 test "adding a guest keeps the blankets, but adding a club starts them again" {
