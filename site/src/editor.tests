@@ -82,6 +82,46 @@ test "your own list can be brought back after a friend's has taken its place" {
   expect tab.value("Guest list") == "Ada: chess\nJu"
 }
 
+type Step = rewrite | take_a_friends | go_back_one | reload
+
+test "only typing over a list can lose it, whatever else is pressed" {
+  set_time_limit(120s)
+  var rng = random.new(each(0..6))
+  tab = open_tab("/")
+  tab.click("Your own clubs")
+  tab.type("Guest list", "Me: chess")
+  var kept = Set.of<Text>(["Me: chess"])
+  for turn in 0..12 {
+    match Step.all[rng.below(Step.all.size)] {
+      :rewrite => {
+        kept.swap_remove(tab.value("Guest list"))
+        tab.type("Guest list", "Half a list, number {turn}")
+      }
+      :take_a_friends => {
+        tab.click("Close")
+        tab.visit("/#guests-Friend{rng.below(3)}:choir")
+        tab.click("Your own clubs")
+        if tab.is_visible(use_lawns_list) { tab.click(use_lawns_list) }
+      }
+      :go_back_one => if tab.is_visible(bring_back) { tab.click(bring_back) }
+      :reload => {
+        tab.reload()
+        tab.click("Your own clubs")
+      }
+    }
+
+    kept.add(tab.value("Guest list"))
+  }
+
+  var found = List<Text>()
+  for _ in 0..kept.size {
+    found.push(tab.value("Guest list"))
+    if tab.is_visible(bring_back) { tab.click(bring_back) }
+  }
+
+  expect found.sorted() == kept.keys().sorted()
+}
+
 test "adding a guest keeps the blankets, but adding a club starts them again" {
   tab = open_tab("/")
   type_in(tab, friends)
