@@ -1,4 +1,5 @@
 // The dialog in which to type your own friends and their clubs.
+import json { Json }
 import storage
 import widgets/dialog
 import ./game
@@ -18,6 +19,23 @@ const example = """
 
 // The list is saved as it's typed, so closing the dialog loses nothing.
 live draft = storage.slot("picnic-guest-list", Text(example))
+
+// The lists that a button has taken out of the box, oldest first.
+data Shelf { lists: List<Text> = [] }
+Shelf is Json
+
+live earlier = storage.slot("picnic-earlier-lists", Shelf {})
+
+// The list that was in the box goes to the back of the line, so each comes round in turn.
+fn swap_in(take wanted: Text) {
+  replaced = copy @draft.value
+  @earlier.change(shelf => {
+    shelf.lists.retain(list => list != wanted and list != replaced)
+    if not replaced.is_blank() and replaced != example { shelf.lists.push(replaced) }
+  })
+
+  @draft.set(wanted)
+}
 
 type Reading = fine(GuestList) | flawed(Problem)
 
@@ -57,12 +75,19 @@ pub view Editor(on.close) {
           </p>
         }
       </div>
-      <footer>
+      <div class="other-lists">
+        if @earlier.value.lists.first() is some(list) {
+          <button type="button" class="small" on.click={swap_in(list)}>
+            "Bring back an earlier list"
+          </button>
+        }
         if game.choice is :own(list) and list.typed != @draft.value {
-          <button type="button" class="ghost" on.click={@draft.set(list.typed)}>
+          <button type="button" class="small" on.click={swap_in(list.typed)}>
             "Use the list that's on the lawn"
           </button>
         }
+      </div>
+      <footer>
         <button type="button" on.click={on.close()}>"Close"</button>
         <button class="primary" disabled={@reading is :flawed(_)}>"Lay out the blankets"</button>
       </footer>
