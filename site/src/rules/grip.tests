@@ -24,6 +24,19 @@ test "a side that's pulled past the opposite one stops at the smallest size" {
   expect narrow == Blanket(:rectangle, (340.0, 300.0), (80.0, 100.0))
 }
 
+test "a blanket that's as wide as the lawn doesn't get shorter when it's made wider" {
+  var blanket = Blanket { ..rug, height: 372.0 }
+  for _ in 0..100 { blanket = nudged(blanket, :grow(at(16.0, 0.0))) }
+
+  expect blanket.width.is_near(900.0, 1.0) and blanket.height == 372.0
+}
+
+test "a turned blanket doesn't get thinner when its end is pulled past the lawn's edge" {
+  turned = Blanket(:rectangle, (260.0, 190.0), (240.0, 180.0), degrees: 60.0)
+  longer = pull(turned, :stretch(at(1.0, 0.0)), at(320.0, 294.0), at(700.0, 630.0))
+  expect longer.width > 600.0 and longer.height == 180.0
+}
+
 test "a blanket turns with the pointer, and settles when it's nearly square" {
   expect pull(rug, :turn, at(400.0, 200.0), at(500.0, 200.0)).degrees == 45.0
   expect pull(rug, :turn, at(400.0, 200.0), at(300.0, 303.0)).degrees == 270.0
