@@ -64,3 +64,40 @@ test "every handle is in the picture" (sample: Sample) {
     expect handle.at.kept_on_lawn(0.0) == handle.at
   }
 }
+
+// Whether a length has gone toward the one that was asked for, and no further.
+fn is_on_the_way(before: F64, after: F64, wanted: F64) -> Bool {
+  min(before, wanted) - 1e-6 <= after <= max(before, wanted) + 1e-6
+}
+
+// A stretch may stop short only where the lawn has no room for two more units.
+fn expect_resized(before: Blanket, after: Blanket, growth: Vector) {
+  wanted = at(max(before.width + growth.x, min_side), max(before.height + growth.y, min_side))
+  expect is_on_the_way(before.width, after.width, wanted.x)
+  expect is_on_the_way(before.height, after.height, wanted.y)
+  for (shortfall, larger) in [
+    (wanted.x - after.width, Blanket { ..after, width: after.width + 2.0 }),
+    (wanted.y - after.height, Blanket { ..after, height: after.height + 2.0 }),
+  ] {
+    fitted = larger.kept_on_lawn()
+    expect shortfall < 1e-6 or fitted.width < larger.width or fitted.height < larger.height
+  }
+}
+
+test "a key or a pull resizes a blanket only as it asks, and as far as there's room" (
+  sample: Sample,
+  x: u8,
+  y: u8,
+) {
+  blanket = sample.loose().kept_on_lawn()
+  to = at(F64(x) * 3.5, F64(y) * 2.5)
+  for handle in handles(blanket) {
+    :stretch(side) = handle.grip else continue
+    along = (to - handle.at).turned(-blanket.degrees)
+    growth = at(side.x * along.x, side.y * along.y)
+    for resized in [pull(blanket, handle.grip, handle.at, to), nudged(blanket, :grow(growth))] {
+      expect_resized(blanket, resized, growth)
+      expect_resized(resized, pull(resized, :slide, resized.center, to), Vector {})
+    }
+  }
+}
