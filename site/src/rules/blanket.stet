@@ -89,25 +89,52 @@ fn whole(number: F64) -> Int {
   number.to_int() else panic("a blanket's measurements are finite")
 }
 
+// How many times larger the blanket could be, at this angle, and still fit on the lawn. It's
+// measured about the origin, so that rounding can't make it depend on where the blanket lies.
+fn Blanket.headroom(self) -> F64 {
+  bounds = Blanket { ..self, center: Vector {} }.core().bounds()
+  min(
+    (F64(lawn.width) - 2.0 * corner_radius) / (bounds.right - bounds.left),
+    (F64(lawn.height) - 2.0 * corner_radius) / (bounds.bottom - bounds.top),
+  )
+}
+
+// The same blanket, with its width and its height each as near to these as the lawn has room for.
+pub fn Blanket.resized(self, width: F64, height: F64) -> Blanket {
+  (across, down) = (max(width, min_side), max(height, min_side))
+  var blanket = Blanket { ..self, width: min(@width, across), height: min(@height, down) }
+  blanket.width = longest_fit(blanket.width, across, it => Blanket { ..blanket, width: it })
+  blanket.height = longest_fit(blanket.height, down, it => Blanket { ..blanket, height: it })
+  blanket
+}
+
+// The greatest length up to `wanted` at which a blanket fits, to within a unit.
+fn longest_fit(present: F64, wanted: F64, with_length: fn(F64) -> Blanket) -> F64 {
+  if with_length(wanted).headroom() >= 1.0 { return wanted }
+
+  var fits = present, too_long = wanted
+  while too_long - fits > 1.0 {
+    between = (fits + too_long) / 2.0
+    if with_length(between).headroom() >= 1.0 { fits = between } else { too_long = between }
+  }
+
+  fits
+}
+
 // The same blanket, slid back onto the lawn, and made smaller first if it wouldn't fit. That way no
 // overlap can be hidden past the edge of the picture.
 pub fn Blanket.kept_on_lawn(self) -> Blanket {
   var blanket = Blanket { ..self, width: max(@width, min_side), height: max(@height, min_side) }
-  (right, bottom) = (F64(lawn.width) - corner_radius, F64(lawn.height) - corner_radius)
   loop {
-    bounds = blanket.core().bounds()
-    scale = min(
-      (right - corner_radius) / (bounds.right - bounds.left),
-      (bottom - corner_radius) / (bounds.bottom - bounds.top),
-    )
-
-    if scale >= 1.0 {
-      blanket.center.x += max(corner_radius - bounds.left, 0.0) + min(right - bounds.right, 0.0)
-      blanket.center.y += max(corner_radius - bounds.top, 0.0) + min(bottom - bounds.bottom, 0.0)
-      return blanket
-    }
-
+    scale = blanket.headroom()
+    if scale >= 1.0 { break }
     blanket.width = max((blanket.width * scale).ceil() - 1.0, min_side)
     blanket.height = max((blanket.height * scale).ceil() - 1.0, min_side)
   }
+
+  bounds = blanket.core().bounds()
+  (right, bottom) = (F64(lawn.width) - corner_radius, F64(lawn.height) - corner_radius)
+  blanket.center.x += max(corner_radius - bounds.left, 0.0) + min(right - bounds.right, 0.0)
+  blanket.center.y += max(corner_radius - bounds.top, 0.0) + min(bottom - bounds.bottom, 0.0)
+  blanket
 }

@@ -1,5 +1,5 @@
 // The ways to take hold of a blanket, and what pulling on each one does.
-import ./blanket { Blanket, Shape, min_side }
+import ./blanket { Blanket, Shape }
 import ./clubs { Club }
 import ./picnic { Layout }
 import ./polygon { Polygon, distance_outside }
@@ -87,7 +87,7 @@ pub type Nudge = slide(Vector) | grow(Vector) | turn(F64) | reshape(Shape)
 pub fn nudged(blanket: Blanket, nudge: Nudge) -> Blanket {
   moved = match nudge {
     :slide(by) => Blanket { ..blanket, center: blanket.center + by }
-    :grow(by) => Blanket { ..blanket, width: blanket.width + by.x, height: blanket.height + by.y }
+    :grow(by) => blanket.resized(blanket.width + by.x, blanket.height + by.y)
     :turn(by) => Blanket { ..blanket, degrees: (blanket.degrees + by).floor_mod(360.0) }
     :reshape(shape) => Blanket { ..blanket, shape }
   }
@@ -95,13 +95,16 @@ pub fn nudged(blanket: Blanket, nudge: Nudge) -> Blanket {
   moved.kept_on_lawn()
 }
 
-// The opposite side stays where it is.
+// The opposite side stays where it is, unless the blanket then has to slide back onto the lawn.
 fn stretched(blanket: Blanket, side: Vector, moved: Vector) -> Blanket {
   along = moved.turned(-blanket.degrees)
-  width = max(blanket.width + side.x * along.x, min_side)
-  height = max(blanket.height + side.y * along.y, min_side)
-  growth = Vector { x: side.x * (width - blanket.width), y: side.y * (height - blanket.height) }
-  Blanket { ..blanket, width, height, center: blanket.on_lawn(growth / 2.0) }
+  resized = blanket.resized(blanket.width + side.x * along.x, blanket.height + side.y * along.y)
+  growth = Vector {
+    x: side.x * (resized.width - blanket.width),
+    y: side.y * (resized.height - blanket.height),
+  }
+
+  Blanket { ..resized, center: blanket.on_lawn(growth / 2.0) }
 }
 
 // A blanket that's nearly square to the lawn settles there.

@@ -1,3 +1,4 @@
+import ./blanket { min_side }
 import ./samples { Sample }
 
 const rug = Blanket(:rectangle, (400.0, 300.0), (200.0, 100.0))
