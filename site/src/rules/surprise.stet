@@ -86,3 +86,13 @@ test "a surprise needs solving, and can be solved perfectly" (seed: Seed) {
 
 // An earlier version ran out of throws for this seed, and settled for two clubs.
 expect picnic_for(922_445).club_names.size >= 3
+
+// These are some of the seeds whose blankets are hardest to place. The test's time limit is the
+// check, so don't raise it.
+test "unlucky seeds don't keep the player waiting" {
+  for seed in [943_381, 857_577, 780_850, 144_724, 984_045, 67_706, 656_981] {
+    surprise = picnic_for(seed)
+    expect surprise.club_names.size >= 3
+    expect surprise.answer is some(answer) and surprise.survey(answer).is_perfect()
+  }
+}
