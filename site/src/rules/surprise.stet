@@ -20,6 +20,9 @@ const club_names: List<Text> = [
 ]
 
 pub fn picnic_for(seed: Seed) -> Picnic {
+  // The page is frozen meanwhile, so however unlucky the seed, the search has to give up in time.
+  claim good_throw.calls.size <= 30
+
   var rng = random.new(seed)
   answer = tangle(club_counts[rng.below(club_counts.size)], edit rng)
   spaces = spaces_in(answer)
@@ -50,6 +53,8 @@ fn tangle(count: Int, edit rng: Rng) -> List<Blanket> {
 
 // A blanket that makes a few new regions, and leaves at least two seats in every region.
 fn good_throw(laid: [Blanket], edit rng: Rng) -> Blanket? {
+  claim thrown.calls.size <= 60
+
   shape = Shape.all[rng.below(Shape.all.size)]
   wanted = spaces_in(laid).size + min(laid.size + 1, 2 + rng.below(2))
   for _ in 0..throws {
