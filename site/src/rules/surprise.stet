@@ -2,14 +2,16 @@
 // guests to suit the regions, so there's always a perfect answer.
 import random { Rng }
 import ./blanket { Blanket, Shape }
+import ./outline { Outline }
 import ./picnic { Layout, Party, Picnic, invite, max_guests, spread_out }
-import ./regions
+import ./regions { Region }
 import ./usher
 
 pub const seed_count = 1_000_000
 pub type Seed = Int where 0 <= it < seed_count
 
 const club_counts = [3, 4, 4, 5]
+const tries = 30
 const throws = 60
 const largest_party = 4
 
@@ -41,14 +43,17 @@ pub fn picnic_for(seed: Seed) -> Picnic {
   }
 }
 
-// If the next blanket won't go anywhere, the last one is taken up again.
+// If the next blanket won't go anywhere, the last one is taken up again. If the tries run out, the
+// picnic makes do with the most blankets that were ever down.
 fn tangle(count: Int, edit rng: Rng) -> List<Blanket> {
-  var laid = List<Blanket>()
-  while laid.size < count {
+  var laid = List<Blanket>(), best = List<Blanket>()
+  for _ in 0..tries {
     if good_throw(laid, edit rng) is some(blanket) { laid.push(blanket) } else { _ = laid.pop() }
+    if laid.size > best.size { best = laid }
+    if best.size == count { break }
   }
 
-  laid
+  best
 }
 
 // A blanket that makes a few new regions, and leaves at least two seats in every region.
@@ -56,14 +61,24 @@ fn good_throw(laid: [Blanket], edit rng: Rng) -> Blanket? {
   claim thrown.calls.size <= 60
 
   shape = Shape.all[rng.below(Shape.all.size)]
-  wanted = spaces_in(laid).size + min(laid.size + 1, 2 + rng.below(2))
+  outlines = laid.map(blanket => blanket.outline())
+  wanted = covered_regions(outlines).size + min(laid.size + 1, 2 + rng.below(2))
   for _ in 0..throws {
     blanket = thrown(shape, edit rng)
-    spaces = spaces_in(laid + [blanket])
-    if spaces.size >= wanted and spaces.all(space => space.size >= 2) { return blanket }
+    if makes_room(copy outlines + [blanket.outline()], wanted) { return blanket }
   }
 
   none
+}
+
+// Most throws fail, and the smallest region is both the likeliest to and the quickest to search.
+fn makes_room(outlines: [Outline], wanted: Int) -> Bool {
+  found = covered_regions(outlines).sorted_by(region => region.area())
+  found.size >= wanted and found.all(region => usher.find_seats(outlines, region, 2).size == 2)
+}
+
+fn covered_regions(outlines: [Outline]) -> List<Region> {
+  regions.find(outlines).filter(region => not region.clubs.is_empty())
 }
 
 fn thrown(shape: Shape, edit rng: Rng) -> Blanket {
@@ -75,7 +90,7 @@ fn thrown(shape: Shape, edit rng: Rng) -> Blanket {
 // For each region but the grass, the party that would fill it, up to one more than is ever invited.
 fn spaces_in(blankets: [Blanket]) -> List<Party> {
   outlines = blankets.map(blanket => blanket.outline())
-  regions.find(outlines).filter(region => not region.clubs.is_empty()).map(region => Party {
+  covered_regions(outlines).map(region => Party {
     size: usher.find_seats(outlines, region, largest_party + 1).size,
     clubs: region.clubs,
   })
