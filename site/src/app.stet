@@ -16,9 +16,12 @@ import ./outcome { Outcome }
 import ./picker { Picker }
 import ./sheets
 import ./stars { Goals }
+import ./stopwatch { BrowserStopwatch, Stopwatch }
 import ./toolbar { Toolbar }
 
 const config = site.Config { base: "./" }
+
+with Stopwatch = BrowserStopwatch {}
 
 view Page() {
   <main on.keydown={keys.press(event)}>
