@@ -1,3 +1,4 @@
+import random
 import test_tabs { BrowserTab, open_tab, wait }
 import ./helpers { forecast }
 
@@ -26,4 +27,38 @@ test "the clock keeps time on a device whose timers come late" {
   for _ in 0..50 { tick_after(400) }
 
   expect forecast(tab) == ["Rain in 1:40"]
+}
+
+type Spell = busy | reading_help | hidden | asleep
+
+test "the clock loses just the time that was played, however late each tick is" {
+  var rng = random.new(each(0..6)), played_ms = 0
+  tab = start_race()
+  for _ in 0..12 {
+    match Spell.all[rng.below(Spell.all.size)] {
+      :busy => for _ in 0..8 {
+        ms = 250 + rng.below(750)
+        tick_after(ms)
+        played_ms += ms
+      }
+      :reading_help => {
+        tab.click("Help")
+        tick_after(60_000)
+        tab.click("Back to the lawn")
+      }
+      :hidden => {
+        tab.hide()
+        for _ in 0..4 { tick_after(1000) }
+        tab.show()
+      }
+      // A laptop that's shut for an hour costs its owner one second.
+      :asleep => {
+        tick_after(3_600_000)
+        played_ms += 1000
+      }
+    }
+
+    seconds = 120 - played_ms / 1000
+    expect forecast(tab) == ["Rain in {seconds / 60}:{(seconds % 60).zero_pad(2)}"]
+  }
 }
