@@ -11,8 +11,10 @@ import ./rules/picnic { Layout, Picnic }
 import ./rules/round { Round }
 import ./rules/vector { Vector }
 import ./sheets
+import ./stopwatch { Stopwatch }
 
 const tick = 250ms
+const longest_tick = 1s  // A longer silence means that the page was frozen, or the device asleep.
 const peek_length = 6s
 pub const peek_cost_seconds = 15
 
@@ -142,9 +144,13 @@ pub fn redo() {
 task bring_the_rain {
   run while @round.phase == :racing and sheets.current is none
 
+  // Timers come late on a busy device, so the time is measured and not counted in ticks.
+  var last_ms = Stopwatch.ms()
   loop {
     await sleep(tick)
-    if Window.is_visible() { pass(tick) }
+    now_ms = Stopwatch.ms()
+    if Window.is_visible() { pass(min(Duration.from_ms(now_ms - last_ms), longest_tick)) }
+    last_ms = now_ms
   }
 }
 
