@@ -14,12 +14,39 @@ There are eight picnics, and any number of surprise ones. Under "Your own clubs"
 to 5 clubs and 40 guests, and send the picnic to a friend as a link. The browser saves your stars
 and your guest list, but not a layout that's half done.
 
+- Names that differ only in capitals, spacing or invisible marks count as the same.
+- Editing your list starts a new round. If the clubs are the same, in any order, each keeps its
+  blanket, though the colors follow the order of the list.
+- "Use the list that's on the lawn" sets your own list aside. "Bring back an earlier list" goes
+  through those that were set aside, oldest first. To drop one, empty the box before moving on.
+- A stretch stops when the blanket spans the lawn. A turn or a new shape shrinks it if it wouldn't
+  fit.
+- The clock stops while a dialog is open or the tab is hidden. Coming back to the tab, or waking
+  the device, can cost up to a second.
+
 The page is written in Stet, whose pages are experimental. It has only been tried in Chromium.
 
     stet run --watch    # serves it at http://127.0.0.1:8080, and needs Node 22.15 or later
     stet test           # checks the code and runs its tests
     stet prove          # proves the claims
     stet release        # writes the site to site/dist
+
+## Questions for the owner
+
+The spec doesn't settle these, so each says what the page does today.
+
+1. **Should "Crowded" mean that the guests couldn't fit?** It means that they didn't, as the page
+   packed them. A square blanket of 168 units seats 15, though four rows of four would fit.
+   Widening it a little cures that. A better search would slow down every move.
+2. **Should a half-done layout be kept?** A reload, Back, another picnic and "Start over" all drop
+   it, with no Undo. So does adding, removing or renaming a club, or laying out an unchanged list
+   once its round has stopped. It could be saved for each picnic.
+3. **Should editing your list win back the star for the rain?** It does, since the clock starts
+   again and the blankets stay. Stars for your own clubs aren't saved.
+4. **Should turning a large blanket shrink it for good?** Undo brings back its size, but turning it
+   back doesn't. The turn could be refused instead.
+5. **Should the keyboard be able to point?** Only a pointer can light up a line's region, or ask a
+   guest's name. The list has all the names, and the keys do everything else.
 
 ## The rules, and what's proved
 
@@ -53,8 +80,8 @@ or refuses each one. These are proved for any blankets and any guests.
 - They start from hems and from the regions that were found, and end before anything is drawn.
 - Rule 4 doesn't move anyone who's seated. So "Crowded" means that there's no room beside those
   guests, and not that no cleverer packing could fit everyone.
-- Rules 5 and 6 are about one round, given the layouts and the time that the page tells it of.
-  Starting over makes a new round.
+- Rules 5 and 6 are about one round. Measuring how much time has really passed, and showing the
+  round the layout that's on the screen, are only tested. Starting over makes a new round.
 - They say nothing of a call that panics or never ends, though the search for a gap is proved to
   end. `stet prove` lists it as assumed that `Blanket.outline` returns.
 
@@ -71,14 +98,16 @@ second to an hour.
   seat is sound and that no gap with two units to spare is left for someone who waits.
 - **How well guests are packed,** on a few examples.
 - **That the picnics can be won.** Each of the eight has a perfect answer, and so does each surprise
-  that the tests try. Clubs that you type in may have none.
+  that the tests try. Clubs that you type in may have none. It's proved that making up a surprise
+  stops after 30 tries at placing a blanket, but only tested that it has three clubs or more by then.
 - **That the picture and the list tell the truth.** In 48 layouts of two to five blankets, in all
   shapes and at odd angles, every guest, mark, pin and line of the list is held against the drawn
   blankets (layouts.tests). Guests take about half a second to walk to a new place, and may cross
   other blankets on the way.
 - **That the page keeps time and score.** Runs of moves, undos, peeks and waits are compared with a
-  tally, down to the stars that are saved (scoring.tests). After every event of every page test,
-  four tested claims check that the round agrees with the picnic that's on the screen (game.stet).
+  tally, down to the stars that are saved (scoring.tests), and so are late timers and a device that
+  sleeps (stopwatch.tests). After every event of every page test, four tested claims check that the
+  round agrees with the picnic that's on the screen (game.stet).
 - **The rest of the page:** the gestures, undo, saving, links, and reading a typed guest list.
 
 ## The code
@@ -88,6 +117,7 @@ second to an hour.
 | rules/ | The geometry, the seating, the round and the picnics, with no vars or views |
 | picture/ | The parts of the SVG, which draw what they're given |
 | game.stet, address.stet, progress.stet, sheets.stet | The page's state |
+| stopwatch.stet | The real time, behind a port that tests can fake |
 | The rest | The views and their handlers, starting from app.stet |
 
 The page uses Stet's look, icons, dialogs, tooltips, toasts, shortcuts and extra/undo. It leaves out
