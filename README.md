@@ -11,18 +11,24 @@ hatched and has a question mark. You earn a star for seating everyone, another f
 that's nobody's, and a third for beating the rain.
 
 There are eight picnics, and any number of surprise ones. Under "Your own clubs" you can type in up
-to 5 clubs and 40 guests, and send the picnic to a friend as a link. The browser saves your stars
-and your guest list, but not a layout that's half done.
+to 5 clubs and 40 guests, and send the picnic to a friend as a link. The browser saves your stars,
+your guest list and your unfinished rounds.
 
 - Names that differ only in capitals, spacing or invisible marks count as the same.
-- Editing your list starts a new round. If the clubs are the same, in any order, each keeps its
-  blanket, though the colors follow the order of the list.
+- An edited list is a new round, with a full clock. When "Lay out the blankets" replaces one typed
+  picnic with another, each club that's in both keeps its blanket, though the colors follow the
+  order of the list. If exactly one club goes and one comes, that's a rename, and keeps the blanket
+  too. Any other new club gets its usual starting blanket. These blankets replace any round that
+  was kept for the new list. Opening a link, or Back, is not an edit.
 - "Use the list that's on the lawn" sets your own list aside. "Bring back an earlier list" goes
   through those that were set aside, oldest first. To drop one, empty the box before moving on.
 - A stretch stops when the blanket spans the lawn. A turn or a new shape shrinks it if it wouldn't
   fit.
 - The clock stops while a dialog is open or the tab is hidden. Coming back to the tab, or waking
   the device, can cost up to a second.
+- "Crowded" means that the guests didn't fit as the page packed them. A square blanket of 168 units
+  seats 15, though four rows of four would fit.
+- Lighting up a region, and asking a guest's name, need a pointer.
 
 The page is written in Stet, whose pages are experimental. It has only been tried in Chromium.
 
@@ -31,22 +37,20 @@ The page is written in Stet, whose pages are experimental. It has only been trie
     stet prove          # proves the claims
     stet release        # writes the site to site/dist
 
-## Questions for the owner
+## Unfinished rounds
 
-The spec doesn't settle these, so each says what the page does today.
+The browser keeps each picnic's unfinished round, whether it's one of the eight, a surprise or a
+typed list.
 
-1. **Should "Crowded" mean that the guests couldn't fit?** It means that they didn't, as the page
-   packed them. A square blanket of 168 units seats 15, though four rows of four would fit.
-   Widening it a little cures that. A better search would slow down every move.
-2. **Should a half-done layout be kept?** A reload, Back, another picnic and "Start over" all drop
-   it, with no Undo. So does adding, removing or renaming a club, or laying out an unchanged list
-   once its round has stopped. It could be saved for each picnic.
-3. **Should editing your list win back the star for the rain?** It does, since the clock starts
-   again and the blankets stay. Stars for your own clubs aren't saved.
-4. **Should turning a large blanket shrink it for good?** Undo brings back its size, but turning it
-   back doesn't. The turn could be refused instead.
-5. **Should the keyboard be able to point?** Only a pointer can light up a line's region, or ask a
-   guest's name. The list has all the names, and the keys do everything else.
+- Coming back by a reload, Back, Forward, a link or the picnics dialog restores the blankets as last
+  put down, the time left, with Peeks paid for, and the weather. Time away doesn't count, and a
+  clock that was running runs on at once. Undo history isn't kept.
+- A round that stopped for rain still offers "Try again" and "Carry on in the rain". Choosing that
+  picnic again, or laying out its unchanged list, leaves it so.
+- Winning, "Start over" and "Try again" drop the round, with no Undo.
+- The 20 most recently played rounds are kept. A picnic that was only looked at takes no place.
+- If a kept round can't be read, or doesn't suit its picnic, that picnic starts afresh. If storage
+  is full, play goes on.
 
 ## The rules, and what's proved
 
