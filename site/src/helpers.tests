@@ -4,6 +4,10 @@ import test_tabs { BrowserTab, css }
 // The chess club's rectangle, as the first picnic begins.
 pub const chess_at_first = (140, 100, 380, 280)
 
+pub const short_list = "Ada: Chess\nBo: Choir\nCy: Chess, Choir"
+
+pub fn link_to(list: Str) -> Text { "/#guests-{list.percent_encode()}" }
+
 pub fn seated(tab: BrowserTab) -> Int { tab.count(css(".guest.seated")) }
 pub fn waiting(tab: BrowserTab) -> Int { tab.count(css(".guest:not(.seated)")) }
 
@@ -50,6 +54,15 @@ pub fn spans(tab: BrowserTab, club: Int, box: (Int, Int, Int, Int)) -> Bool {
   [(xs.min(), box.0), (ys.min(), box.1), (xs.max(), box.2), (ys.max(), box.3)].all(
     ((found, wanted)) => { found is some(edge) and edge.is_near(F64(wanted), 2.5) }
   )
+}
+
+// The width and height of the frame round the blanket that's in hand.
+pub fn size_in_hand(tab: BrowserTab) -> (F64, F64) {
+  sides = ["width", "height"].map(side => {
+    number(tab.attribute(css(".bounds"), side) else panic("the frame has no {side}"))
+  })
+
+  (sides[0], sides[1])
 }
 
 // Each line of the list beside the lawn, as in "Chess + Choir: Crowded".

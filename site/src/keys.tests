@@ -1,5 +1,5 @@
 import test_tabs { css, open_tab, role }
-import ./helpers { chess_at_first, drag, hold, point, spans }
+import ./helpers { chess_at_first, drag, hold, link_to, point, short_list, size_in_hand, spans }
 
 with test_tabs
 
@@ -17,6 +17,34 @@ test "the keys slide, stretch and turn the blanket that was picked up" {
 
   for key in ["escape", "left", "4"] { tab.press(key) }
   expect spans(tab, 0, (194, 70, 358, 326)) and tab.count(css(".stretcher")) == 0
+}
+
+test "a blanket that a turn made smaller is its old size when it's turned back" {
+  tab = open_tab(link_to(short_list))
+  for (key, times) in [("2", 1), ("up", 28), ("right", 17), ("1", 1), ("shift+right", 45)] {
+    helpers.press(tab, key, times: times)
+  }
+
+  expect size_in_hand(tab) == (900.0, 180.0)
+  helpers.press(tab, "e", times: 30)
+  expect size_in_hand(tab).0 <= 640.0
+  helpers.press(tab, "q", times: 30)
+  expect size_in_hand(tab) == (900.0, 180.0)
+}
+
+test "a blanket that another shape made smaller is its old size in its old shape" {
+  tab = open_tab(link_to(short_list))
+  for (key, times) in [
+    ("1", 1), ("left", 18), ("2", 1), ("e", 15), ("shift+right", 18), ("shift+up", 20),
+  ] {
+    helpers.press(tab, key, times: times)
+  }
+
+  expect size_in_hand(tab) == (528.0, 500.0)
+  tab.click("Rectangle")
+  expect size_in_hand(tab).0 < 480.0 and size_in_hand(tab).1 < 450.0
+  tab.click("Oval")
+  expect size_in_hand(tab) == (528.0, 500.0)
 }
 
 test "tabbing to a name tag picks up its blanket" {
