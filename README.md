@@ -22,8 +22,10 @@ your guest list and your unfinished rounds.
   was kept for the new list. Opening a link, or Back, is not an edit.
 - "Use the list that's on the lawn" sets your own list aside. "Bring back an earlier list" goes
   through those that were set aside, oldest first. To drop one, empty the box before moving on.
-- A stretch stops when the blanket spans the lawn. A turn or a new shape shrinks it if it wouldn't
-  fit.
+- A blanket remembers the size that you gave it, and is smaller only while its angle or shape leaves
+  no room. Guests sit by the size that's drawn. A blanket may slide to stay on the lawn.
+- A stretch starts from the drawn size, and stops when the blanket spans the lawn. Its result is the
+  new remembered size.
 - The clock stops while a dialog is open or the tab is hidden. Coming back to the tab, or waking
   the device, can cost up to a second.
 - "Crowded" means that the guests didn't fit as the page packed them. A square blanket of 168 units

@@ -21,7 +21,16 @@ const corner_radius = 6.0
 // guest couldn't sit close to the tip of another club's triangle.
 const sharpest_turn = 30.0
 
-pub data Blanket { shape: Shape, center: Vector, width: F64, height: F64, degrees: F64 = 0.0 }
+// The width and height are those that it's drawn at, and that guests sit by.
+pub data Blanket {
+  shape: Shape,
+  center: Vector,
+  width: F64,
+  height: F64,
+  degrees: F64 = 0.0,
+  // The width and height that the player gave it, while its angle or shape leaves no room for them.
+  full_size: (F64, F64)? = none,
+}
 
 pub fn Blanket.new(shape: Shape, at: (F64, F64), size: (F64, F64), degrees: F64 = 0.0) -> Blanket {
   Blanket { shape, center: Vector { x: at.0, y: at.1 }, width: size.0, height: size.1, degrees }
@@ -100,9 +109,16 @@ fn Blanket.headroom(self) -> F64 {
 }
 
 // The same blanket, with its width and its height each as near to these as the lawn has room for.
+// That becomes the size that it remembers.
 pub fn Blanket.resized(self, width: F64, height: F64) -> Blanket {
   (across, down) = (max(width, min_side), max(height, min_side))
-  var blanket = Blanket { ..self, width: min(@width, across), height: min(@height, down) }
+  var blanket = Blanket {
+    ..self,
+    width: min(@width, across),
+    height: min(@height, down),
+    full_size: none,
+  }
+
   blanket.width = longest_fit(blanket.width, across, it => Blanket { ..blanket, width: it })
   blanket.height = longest_fit(blanket.height, down, it => Blanket { ..blanket, height: it })
   blanket
@@ -121,13 +137,16 @@ fn longest_fit(present: F64, wanted: F64, with_length: fn(F64) -> Blanket) -> F6
   fits
 }
 
-// The same blanket, slid back onto the lawn, and made smaller first if it wouldn't fit. That way no
-// overlap can be hidden past the edge of the picture.
+// The same blanket, slid back onto the lawn, at its full size or else made smaller until it fits.
+// That way no overlap can be hidden past the edge of the picture.
 pub fn Blanket.kept_on_lawn(self) -> Blanket {
-  var blanket = Blanket { ..self, width: max(@width, min_side), height: max(@height, min_side) }
+  given = @full_size else (@width, @height)
+  (width, height) = (max(given.0, min_side), max(given.1, min_side))
+  var blanket = Blanket { ..self, width, height, full_size: none }
   loop {
     scale = blanket.headroom()
     if scale >= 1.0 { break }
+    blanket.full_size = (width, height)
     blanket.width = max((blanket.width * scale).ceil() - 1.0, min_side)
     blanket.height = max((blanket.height * scale).ceil() - 1.0, min_side)
   }
