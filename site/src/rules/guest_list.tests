@@ -26,6 +26,19 @@ test "a mistake is reported with its line" {
   expect complaint("Gran:") == complaint("")
 }
 
+test "Chinese and Arabic commas separate names, and a Chinese colon is a colon" {
+  chinese = read("小明，小红：象棋、合唱")
+  expect chinese.guests.map(guest => guest.name) == ["小明", "小红"]
+  expect chinese.club_names == ["象棋", "合唱"]
+  expect chinese.guests.map(guest => guest.clubs.list()) == [[0, 1], [0, 1]]
+  expect read("小明，小红: 象棋，合唱").guests == chinese.guests
+
+  arabic = read("Ada، Bo: Chess")
+  expect arabic.guests.map(guest => guest.name) == ["Ada", "Bo"] and arabic.club_names == ["Chess"]
+  expect arabic.guests.map(guest => guest.clubs.list()) == [[0], [0]]
+  expect complaint("Ada：Chess: Choir").starts_with("1: Use one colon")
+}
+
 test "a list can go right up to each limit, and no further" {
   expect complaint("Ada: a, b, c, d, e\nJun: E") == "none"
   expect complaint("Ada: a, b, c, d, e\nJun: f").ends_with("none left for “f”.")
