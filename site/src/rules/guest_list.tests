@@ -102,3 +102,29 @@ test "names that read the same are the same, and others aren't" (one: Writing, o
   expect complaint("{guest}: chess\n{other.of("Mary", "Ann")}:").contains("is listed twice")
   expect complaint("{guest}: chess\n{other.of("", "")}\n{other.of("Mar", "yAnn")}:") == "none"
 }
+
+type Mark = name | comma(Comma) | colon(is_wide: Bool) | new_line
+type Comma = ascii | wide | ideographic | arabic
+
+// What a list means, or else why it's refused.
+fn meaning(text: Str) -> (List<Text>, List<Guest>, Text) {
+  list = read(text) catch _ { return ([], [], complaint(text)) }
+  expect list.typed == text
+  (list.club_names, list.guests, "")
+}
+
+test "a list reads the same whichever commas and colons it's typed with" (marks: List<Mark>) {
+  var typed = "Ada: chess\nBo", plain = "Ada: chess\nBo"
+  for i, mark in marks + [Mark.colon(false), :name] {
+    (theirs, ours) = match mark {
+      :name => ("名{i}", "名{i}")
+      :comma(comma) => ([",", "，", "、", "،"][Int(comma)], ",")
+      :colon(is_wide) => (if is_wide { "：" } else { ":" }, ":")
+      :new_line => ("\nGuest {i}", "\nGuest {i}")
+    }
+
+    typed.add(theirs)
+    plain.add(ours)
+    expect meaning(typed) == meaning(plain)
+  }
+}
