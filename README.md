@@ -15,6 +15,7 @@ to 5 clubs and 40 guests, and send the picnic to a friend as a link. The browser
 your guest list and your unfinished rounds.
 
 - Names that differ only in capitals, spacing or invisible marks count as the same.
+- The commas ， and 、 and ، separate names just as "," does, and ： counts as a colon.
 - An edited list is a new round, with a full clock. When "Lay out the blankets" replaces one typed
   picnic with another, each club that's in both keeps its blanket, though the colors follow the
   order of the list. If exactly one club goes and one comes, that's a rename, and keeps the blanket

@@ -20,7 +20,7 @@ pub fn read(text: Str) -> GuestList {
   var list = GuestList { typed: text }
   for index, line in text.lines() {
     if looks_blank(line) { continue }
-    list.add_line(line) catch Refusal(refusal) {
+    list.add_line(with_plain_separators(line)) catch Refusal(refusal) {
       fail Problem { line: index + 1, message: refusal.message }
     }
   }
@@ -30,6 +30,11 @@ pub fn read(text: Str) -> GuestList {
   }
 
   list
+}
+
+// Chinese, Japanese and Arabic keyboards type these in place of a comma or a colon.
+fn with_plain_separators(line: Str) -> Text {
+  line.replace("，", ",").replace("、", ",").replace("،", ",").replace("：", ":")
 }
 
 data Refusal { message: Text }
