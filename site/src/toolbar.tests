@@ -1,4 +1,4 @@
-import test_tabs { css, open_tab, wait }
+import test_tabs { BrowserTab, css, open_tab, wait }
 import ./helpers { chess_at_first, corners, forecast, spans }
 
 with test_tabs
@@ -42,4 +42,18 @@ test "the cloud is a tenth of the way to the sun once a tenth of the time has go
   tab = open_tab("/#level-2")
   tab.click("Peek")
   expect tab.attribute(css(".cloud"), "style") == "left: 90%;"
+}
+
+// The two read as one phrase, unless the cloud's track comes between them.
+fn is_clock_apart(tab: BrowserTab) -> Bool {
+  (count, timer) = (tab.bounding_box(css(".count")), tab.bounding_box(css("[role=timer]")))
+  is_below = timer.y >= count.y + count.height
+  tab.is_visible(css(".track")) and (is_below or timer.x - (count.x + count.width) > 80.0)
+}
+
+test "on a phone, the count and the clock read as two things" {
+  tab = open_tab("/#level-8")
+  tab.resize(390, 800)
+  expect tab.texts(css(".count, [role=timer]")) == ["5 of 15 seated", "Rain in 7:00"]
+  expect is_clock_apart(tab)
 }
