@@ -1,5 +1,5 @@
 import test_tabs { BrowserTab, css, open_tab, wait }
-import ./helpers { chess_at_first, corners, forecast, spans }
+import ./helpers { chess_at_first, corners, forecast, link_to, spans }
 
 with test_tabs
 
@@ -56,4 +56,16 @@ test "on a phone, the count and the clock read as two things" {
   tab.resize(390, 800)
   expect tab.texts(css(".count, [role=timer]")) == ["5 of 15 seated", "Rain in 7:00"]
   expect is_clock_apart(tab)
+}
+
+test "at any width, the count, the clock and the tools are apart and on the screen" {
+  set_time_limit(120s)
+  crowd = List.filled_by(40, guest => "Guest {guest}: a{if guest > 0 { "" } else { ",b" }}")
+  tab = open_tab(each(Text("/#level-8"), link_to(crowd.join("\n"))))
+  for width in 320..1400 by 35 {
+    tab.resize(width, 800)
+    expect is_clock_apart(tab) and not tab.overflows_horizontally(css("html"))
+    parts = tab.bounding_boxes(css(".count, .cloud, [role=timer], .tools"))
+    for i, part in parts { expect not parts[..i].any(other => other.overlaps(part)) }
+  }
 }
