@@ -12,10 +12,14 @@
 .cloud { color: light-dark(#4a6088, #b5c6e4); transition: left 0.25s linear }
 .cloud :global(svg) { fill: light-dark(#dbe4f3, #4a6088) }
 
+/* Side by side with no track between them, the count and the clock would read as one phrase. */
 @container (width < 36rem) {
-  .toolbar { gap: 0.25rem; padding-left: 0.25rem }
+  .toolbar { display: grid; grid-template: "count tools" "forecast tools" / 1fr auto; gap: 0.125rem 0.75rem; padding-left: 0.25rem }
   .count b { font-size: 1em }
-  .forecast { flex: none }
+  .tools { grid-area: tools }
+  .forecast { gap: 0.9rem }
+  .track { margin-left: 0.5rem }
+  .sun, .cloud { font-size: 1.1rem }
   .peek { padding-inline: 0.6rem }
-  .track, .peek span { display: none }
+  .peek span { display: none }
 }
