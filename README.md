@@ -23,6 +23,7 @@ your guest list and your unfinished rounds.
   was kept for the new list. Opening a link, or Back, is not an edit.
 - "Use the list that's on the lawn" sets your own list aside. "Bring back an earlier list" goes
   through those that were set aside, oldest first. To drop one, empty the box before moving on.
+- A name's tag is as wide as the name, and is drawn smaller if it wouldn't fit in the picture.
 - A blanket remembers the size that you gave it, and is smaller only while its angle or shape leaves
   no room. Guests sit by the size that's drawn. A blanket may slide to stay on the lawn.
 - A stretch starts from the drawn size, and stops when the blanket spans the lawn. Its result is the

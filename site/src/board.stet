@@ -8,7 +8,7 @@ import ./picture/people
 import ./picture/scenery
 import ./picture/tags
 import ./picture/weather
-import ./rules/clubs { Club }
+import ./rules/clubs { Club, max_clubs }
 import ./rules/grip
 import ./rules/lawn
 import ./rules/vector { Vector }
@@ -114,15 +114,19 @@ view Guests() {
 }
 
 view Tags() {
-  live positions = tags.positions(game.picnic.club_names, game.layout, game.survey.seating, @zoom)
+  var name_widths = List.filled(max_clubs, 0.0)
+  live positions = tags.positions(@name_widths, game.layout, game.survey.seating, @zoom)
 
   for club, name in game.picnic.club_names key club {
     at = @positions.get(club) else continue
     <tags.Tag
       name={name}
+      name_width={@name_widths[club]}
       club={club}
       at={at}
+      zoom={@zoom}
       is_selected={game.selected == Club(club)}
+      on.measure={@name_widths[club] = value}
       on.press={@pressed_tag = Club(club)}
       on.select={game.select(Club(club))}
     />

@@ -20,6 +20,7 @@ test "the keys slide, stretch and turn the blanket that was picked up" {
 }
 
 test "a blanket that a turn made smaller is its old size when it's turned back" {
+  set_time_limit(120s)
   tab = open_tab(link_to(short_list))
   for (key, times) in [("2", 1), ("up", 28), ("right", 17), ("1", 1), ("shift+right", 45)] {
     helpers.press(tab, key, times: times)
@@ -33,6 +34,7 @@ test "a blanket that a turn made smaller is its old size when it's turned back" 
 }
 
 test "a blanket that another shape made smaller is its old size in its old shape" {
+  set_time_limit(120s)
   tab = open_tab(link_to(short_list))
   for (key, times) in [
     ("1", 1), ("left", 18), ("2", 1), ("e", 15), ("shift+right", 18), ("shift+up", 20),

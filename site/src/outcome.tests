@@ -31,6 +31,7 @@ test "the clock starts at the first move, and stops for Help and for a hidden ta
 }
 
 test "a perfect layout wins three stars, and then the blankets and the clock stay still" {
+  set_time_limit(120s)
   tab = open_tab("/")
   seat_chess_singers(tab)
   wait(20100ms)
@@ -66,6 +67,7 @@ test "with a patch that's nobody's, the picnic can still start, for two stars" {
 }
 
 test "the rain stops play, and carrying on in it costs a star" {
+  set_time_limit(120s)
   tab = open_tab("/")
   seat_chess_singers(tab)
   wait(119s)

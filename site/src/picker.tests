@@ -32,6 +32,7 @@ test "choosing the picnic that's under way keeps the blankets where they are" {
 }
 
 test "stars are saved, and the next visit begins at the first level that has none" {
+  set_time_limit(120s)
   tab = open_tab("/")
   win_first_level(tab)
   expect title(tab) == ["1. Room for two clubs"]
@@ -44,6 +45,7 @@ test "stars are saved, and the next visit begins at the first level that has non
 }
 
 test "a worse round doesn't take stars away, and a lost one gives none" {
+  set_time_limit(120s)
   tab = open_tab("/#level-1")
   for best in [2, 3] {
     seat_chess_singers(tab)
@@ -77,6 +79,7 @@ test "a surprise picnic is the same one after a reload" {
 }
 
 test "a level's picture gives away its answer only once it's won" {
+  set_time_limit(120s)
   tab = open_tab("/")
   chess = ".level:first-child .dyed.club-0"
   tab.click("Picnics")

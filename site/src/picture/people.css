@@ -9,9 +9,8 @@
 .eyes { stroke-width: 2.6 }
 .mouth { stroke-width: 1.5 }
 
-.bubble { pointer-events: none }
+.bubble { pointer-events: none; fill: #fff; font-size: 16px; font-weight: 600 }
 .bubble rect { fill: #2f2a24 }
-.bubble text { fill: #fff; font-size: 16px; font-weight: 600; text-anchor: middle }
 
 .skin-0 { --skin: #f7d3b5 }
 .skin-1 { --skin: #c68a5c }

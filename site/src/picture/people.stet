@@ -4,6 +4,7 @@ import ../rules/lawn { guest_radius }
 import ../rules/picnic { Guest, max_guests }
 import ../rules/seating { Place, Seating }
 import ../rules/vector { Vector }
+import ./lettering { Lettering }
 
 const row_length = max_guests / 2
 const queue_spacing = 44.0
@@ -77,7 +78,9 @@ table hairstyle(style: Int) -> Str {
 
 // Says who a guest is. It slides along so as to stay in the picture.
 pub view Bubble(text: Str, at: Vector, zoom: F64) {
-  width = F64(text.char_count()) * 8.2 + 24.0
+  var text_width = 0.0
+
+  width = @text_width + 24.0
   scale = min(zoom, (F64(lawn.width) - 20.0) / width)
   half = width * scale / 2.0 + 4.0
   x = at.x.clamp(half, F64(lawn.width) - half)
@@ -86,6 +89,6 @@ pub view Bubble(text: Str, at: Vector, zoom: F64) {
 
   <g class="bubble" transform="translate({x} {y}) scale({scale})">
     <rect x={-width / 2.0} y="-14" width={width} height="28" rx="14"/>
-    <text y="5" textLength={width - 24.0} lengthAdjust="spacingAndGlyphs">{text}</text>
+    <Lettering text={text} on.measure={@text_width = value}/>
   </g>
 }

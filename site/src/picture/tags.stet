@@ -6,6 +6,7 @@ import ../rules/outline { Outline }
 import ../rules/polygon { Polygon, distance_outside }
 import ../rules/seating { Seating }
 import ../rules/vector { Vector }
+import ./lettering { Lettering }
 import ./paths { pair }
 import ./people { crowd_of }
 
@@ -14,7 +15,21 @@ const candidate_spacing = 20.0
 // Once a tag is this far from something, being further is no better.
 const ample_room = 24.0
 
-pub view Tag(name: Str, club: Int, at: Vector, is_selected: Bool, on.press, on.select) {
+// The gap that a tag leaves at the edge of the picture.
+const margin = 4.0
+
+// `name_width` is what the tag last reported to `on.measure`.
+pub view Tag(
+  name: Str,
+  name_width: F64,
+  club: Int,
+  at: Vector,
+  zoom: F64,
+  is_selected: Bool,
+  on.measure: F64,
+  on.press,
+  on.select,
+) {
   <g
     class="tag club-{club}"
     transform="translate({pair(at)})"
@@ -27,24 +42,38 @@ pub view Tag(name: Str, club: Int, at: Vector, is_selected: Bool, on.press, on.s
     on.keydown.enter={on.select()}
     on.keydown.space.prevent={on.select()}
   >
-    <g class="label">
-      <rect x={-half_width(name)} y="-12" width={2.0 * half_width(name)} height="24" rx="7"/>
-      <text y="5" textLength={2.0 * half_width(name) - 18.0} lengthAdjust="spacingAndGlyphs">
-        {name}
-      </text>
+    <g class="label" transform="scale({scale_for(name_width, zoom)})">
+      <rect
+        x={-half_width(name_width)}
+        y="-12"
+        width={2.0 * half_width(name_width)}
+        height="24"
+        rx="7"
+      />
+      <Lettering text={name} on.measure={on.measure(value)}/>
     </g>
   </g>
 }
 
-fn half_width(name: Str) -> F64 { F64(name.char_count()) * 4.2 + 9.0 }
+fn half_width(name_width: F64) -> F64 { name_width / 2.0 + 9.0 }
+
+// Tags are drawn at `zoom` times their usual size, or smaller if that's wider than the picture.
+fn scale_for(name_width: F64, zoom: F64) -> F64 {
+  min(zoom, (F64(lawn.width) / 2.0 - 2.0 * margin) / half_width(name_width))
+}
 
 // Each tag goes where it's on no other blanket, and covers no guest, handle or earlier tag, as far
-// as that can be done. Tags are drawn at `zoom` times their usual size.
-pub fn positions(names: [Text], layout: [Blanket], seating: Seating, zoom: F64) -> List<Vector> {
+// as that can be done.
+pub fn positions(
+  name_widths: [F64],
+  layout: [Blanket],
+  seating: Seating,
+  zoom: F64,
+) -> List<Vector> {
   var crowd = crowd_of(seating)
   var placed = List<Vector>()
   for club, blanket in layout {
-    half = Vector { x: half_width(names[club]), y: 12.0 } * zoom
+    half = Vector { x: half_width(name_widths[club]), y: 12.0 } * scale_for(name_widths[club], zoom)
     handles = grip.handles(blanket).map(handle => handle.at)
     candidates = along_hem(Polygon.of(seating.blankets[club])).map(at => in_picture(at, half))
     best = candidates.max_by(at => {
@@ -74,7 +103,10 @@ fn along_hem(edge: Polygon) -> List<Vector> {
 }
 
 fn in_picture(at: Vector, half: Vector) -> Vector {
-  Vector { ..at.kept_on_lawn(half.y + 4.0), x: at.kept_on_lawn(half.x + 4.0).x }
+  Vector {
+    x: at.x.clamp(half.x + margin, F64(lawn.width) - half.x - margin),
+    y: at.y.clamp(half.y + margin, F64(lawn.height) - half.y - margin),
+  }
 }
 
 // How far the nearest obstacle is from a box that reaches `half` each way.

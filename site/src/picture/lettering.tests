@@ -1,7 +1,7 @@
 // Measures the names that the picture shows.
 import random { Rng }
 import test_tabs { BoundingBox, BrowserTab, css, open_tab }
-import ./helpers { link_to }
+import ../helpers { link_to }
 
 with test_tabs
 
@@ -33,7 +33,7 @@ test "a tag fits a name of thin, wide or Chinese letters" {
   expect shapes[0] < 1.7 and shapes[1] > 3.9
 }
 
-// The last has the widest letter that there is, so that 24 of it are wider than the lawn.
+// A long name in the last of these is wider than the lawn on a phone.
 const alphabets: List<Text> = [
   "iljI", "WMm@", "abcdeRST", "国际象棋", "ЩЖшюг", "شطرنج", "🎲🎻🏊", "‱Ⅷ﷽",
 ]

@@ -1,0 +1,2 @@
+/* This keeps the width that was measured true, however the picture is scaled afterward. */
+text { text-anchor: middle; text-rendering: geometricPrecision }
