@@ -157,3 +157,16 @@ pub fn Blanket.kept_on_lawn(self) -> Blanket {
   blanket.center.y += max(corner_radius - bounds.top, 0.0) + min(bottom - bounds.bottom, 0.0)
   blanket
 }
+
+// Whether the player could have put it down like this: wholly on the lawn, and at the size that
+// its angle and shape allow. Its numbers may be anything at all.
+pub fn Blanket.is_well_laid(self) -> Bool {
+  // No move comes near these limits, and a huge number would make the sums below overflow.
+  (width, height) = @full_size else (@width, @height)
+  longest = F64(lawn.width + lawn.height)
+  if not (width <= longest and height <= longest and @degrees.abs() <= 720.0) { return false }
+
+  // Rounding can leave a blanket that was slid to the edge a hair beyond it.
+  fitted = @kept_on_lawn()
+  Blanket { ..fitted, center: @center } == self and (fitted.center - @center).length() < 1e-6
+}

@@ -1,4 +1,5 @@
 // One try at a picnic: the race against the rain, and how it ends.
+import json { Json }
 import ./survey { Survey }
 
 // Seating everyone earns one star, and each of these earns another.
@@ -39,6 +40,9 @@ pub type Round {
   claim every method except [carry_on] {
     if old @phase == :rained_off { self == old self }
   }
+
+// Reading a round checks its claims, so not even a stored one can break them.
+pub Round is Json
 
 spec fn may_follow(before: Phase, after: Phase) -> Bool {
   match before {

@@ -1,0 +1,45 @@
+// An unfinished round, as the browser keeps it. What's stored may have been damaged, or written by
+// another version of the page, so it's checked before it's played.
+import json { Json }
+import ./picnic { Layout, Picnic }
+import ./round { Round }
+
+pub data Kept { blankets: Layout, round: Round }
+Kept is Json { is_saved = true }
+
+pub fn Kept.text(self) -> Text { json.encode(self) }
+
+// The round that was stored for a picnic, unless it can't be read or doesn't suit that picnic.
+pub fn Kept.read(text: Str, picnic: Picnic) -> Kept? {
+  // Nothing is mended on the way in, since that could move a blanket or the clock.
+  claim result is none or identical(result, json.try_decode<Kept>(text))
+  claim if result is some(kept) {
+    kept.round.allowed_ms == picnic.seconds * 1000
+      and kept.round.phase is not :done(_)
+      and kept.blankets.size == picnic.start.size
+  }
+
+  kept = try json.try_decode<Kept>(text)
+  if kept.suits(picnic) { kept } else { none }
+}
+
+fn Kept.suits(self, picnic: Picnic) -> Bool {
+  if @round.allowed_ms != picnic.seconds * 1000 { return false }
+  if @blankets.size != picnic.start.size { return false }
+  for club, blanket in @blankets {
+    // Only a typed list lets the player change shapes, and only a typed list has no answer.
+    has_fair_shape = picnic.answer is none or blanket.shape == picnic.start[club].shape
+    if not (has_fair_shape and blanket.is_well_laid()) { return false }
+  }
+
+  match @round.phase {
+    :ready | :racing | :wet => true
+    :rained_off => not picnic.survey(@blankets).is_everyone_seated()
+    :done(_) => false
+  }
+}
+
+// So the time left, which has each Peek taken off it, and the weather come back as they were.
+pub proof fn round_reads_back(round: Round) {
+  claim json.try_decode<Round>(json.encode(round)) == round
+}

@@ -1,0 +1,122 @@
+import ./blanket { Blanket, Shape }
+import ./grip { Grip, nudged, pull }
+import ./guest_list
+import ./levels
+import ./polygon { Polygon }
+import ./samples { Sample }
+import ./vector { Vector }
+
+fn typed_picnic() -> Picnic {
+  guest_list.read("Ada: Chess\nBo: Choir\nCy: Chess, Choir").picnic()
+}
+
+fn under_way(picnic: Picnic, ms: Size = 5000) -> Kept {
+  var round = Round(picnic.seconds)
+  round.begin()
+  round.pass(ms, picnic.survey(picnic.start))
+  Kept { blankets: picnic.start, round }
+}
+
+type Move = pull(handle: u8, x: u8, y: u8) | slide(x: u8, y: u8) | turn(u8) | reshape(Shape)
+
+fn spot(x: u8, y: u8) -> Vector { Vector { x: F64(x) * 3.7 - 20.0, y: F64(y) * 2.7 - 20.0 } }
+
+fn moved(blanket: Blanket, move: Move) -> Blanket {
+  match move {
+    :pull(number, x, y) => {
+      handle = grip.handles(blanket)[number % 9]
+      pull(blanket, handle.grip, handle.at, spot(x, y))
+    }
+    :slide(x, y) => pull(blanket, Grip.slide, blanket.center, spot(x, y))
+    :turn(presses) => nudged(blanket, :turn(-3.0 * F64(presses)))
+    :reshape(shape) => nudged(blanket, :reshape(shape))
+  }
+}
+
+test "any round that can be played comes back exactly" (
+  sample: Sample,
+  moves: List<Move>,
+  ms: u16,
+) {
+  picnic = typed_picnic()
+  round = under_way(picnic, ms: ms).round
+  var blanket = sample.loose().kept_on_lawn()
+  for move in moves {
+    blanket = moved(blanket, move)
+    kept = Kept { blankets: [blanket, picnic.start[1]], round }
+    expect Kept.read(kept.text(), picnic) == kept
+  }
+}
+
+test "each level's round comes back in any weather" {
+  for picnic in levels.all {
+    var kept = under_way(picnic, ms: 3_600_000)
+    expect kept.round.phase == :rained_off and Kept.read(kept.text(), picnic) == kept
+    kept.round.carry_on()
+    expect kept.round.phase == :wet and Kept.read(kept.text(), picnic) == kept
+  }
+}
+
+test "a round that's damaged, or that couldn't have been played, is refused" {
+  picnic = levels.all[0]
+  text = under_way(picnic).text()
+  expect Kept.read(text, picnic) is not none
+  for (sound, damaged) in [
+    ("}}", "}"),
+    (`"racing"`, `"ready"`),
+    (`"racing"`, `"wet"`),
+    (`"racing"`, `{"done":{"is_tidy":true,"is_dry":true}}`),
+    ("115000", "120001"),
+    ("115000", "0"),
+    ("120000", "900000"),
+    (`"oval"`, `"triangle"`),
+    (`"x":260`, `"x":119.9`),
+    (`"width":240`, `"width":79`),
+    (`"width":240`, `"width":1e308`),
+    (`"degrees":0`, `"degrees":1e308`),
+    (`"degrees":0`, `"degrees":0,"full_size":[300,180]`),
+  ] {
+    expect text.contains(sound) and Kept.read(text.replace(sound, damaged), picnic) is none
+  }
+
+  expect Kept.read(Kept { ..under_way(picnic), blankets: [picnic.start[0]] }.text(), picnic) is none
+}
+
+test "the rain can't have stopped a round in which everyone has a seat" {
+  picnic = levels.all[0]
+  blankets = picnic.answer else panic("every level has an answer")
+  expect Kept.read(Kept { ..under_way(picnic), blankets }.text(), picnic) is not none
+  expect Kept.read(Kept { ..under_way(picnic, ms: 120_000), blankets }.text(), picnic) is none
+}
+
+test "whatever numbers were stored, a blanket that comes back is wholly on the lawn" (
+  sample: Sample,
+  field: u8,
+  number: F64,
+) {
+  picnic = typed_picnic()
+  sound = sample.loose().kept_on_lawn()
+  for blanket in [
+    sample.loose(),
+    Blanket { ..sound, center: Vector { ..sound.center, x: number } },
+    Blanket { ..sound, center: sound.center + spot(field, field) / 100.0 },
+    Blanket { ..sound, width: number },
+    Blanket { ..sound, degrees: number },
+    Blanket { ..sound, full_size: (number, sound.height) },
+  ] {
+    text = Kept { ..under_way(picnic), blankets: [blanket, picnic.start[1]] }.text()
+    kept = Kept.read(text, picnic) else continue
+
+    // The hems are cut from a sheet that's much larger than the lawn, so nothing hides past its
+    // edge.
+    sheet = Polygon {
+      corners: [(-1.0, -1.0), (1.0, -1.0), (1.0, 1.0), (-1.0, 1.0)].map(
+        ((x, y)) => Vector { x, y } * 9000.0
+      ),
+    }
+
+    bounds = sheet.within(kept.blankets[0].outline()).bounds()
+    expect -0.5 < bounds.left < bounds.right < 900.5 and -0.5 < bounds.top < bounds.bottom < 640.5
+    expect picnic.survey(kept.blankets).seating.places().size == 3
+  }
+}
