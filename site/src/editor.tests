@@ -1,6 +1,6 @@
 import random { Rng }
 import test_tabs { BrowserTab, css, open_tab }
-import ./helpers { corners, outcome, press, spans, stars, title, verdicts }
+import ./helpers { corners, outcome, press, spans, stars, title, type_in, verdicts }
 
 with test_tabs
 
@@ -9,12 +9,6 @@ const friends = "Jo-Ann, Zoë: R&B #1, 100% vegan\nLi: r&b #1\nMo: 100% Vegan\nG
 
 const use_lawns_list = "Use the list that's on the lawn"
 const bring_back = "Bring back an earlier list"
-
-fn type_in(tab: BrowserTab, list: Str) {
-  tab.click("Your own clubs")
-  tab.type("Guest list", list)
-  tab.click("Lay out the blankets")
-}
 
 test "a typed list becomes a picnic that can be won, and earns no level's stars" {
   tab = open_tab("/")

@@ -3,10 +3,12 @@
 import extra/undo { History }
 import ./address
 import ./progress
+import ./rounds
 import ./rules/blanket { Blanket }
 import ./rules/choice { Choice }
 import ./rules/clubs { Club }
 import ./rules/grip { Grip, Nudge, nudged, pull }
+import ./rules/kept { Kept }
 import ./rules/picnic { Layout, Picnic }
 import ./rules/round { Round }
 import ./rules/vector { Vector }
@@ -23,9 +25,13 @@ data Drag { pointer: Int, club: Club, grip: Grip, from: Vector, to: Vector }
 
 pub var choice = address.choice
 pub var picnic: Picnic = @choice.picnic()
-pub var round = Round(@picnic.seconds)
+
+// What the browser held for this picnic when this tab last looked.
+var stored = rounds.find(@choice)
+
+pub var round = resumed().round
 pub var selected: Club? = none
-var laid: Layout = @picnic.start
+var laid: Layout = resumed().blankets
 var drag: Drag? = none
 var history = History<Layout>.new()
 
@@ -48,6 +54,11 @@ pub live can_peek = @picnic.answer is not none
   and (@round.is_raining() or @round.left_ms > peek_cost_seconds * 1000)
 
 pub live ghost = if peek.running and @round.is_open() { @picnic.answer } else { none }
+
+// What the browser should hold. A picnic that was only looked at, or has been won, needs nothing.
+live unfinished = if @is_untouched or @round.phase is :done(_) { none } else { some(Kept { blankets: @laid, round: @round }.text()) }
+
+tested claim @layout.all(blanket => blanket.is_well_laid())
 
 // A round's proofs take it on trust that it's shown the picnic that's on the screen, and that
 // nothing moves once it's over.
@@ -178,17 +189,41 @@ pub fn finish() {
 
 pub fn carry_on() { @round.carry_on() }
 
-pub fn start_over() {
+fn set_out(take blankets: Layout, round: Round) {
   (@drag, @selected) = (none, none)
-  @laid = @picnic.start
+  (@laid, @round) = (blankets, round)
   @history.clear()
   peek.stop()
-  @round = Round(@picnic.seconds)
+  bring_the_rain.restart()
 }
 
-// Choosing the picnic that's under way leaves it as it is.
+pub fn start_over() { set_out(@picnic.start, Round(@picnic.seconds)) }
+
+// The round that was stored, or else a fresh one.
+fn resumed() -> Kept {
+  if @stored is some(text) and Kept.read(text, @picnic) is some(kept) { return kept }
+  Kept { blankets: @picnic.start, round: Round(@picnic.seconds) }
+}
+
+fn open(take wanted: Choice) {
+  (@picnic, @stored) = (wanted.picnic(), rounds.find(wanted))
+  @choice = wanted
+  kept = resumed()
+  set_out(kept.blankets, kept.round)
+}
+
+task keep_the_round {
+  restart on @choice, @unfinished
+
+  if @unfinished == @stored { return }
+  rounds.keep(@choice, @unfinished)
+  @stored = rounds.find(@choice)
+  if @stored is not none { address.hold_for_reload() }
+}
+
+// Choosing the picnic that's on the lawn leaves it as it is, unless it has been won.
 pub fn play(wanted: Choice) {
-  if wanted == @choice and not @round.is_open() { start_over() }
+  if wanted == @choice and @round.phase is :done(_) { start_over() }
   address.go_to(wanted)
 }
 
@@ -203,7 +238,6 @@ task follow_the_address {
     else => none
   }
 
-  (@choice, @picnic) = (address.choice, address.choice.picnic())
-  start_over()
-  if kept is some(blankets) { @laid = blankets }
+  open(address.choice)
+  if kept is some(blankets) { set_out(blankets, Round(@picnic.seconds)) }
 }

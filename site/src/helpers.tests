@@ -8,6 +8,12 @@ pub const short_list = "Ada: Chess\nBo: Choir\nCy: Chess, Choir"
 
 pub fn link_to(list: Str) -> Text { "/#guests-{list.percent_encode()}" }
 
+pub fn type_in(tab: BrowserTab, list: Str) {
+  tab.click("Your own clubs")
+  tab.type("Guest list", list)
+  tab.click("Lay out the blankets")
+}
+
 pub fn seated(tab: BrowserTab) -> Int { tab.count(css(".guest.seated")) }
 pub fn waiting(tab: BrowserTab) -> Int { tab.count(css(".guest:not(.seated)")) }
 

@@ -28,7 +28,9 @@ test "a blanket that a turn made smaller is its old size when it's turned back" 
 
   expect size_in_hand(tab) == (900.0, 180.0)
   helpers.press(tab, "e", times: 30)
-  expect size_in_hand(tab).0 <= 640.0
+  expect size_in_hand(tab).0 <= 640.0 and spans(tab, 0, (386, 0, 514, 640))
+  tab.reload()
+  tab.press("1")
   helpers.press(tab, "q", times: 30)
   expect size_in_hand(tab) == (900.0, 180.0)
 }

@@ -6,7 +6,7 @@ import ./helpers {
 
 with test_tabs
 
-test "another picnic starts afresh, and Back returns to the last" {
+test "another picnic starts afresh, and Back returns to the last as it was left" {
   tab = open_tab("/")
   seat_chess_singers(tab)
   wait(10s)
@@ -20,7 +20,7 @@ test "another picnic starts afresh, and Back returns to the last" {
   tab.press("5")
   tab.back()
   expect title(tab) == ["1. Room for two clubs"] and tab.count(css(".stretcher")) == 0
-  expect tab.texts(css(".count")) == ["8 of 13 seated"]
+  expect tab.texts(css(".count")) == ["10 of 13 seated"] and forecast(tab) == ["Rain in 1:50"]
 }
 
 test "choosing the picnic that's under way keeps the blankets where they are" {

@@ -1,0 +1,195 @@
+import random
+import test_tabs { BrowserTab, css, open_tab, wait }
+import ./helpers {
+  chess_at_first, forecast, hold, link_to, outcome, press, seat_chess_singers,
+  seat_swimming_singers, short_list, spans, stars, title, type_in, win_first_level,
+}
+
+with test_tabs
+
+const chess_moved_down = (140, 108, 380, 288)
+
+fn make_small_move(tab: BrowserTab) {
+  for key in ["1", "down"] { tab.press(key) }
+}
+
+fn pick_level(tab: BrowserTab, level: Int) {
+  tab.click("Picnics")
+  tab.click(css(".level:nth-child({level})"))
+}
+
+fn kept_keys(tab: BrowserTab) -> List<Text> {
+  tab.stored_keys(:local).filter(key => key.starts_with(prefix))
+}
+
+test "a round comes back with its blankets, and its clock runs on from where it was" {
+  set_time_limit(120s)
+  tab = open_tab("/#level-8")
+  tab.press("1")
+  press(tab, "down", times: 5)
+  tab.click("Peek")
+  wait(10s)
+  expect forecast(tab) == ["Rain in 6:35"]
+
+  pick_level(tab, 1)
+  wait(1m)
+  tab.back()
+  expect spans(tab, 0, (40, 140, 280, 320)) and forecast(tab) == ["Rain in 6:35"]
+  wait(2100ms)
+  tab.reload()
+  expect spans(tab, 0, (40, 140, 280, 320)) and forecast(tab) == ["Rain in 6:33"]
+  wait(2100ms)
+  expect forecast(tab) == ["Rain in 6:31"]
+
+  tab.click("Start over")
+  expect tab.is_disabled("Undo") and kept_keys(tab) == []
+  tab.reload()
+  wait(5s)
+  expect spans(tab, 0, (40, 100, 280, 280)) and forecast(tab) == ["Rain in 7:00"]
+}
+
+test "the rain outlasts a reload, and a win drops the round" {
+  set_time_limit(120s)
+  tab = open_tab("/#level-1")
+  make_small_move(tab)
+  wait(121s)
+  tab.reload()
+  pick_level(tab, 1)
+  make_small_move(tab)
+  expect outcome(tab) == ["Here comes the rain!"] and spans(tab, 0, chess_moved_down)
+
+  tab.click("Carry on in the rain")
+  tab.reload()
+  expect outcome(tab) == [] and forecast(tab) == ["Raining"]
+  for key in ["1", "up"] { tab.press(key) }
+  seat_chess_singers(tab)
+  seat_swimming_singers(tab)
+  expect stars(tab) == "2 of 3 stars" and kept_keys(tab) == []
+  tab.reload()
+  expect spans(tab, 0, chess_at_first) and forecast(tab) == ["Rain in 2:00"] and outcome(tab) == []
+}
+
+test "laying out an unchanged list leaves the rain, and only Try again drops it" {
+  set_time_limit(120s)
+  tab = open_tab(link_to(short_list))
+  make_small_move(tab)
+  wait(181s)
+  type_in(tab, short_list)
+  expect outcome(tab) == ["Here comes the rain!"]
+  pick_level(tab, 1)
+  type_in(tab, short_list)
+  expect outcome(tab) == ["Here comes the rain!"] and spans(tab, 0, (140, 238, 380, 418))
+
+  tab.click("Try again")
+  tab.reload()
+  expect forecast(tab) == ["Rain in 3:00"] and spans(tab, 0, (140, 230, 380, 410))
+}
+
+test "a level that's being played again comes back, though the first visit didn't name it" {
+  set_time_limit(120s)
+  tab = open_tab("/")
+  win_first_level(tab)
+  tab.click("Play again")
+  for key in ["1", "down", "down", "up"] { tab.press(key) }
+  tab.reload()
+  expect title(tab) == ["1. Room for two clubs"] and spans(tab, 0, chess_moved_down)
+}
+
+test "a blanket that's in the air comes back where it was last put down" {
+  tab = open_tab("/")
+  make_small_move(tab)
+  hold(tab, (200.0, 150.0), (200.0, 350.0))
+  wait(3100ms)
+  tab.reload()
+  expect spans(tab, 0, chess_moved_down) and forecast(tab) == ["Rain in 1:57"]
+}
+
+test "a round that's damaged, or is another picnic's, starts afresh, and the others stay" {
+  tab = open_tab("/#level-8")
+  make_small_move(tab)
+  eighth = tab.stored(:local, "{prefix}level-8") else panic("the round wasn't kept")
+  for damaged in [Text(""), "null", eighth.first_bytes(90), eighth] {
+    tab.store(:local, "{prefix}level-1", damaged)
+    tab.visit("/#level-1")
+    expect spans(tab, 0, chess_at_first) and forecast(tab) == ["Rain in 2:00"]
+    tab.visit("/#level-8")
+    expect spans(tab, 0, (40, 108, 280, 288))
+  }
+}
+
+test "if storage is full, play goes on, and a copy that's out of date doesn't come back" {
+  set_time_limit(120s)
+  tab = open_tab("/#level-1")
+  make_small_move(tab)
+  tab.set_storage_full(true)
+  tab.click("Peek")
+  tab.press("down")
+  wait(2100ms)
+  expect spans(tab, 0, (140, 116, 380, 296)) and forecast(tab) == ["Rain in 1:43"]
+  expect kept_keys(tab) == []
+
+  tab.set_storage_full(false)
+  wait(1s)
+  tab.reload()
+  expect spans(tab, 0, (140, 116, 380, 296)) and forecast(tab) == ["Rain in 1:42"]
+}
+
+// All that a player would miss.
+fn snapshot(tab: BrowserTab) -> (List<Text?>, List<Text>, List<Text>) {
+  hems =
+    List.filled_by(tab.count(css(".hem")), club => tab.attribute(css(".club-{club} > .hem"), "d"))
+  (hems, forecast(tab), outcome(tab))
+}
+
+type Step = move | peek | pause | dawdle | carry_on | undo
+type Way = reload | link | dialog | back | back_and_forward
+
+fn take_step(tab: BrowserTab, step: Step, club: Int) {
+  match step {
+    :move => for key in ["{club}", "down", "e", "shift+right"] { tab.press(key) }
+    :peek => if tab.is_visible("Peek") and tab.is_enabled("Peek") { tab.click("Peek") }
+    :pause => wait(7s)
+    :dawdle => wait(100s)
+    :carry_on => if tab.is_visible("Carry on in the rain") { tab.click("Carry on in the rain") }
+    :undo => tab.press("ctrl+z")
+  }
+}
+
+test "whatever was played, and however the player leaves and comes back, it's as it was" {
+  set_time_limit(120s)
+  seed = each(0..6)
+  var rng = random.new(seed)
+  address = [Text("/#level-1"), "/#surprise-7", link_to(short_list)][seed % 3]
+  tab = open_tab("/#level-2")
+  make_small_move(tab)
+  tab.visit(address)
+  take_step(tab, :move, 1)
+  for way in Way.all {
+    for _ in 0..3 {
+      take_step(tab, Step.all[rng.below(Step.all.size)], 1 + rng.below(2))
+    }
+
+    before = snapshot(tab)
+    match way {
+      :reload => tab.reload()
+      :back_and_forward => {
+        tab.back()
+        wait(20s)
+        tab.forward()
+      }
+      :link | :dialog | :back => {
+        pick_level(tab, 2)
+        wait(20s)
+        if way == :back {
+          tab.back()
+        } else if way == :dialog and address == "/#level-1" {
+          pick_level(tab, 1)
+        } else {
+          tab.visit(address)
+        }
+      }
+    }
+
+    expect snapshot(tab) == before
+  }
+}
