@@ -104,6 +104,36 @@ test "a blanket that's in the air comes back where it was last put down" {
   expect spans(tab, 0, chess_moved_down) and forecast(tab) == ["Rain in 1:57"]
 }
 
+test "the twenty rounds that were played last are kept, and a look takes no place" {
+  set_time_limit(240s)
+  tab = open_tab("/")
+  var left = List<Snapshot>()
+  for seed in 0..21 {
+    tab.visit("/#surprise-{seed}")
+    make_small_move(tab)
+    left.push(snapshot(tab))
+  }
+
+  tab.visit("/#surprise-21")
+  tab.press("1")
+  wait(5s)
+  tab.visit("/#surprise-0")
+  expect tab.is_disabled("Start over") and snapshot(tab) != left[0]
+  for seed in 1..21 {
+    tab.visit("/#surprise-{seed}")
+    expect snapshot(tab) == left[seed]
+  }
+
+  // Playing the oldest again makes the next one the oldest.
+  for seed in [1, 21] {
+    tab.visit("/#surprise-{seed}")
+    make_small_move(tab)
+  }
+
+  keys = kept_keys(tab)
+  expect keys.size == 20 and keys.has("{prefix}surprise-1") and not keys.has("{prefix}surprise-2")
+}
+
 test "a round that's damaged, or is another picnic's, starts afresh, and the others stay" {
   tab = open_tab("/#level-8")
   make_small_move(tab)
@@ -134,8 +164,10 @@ test "if storage is full, play goes on, and a copy that's out of date doesn't co
   expect spans(tab, 0, (140, 116, 380, 296)) and forecast(tab) == ["Rain in 1:42"]
 }
 
-// All that a player would miss.
-fn snapshot(tab: BrowserTab) -> (List<Text?>, List<Text>, List<Text>) {
+// All that a player would miss: the hems, the clock and the card.
+type Snapshot = (List<Text?>, List<Text>, List<Text>)
+
+fn snapshot(tab: BrowserTab) -> Snapshot {
   hems =
     List.filled_by(tab.count(css(".hem")), club => tab.attribute(css(".club-{club} > .hem"), "d"))
   (hems, forecast(tab), outcome(tab))

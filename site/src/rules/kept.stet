@@ -4,6 +4,8 @@ import json { Json }
 import ./picnic { Layout, Picnic }
 import ./round { Round }
 
+const max_rounds = 20
+
 pub data Kept { blankets: Layout, round: Round }
 Kept is Json { is_saved = true }
 
@@ -42,4 +44,16 @@ fn Kept.suits(self, picnic: Picnic) -> Bool {
 // So the time left, which has each Peek taken off it, and the weather come back as they were.
 pub proof fn round_reads_back(round: Round) {
   claim json.try_decode<Round>(json.encode(round)) == round
+}
+
+// The keys of the rounds to keep, starting with the one that was just played. `order` is the last
+// answer, which may have been lost or damaged, so a round that it leaves out counts as the oldest.
+pub fn most_recent(played: Str, stored: [Text], order: [Text]) -> List<Text> {
+  claim result.size == min(1 + stored.count(key => key != played), 20)
+  claim result[0] == played
+
+  var keys = stored.filter(key => key != played).sorted_by(key => order.find(key) else order.size)
+  keys.insert(0, played)
+  keys.truncate(max_rounds)
+  keys
 }

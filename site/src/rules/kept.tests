@@ -1,3 +1,4 @@
+import random
 import ./blanket { Blanket, Shape }
 import ./grip { Grip, nudged, pull }
 import ./guest_list
@@ -120,3 +121,21 @@ test "whatever numbers were stored, a blanket that comes back is wholly on the l
     expect picnic.survey(kept.blankets).seating.places().size == 3
   }
 }
+
+test "the rounds that are kept are the twenty unfinished ones that were played last" (seed: u16) {
+  var rng = random.new(seed), order = List<Text>(), stored = List<Text>(), wanted = List<Text>()
+  for _ in 0..100 {
+    key = "picnic {rng.below(30)}"
+    stored.retain(other => other != key)
+    wanted.retain(other => other != key)
+    if rng.below(6) == 0 { continue }  // That round was won, which leaves its key in the order.
+
+    wanted.push(key)
+    if wanted.size > 20 { _ = wanted.remove(0) }
+    order = most_recent(key, stored + [key], order)
+    stored = order.sorted()
+    expect order == wanted.reversed()
+  }
+}
+
+expect most_recent("c", ["a", "b", "c"], ["gone", "b", "b"]) == ["c", "b", "a"]
