@@ -54,7 +54,11 @@ typed list.
 - Winning, "Start over" and "Try again" drop the round, with no Undo.
 - The 20 most recently played rounds are kept. A picnic that was only looked at takes no place.
 - If a kept round can't be read, or doesn't suit its picnic, that picnic starts afresh. If storage
-  is full, play goes on.
+  is full, play goes on. That round then isn't kept, and its older copy is dropped, so that coming
+  back can't half undo it.
+- A round counts as played when it changes, even if that's only its clock running.
+- Tabs that show the same picnic share its round. If two of them save within a few milliseconds, one
+  change may be lost.
 
 ## The rules, and what's proved
 

@@ -1,6 +1,7 @@
 // The picnic that's being played. Other files read it, and change it only through the functions
 // here.
 import extra/undo { History }
+import storage
 import ./address
 import ./progress
 import ./rounds
@@ -159,6 +160,9 @@ task bring_the_rain {
   var last_ms = Stopwatch.ms()
   loop {
     await sleep(tick)
+    // A tab that was frozen may not have heard of another's moves.
+    if catch_up() { return }
+
     now_ms = Stopwatch.ms()
     if Window.is_visible() { pass(min(Duration.from_ms(now_ms - last_ms), longest_tick)) }
     last_ms = now_ms
@@ -219,6 +223,27 @@ task keep_the_round {
   rounds.keep(@choice, @unfinished)
   @stored = rounds.find(@choice)
   if @stored is not none { address.hold_for_reload() }
+}
+
+live other_tabs = storage.watch(rounds.prefix, on.outside_change: _ = catch_up())
+
+// A picnic has one round, however many tabs show it. Otherwise the clock of a tab that was left
+// behind would save its old round over the new. Returns whether there was anything to take in.
+fn catch_up() -> Bool {
+  found = rounds.find(@choice)
+  if found == @stored { return false }
+
+  @stored = found
+  kept = resumed()
+  if kept.blankets == @laid and kept.round.is_open() {
+    // Only the clock has changed, so play isn't disturbed. The other tab has counted the time so far.
+    @round = kept.round
+    bring_the_rain.restart()
+  } else {
+    set_out(kept.blankets, kept.round)
+  }
+
+  true
 }
 
 // Choosing the picnic that's on the lawn leaves it as it is, unless it has been won.

@@ -5,7 +5,7 @@ import storage
 import ./rules/choice { Choice }
 import ./rules/kept
 
-const prefix = "picnic-round/"
+pub const prefix = "picnic-round/"
 
 // The rounds' keys, with the most recently played first. The device's date isn't used, since it can
 // be set back.

@@ -164,6 +164,52 @@ test "if storage is full, play goes on, and a copy that's out of date doesn't co
   expect spans(tab, 0, (140, 116, 380, 296)) and forecast(tab) == ["Rain in 1:42"]
 }
 
+test "two tabs on one picnic share its round, and don't count the time twice" {
+  set_time_limit(120s)
+  (first, second) = (open_tab("/#level-1"), open_tab("/#level-1"))
+  make_small_move(first)
+  wait(5100ms)
+  expect spans(second, 0, chess_moved_down)
+  second.click("Peek")
+  wait(5s)
+  expect forecast(first) == ["Rain in 1:35"] and snapshot(second) == snapshot(first)
+  expect first.is_enabled("Undo")
+
+  // Undo can't erase what was done in the other tab.
+  make_small_move(second)
+  expect spans(first, 0, (140, 116, 380, 296)) and first.is_disabled("Undo")
+  first.click("Start over")
+  wait(5s)
+  expect spans(second, 0, chess_at_first) and kept_keys(second) == []
+}
+
+test "two tabs on different picnics each keep their own round" {
+  tabs = [open_tab("/#level-1"), open_tab("/#level-8")]
+  for _ in 0..3 {
+    for tab in tabs { make_small_move(tab) }
+    wait(1s)
+  }
+
+  for tab in tabs {
+    before = snapshot(tab)
+    tab.reload()
+    expect snapshot(tab) == before and tab.is_enabled("Start over")
+  }
+}
+
+test "the clock of a tab that missed a save doesn't bring back its old round" {
+  elsewhere = open_tab("/#level-1", browser: "other")
+  make_small_move(elsewhere)
+  elsewhere.click("Peek")
+  newer = elsewhere.stored(:local, "{prefix}level-1")
+
+  tab = open_tab("/#level-1")
+  for key in ["1", "up"] { tab.press(key) }
+  tab.store(:local, "{prefix}level-1", newer, is_heard: false)
+  wait(2400ms)
+  expect spans(tab, 0, chess_moved_down) and forecast(tab) == ["Rain in 1:43"]
+}
+
 // All that a player would miss: the hems, the clock and the card.
 type Snapshot = (List<Text?>, List<Text>, List<Text>)
 
