@@ -48,7 +48,7 @@ pub view Editor(on.close) {
 
   fn submit() {
     :fine(list) = @reading else return
-    game.play(:own(list))
+    game.lay_out(list)
     on.close()
   }
 

@@ -1,6 +1,8 @@
 import random { Rng }
-import test_tabs { BrowserTab, css, open_tab }
-import ./helpers { corners, outcome, press, spans, stars, title, type_in, verdicts }
+import test_tabs { BrowserTab, css, open_tab, wait }
+import ./helpers {
+  corners, forecast, link_to, outcome, press, short_list, spans, stars, title, type_in, verdicts,
+}
 
 with test_tabs
 
@@ -116,7 +118,7 @@ test "only typing over a list can lose it, whatever else is pressed" {
   expect found.sorted() == kept.keys().sorted()
 }
 
-test "adding a guest keeps the blankets, but adding a club starts them again" {
+test "adding a guest or a club keeps the blankets" {
   tab = open_tab("/")
   type_in(tab, friends)
   for key in ["1", "down"] { tab.press(key) }
@@ -124,8 +126,64 @@ test "adding a guest keeps the blankets, but adding a club starts them again" {
   expect spans(tab, 0, (140, 238, 380, 418)) and tab.texts(css(".count")) == ["4 of 6 seated"]
   expect tab.count(css(".prompt")) == 0
   type_in(tab, "{friends}\nAl: Judo")
-  expect tab.count(css(".prompt")) == 1
-  expect spans(tab, 0, (140, 100, 380, 280))
+  expect tab.count(css(".prompt")) == 0
+  expect spans(tab, 0, (140, 238, 380, 418))
+}
+
+fn have_short_lists_blankets_stayed(tab: BrowserTab) -> Bool {
+  spans(tab, 0, (140, 190, 380, 370)) and spans(tab, 1, (520, 270, 760, 450))
+}
+
+test "blankets stay as a club is added, renamed and removed, but not for a link" {
+  set_time_limit(120s)
+  tab = open_tab(link_to(short_list))
+  for (key, times) in [("1", 1), ("up", 5), ("2", 1), ("down", 5)] { press(tab, key, times: times) }
+
+  type_in(tab, "{short_list}\nDi: Swim")
+  for _ in 0..2 {
+    wait(5s)
+    expect have_short_lists_blankets_stayed(tab) and spans(tab, 2, (330, 360, 570, 540))
+    expect forecast(tab) == ["Rain in 3:30"]
+    tab.reload()
+  }
+
+  renamed = short_list.replace("Choir", "Singers")
+  type_in(tab, "{renamed}\nDi: Swim")
+  expect have_short_lists_blankets_stayed(tab) and spans(tab, 2, (330, 360, 570, 540))
+  type_in(tab, renamed)
+  expect have_short_lists_blankets_stayed(tab) and tab.texts(css(".tag")) == ["Chess", "Singers"]
+
+  tab.visit(link_to("Eve: Chess\nFlo: Chess, Singers"))
+  expect spans(tab, 0, (140, 230, 380, 410)) and spans(tab, 1, (520, 230, 760, 410))
+}
+
+test "Back shows a list's own round, and an edit replaces the round that was kept" {
+  set_time_limit(120s)
+  longer = " {short_list}\nDi: Chess \n"
+  tab = open_tab(link_to(short_list))
+  type_in(tab, longer)
+  for key in ["1", "down"] { tab.press(key) }
+  wait(5100ms)
+  tab.back()
+  expect spans(tab, 0, (140, 230, 380, 410)) and forecast(tab) == ["Rain in 3:00"]
+  tab.forward()
+  expect spans(tab, 0, (140, 238, 380, 418)) and forecast(tab) == ["Rain in 2:55"]
+
+  tab.back()
+  type_in(tab, longer)
+  tab.reload()
+  expect spans(tab, 0, (140, 230, 380, 410)) and forecast(tab) == ["Rain in 3:00"]
+}
+
+test "an edit keeps the blankets even if storage is full" {
+  tab = open_tab(link_to(short_list))
+  tab.click("Your own clubs")
+  tab.type("Guest list", "{short_list}\nDi: Swim")
+  tab.click("Close")
+  tab.set_storage_full(true)
+  for key in ["1", "down"] { tab.press(key) }
+  for button in ["Your own clubs", "Lay out the blankets"] { tab.click(button) }
+  expect spans(tab, 0, (140, 238, 380, 418)) and tab.count(css(".tag")) == 3
 }
 
 test "adding a guest at the top of the list keeps each club's blanket" {

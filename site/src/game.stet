@@ -9,6 +9,7 @@ import ./rules/blanket { Blanket }
 import ./rules/choice { Choice }
 import ./rules/clubs { Club }
 import ./rules/grip { Grip, Nudge, nudged, pull }
+import ./rules/guest_list { GuestList }
 import ./rules/kept { Kept }
 import ./rules/picnic { Layout, Picnic }
 import ./rules/round { Round }
@@ -252,17 +253,19 @@ pub fn play(wanted: Choice) {
   address.go_to(wanted)
 }
 
+// Editing your own picnic shouldn't undo your work, though it does begin a new round.
+pub fn lay_out(list: GuestList) {
+  if @choice is :own(earlier) and earlier != list {
+    blankets = list.carry_over(earlier, @laid)
+    open(:own(list))
+    set_out(blankets, Round(@picnic.seconds))
+  }
+
+  play(:own(list))
+}
+
 task follow_the_address {
   restart on address.choice
 
-  if address.choice == @choice { return }
-
-  // Adding a friend to your own picnic shouldn't undo your work.
-  kept = match (@choice, address.choice) {
-    (:own(earlier), :own(list)) => list.carry_over(earlier, @laid)
-    else => none
-  }
-
-  open(address.choice)
-  if kept is some(blankets) { set_out(blankets, Round(@picnic.seconds)) }
+  if address.choice != @choice { open(address.choice) }
 }

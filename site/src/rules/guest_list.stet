@@ -123,13 +123,23 @@ pub fn GuestList.picnic(self) -> Picnic {
   }
 }
 
-// The blankets that were laid for an earlier list, in this one's order, if it had the same clubs.
-pub fn GuestList.carry_over(self, earlier: GuestList, laid: Layout) -> Layout? {
+// The blankets to begin with, when this list is an edit of an earlier one. Each club keeps its own.
+// If just one club went and just one came, it was renamed. Any other new club starts as usual.
+pub fn GuestList.carry_over(self, earlier: GuestList, laid: Layout) -> Layout {
   require laid.size == earlier.club_names.size
+  claim result.size == @club_names.size
+  claim every club, name in @club_names {
+    if earlier.find_club(name) is some(was) { identical(result[club], laid[was]) }
+  }
 
-  if @club_names.size != earlier.club_names.size { return none }
-  var blankets = List<Blanket>()
-  for name in @club_names { blankets.push(laid[try earlier.find_club(name)]) }
-
-  Layout(blankets)
+  gone = earlier.club_names.filter(name => @find_club(name) is none)
+  is_rename = gone.size == 1 and @club_names.count(name => earlier.find_club(name) is none) == 1
+  renamed = if is_rename { earlier.find_club(gone[0]) } else { none }
+  start = @picnic().start
+  Layout(
+    List.filled_by(@club_names.size, club => match (earlier.find_club(@club_names[club]), renamed) {
+      (some(was), _) | (none, some(was)) => laid[was]
+      (none, none) => start[club]
+    })
+  )
 }

@@ -1,3 +1,5 @@
+import random
+
 test "names and clubs are read whatever their case and spacing" {
   list = read("  Ada ,Jun:Chess,  Late   Swim,\r\n\nZoë: late swim, CHESS, chess\nGran:")
   expect list.club_names == ["Chess", "Late Swim"]
@@ -68,13 +70,38 @@ test "any text is read or refused, and what's read can be played" (name: Text, c
   expect picnic.survey(picnic.start).seating.places().size == list.guests.size
 }
 
-test "blankets are carried over by name, and only if no club came, went or was renamed" {
-  earlier = read("Ada: chess, choir, judo")
-  laid = earlier.picnic().start
-  expect read("Jun: Judo, chess, choir").carry_over(earlier, laid)
-    == Layout([laid[2], laid[0], laid[1]])
-  for clubs in ["chess, choir", "chess, choir, judo, yoga", "chess, choir, yoga"] {
-    expect read("Ada: {clubs}").carry_over(earlier, laid) is none
+// A blanket that no club starts with, and that tells whose it is.
+fn marked(club: Int) -> Blanket { Blanket(:oval, (100.0 + F64(club), 100.0), (90.0, 90.0)) }
+
+fn carried(before: Str, after: Str) -> List<Blanket> {
+  earlier = read("Ada: {before}")
+  read("Jun: {after}").carry_over(earlier, Layout(List.filled_by(earlier.club_names.size, marked)))
+}
+
+test "blankets are carried over by name, and through one rename" {
+  clubs = "chess, choir, judo"
+  usual = read("Ada: a, b, c").picnic().start
+  expect carried(clubs, "Judo, chess, choir") == [marked(2), marked(0), marked(1)]
+  expect carried(clubs, "chess, judo") == [marked(0), marked(2)]
+  expect carried(clubs, "yoga, chess, judo") == [marked(1), marked(0), marked(2)]
+  expect carried(clubs, "yoga, choir, polo") == [usual[0], marked(1), usual[2]]
+  expect carried("chess, choir", "chess, choir, judo") == [marked(0), marked(1), usual[2]]
+  expect carried("chess", "polo") == [marked(0)]
+}
+
+test "whichever clubs come and go, each has the blanket that the rule gives it" (seed: u16) {
+  var rng = random.new(seed)
+  all = List.filled_by(6, club => "club {club}")
+  (before, after) = (rng.sample(all, 1 + rng.below(5)), rng.sample(all, 1 + rng.below(5)))
+  went = before.filter(club => not after.has(club))
+  came = after.filter(club => not before.has(club))
+  usual = read("Ada: {after.join(",")}").picnic().start
+
+  blankets = carried(before.join(","), after.join(",").upper_ascii())
+  expect blankets.size == after.size
+  for i, club in after {
+    owner = if came == [club] and went.size == 1 { went[0] } else { club }
+    expect blankets[i] == if before.find(owner) is some(was) { marked(was) } else { usual[i] }
   }
 }
 
