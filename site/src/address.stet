@@ -14,7 +14,6 @@ pub fn go_to(wanted: Choice) { router.push("#{wanted.fragment()}") }
 // Once the usual level has been won, a reload would move on to the next. So if it's being played
 // again, the address has to name it.
 pub fn hold_for_reload() {
-  if @usual != :level(progress.first_level_to_win()) and Choice.read(router.fragment()) is none {
-    router.replace("#{@usual.fragment()}")
-  }
+  if @choice != @usual or @usual == :level(progress.first_level_to_win()) { return }
+  if Choice.read(router.fragment()) is none { router.replace("#{@usual.fragment()}") }
 }

@@ -1,7 +1,7 @@
 // The picnic that's being played. Other files read it, and change it only through the functions
 // here.
-import extra/undo { History }
 import storage
+import extra/undo { History }
 import ./address
 import ./progress
 import ./rounds
@@ -58,7 +58,11 @@ pub live can_peek = @picnic.answer is not none
 pub live ghost = if peek.running and @round.is_open() { @picnic.answer } else { none }
 
 // What the browser should hold. A picnic that was only looked at, or has been won, needs nothing.
-live unfinished = if @is_untouched or @round.phase is :done(_) { none } else { some(Kept { blankets: @laid, round: @round }.text()) }
+live unfinished = if @is_untouched or @round.phase is :done(_) {
+  none
+} else {
+  some(Kept { blankets: @laid, round: @round }.text())
+}
 
 tested claim @layout.all(blanket => blanket.is_well_laid())
 
@@ -161,6 +165,7 @@ task bring_the_rain {
   var last_ms = Stopwatch.ms()
   loop {
     await sleep(tick)
+
     // A tab that was frozen may not have heard of another's moves.
     if catch_up() { return }
 
@@ -237,7 +242,8 @@ fn catch_up() -> Bool {
   @stored = found
   kept = resumed()
   if kept.blankets == @laid and kept.round.is_open() {
-    // Only the clock has changed, so play isn't disturbed. The other tab has counted the time so far.
+    // Only the clock has changed, so play isn't disturbed. The other tab has counted the time so
+    // far.
     @round = kept.round
     bring_the_rain.restart()
   } else {
