@@ -56,6 +56,8 @@ typed list.
 - If a kept round can't be read, or doesn't suit its picnic, that picnic starts afresh. If storage
   is full, play goes on. That round then isn't kept, and its older copy is dropped, so that coming
   back can't half undo it.
+- Leaving a picnic and coming back never moves a blanket of a kept round, refunds a Peek or brings
+  back dry weather. Whatever was stored, every blanket is wholly on the lawn.
 - A round counts as played when it changes, even if that's only its clock running.
 - Tabs that show the same picnic share its round. If two of them save within a few milliseconds, one
   change may be lost.
@@ -86,6 +88,9 @@ or refuses each one. These are proved for any blankets and any guests.
    all that the round was told had passed between its start and its win, down to zero. If someone is
    waiting at zero, nothing counts until the player carries on, and no move brings back the dry
    weather. That holds for any events in any order (round.stet, diary.stet).
+7. **A stored round is used just as it was read, or not at all.** One that's used hasn't been won,
+   and has its picnic's time allowed and number of blankets. A clock and its weather read back as
+   they were written (kept.stet). Rules 1 to 4 hold for any blankets, so they hold for stored ones.
 
 ### Where the proofs stop
 
@@ -93,7 +98,9 @@ or refuses each one. These are proved for any blankets and any guests.
 - Rule 4 doesn't move anyone who's seated. So "Crowded" means that there's no room beside those
   guests, and not that no cleverer packing could fit everyone.
 - Rules 5 and 6 are about one round. Measuring how much time has really passed, and showing the
-  round the layout that's on the screen, are only tested. Starting over makes a new round.
+  round the layout that's on the screen, are only tested. Starting over or editing a list makes a new
+  round, and one that comes back from storage goes on from the time that was stored.
+- Rule 7 doesn't say that a round is saved, or that a sound one is accepted. Those are only tested.
 - They say nothing of a call that panics or never ends, though the search for a gap is proved to
   end. `stet prove` lists it as assumed that `Blanket.outline` returns.
 
@@ -118,8 +125,18 @@ second to an hour.
   other blankets on the way.
 - **That the page keeps time and score.** Runs of moves, undos, peeks and waits are compared with a
   tally, down to the stars that are saved (scoring.tests), and so are late timers and a device that
-  sleeps (stopwatch.tests). After every event of every page test, four tested claims check that the
-  round agrees with the picnic that's on the screen (game.stet).
+  sleeps (stopwatch.tests). After every event of every page test, five tested claims check that the
+  blankets are on the lawn, and that the round agrees with the picnic on the screen (game.stet).
+- **That a round comes back as it was left,** by each way of leaving, with two tabs, and with storage
+  that's full or damaged (rounds.tests). Each stored blanket is checked to be wholly on the lawn as
+  it's read, and that check is tested on generated numbers (kept.tests). It's proved that the list
+  of rounds to keep has at most 20, with the one just played, but which others it has is tested.
+- **That turning a blanket or changing its shape never loses its size,** on generated runs of moves
+  (grip.tests).
+- **That an edit keeps the blankets.** It's proved that a club which is found in the earlier list
+  gets its own blanket. Matching the names, renames and new clubs are only tested.
+- **That names fit their tags,** in eight alphabets (lettering.tests). The page measures each name,
+  so all of its tests need Chromium. It hasn't been seen with a Chinese font installed.
 - **The rest of the page:** the gestures, undo, saving, links, and reading a typed guest list.
 
 ## The code
@@ -128,7 +145,7 @@ second to an hour.
 |-|-|
 | rules/ | The geometry, the seating, the round and the picnics, with no vars or views |
 | picture/ | The parts of the SVG, which draw what they're given |
-| game.stet, address.stet, progress.stet, sheets.stet | The page's state |
+| game.stet, address.stet, progress.stet, rounds.stet, sheets.stet | The page's state |
 | stopwatch.stet | The real time, behind a port that tests can fake |
 | The rest | The views and their handlers, starting from app.stet |
 
