@@ -20,10 +20,12 @@ your guest list and your unfinished rounds.
   picnic with another, each club that's in both keeps its blanket, though the colors follow the
   order of the list. If exactly one club goes and one comes, that's a rename, and keeps the blanket
   too. Any other new club gets its usual starting blanket. These blankets replace any round that
-  was kept for the new list. Opening a link, or Back, is not an edit.
+  was kept for the new list. Opening a link, or Back, is not an edit. Nor is laying out a list that
+  shares no club and no guest with the one on the lawn, which shows its own kept round or its start.
 - "Use the list that's on the lawn" sets your own list aside. "Bring back an earlier list" goes
   through those that were set aside, oldest first. To drop one, empty the box before moving on.
 - A name's tag is as wide as the name, and is drawn smaller if it wouldn't fit in the picture.
+- Tags keep clear of pins wherever there's room, and ground under four or five blankets stays light.
 - A blanket remembers the size that you gave it, and is smaller only while its angle or shape leaves
   no room. Guests sit by the size that's drawn. A blanket may slide to stay on the lawn.
 - A stretch starts from the drawn size, and stops when the blanket spans the lawn. Its result is the
@@ -40,6 +42,33 @@ The page is written in Stet, whose pages are experimental. It has only been trie
     stet test           # checks the code and runs its tests
     stet prove          # proves the claims
     stet release        # writes the site to site/dist
+
+## An answer for a typed list
+
+When a typed picnic opens, the page looks for a layout, in any of the five shapes. More guests
+seated is better, and then fewer patches that are nobody's. The best that it finds is the answer.
+
+- With up to four clubs, the answer always seats everyone. With five, it does for nearly all
+  everyday lists.
+- The search ends within ten seconds on a laptop. It moves no blanket, and leaves the clock alone.
+- The same list always gets the same answer, and one list's answer is never shown for another.
+- The page says how many guests the answer seats or, if that's everyone, how many patches it wastes.
+  That's exactly what a player gets by laying all of it. It never calls a list impossible.
+- Once there's an answer, Peek shows it at the usual price. The player can still change shapes.
+
+## "Lay one for me"
+
+This button, or the L key, gives one blanket the answer's place, shape, size and angle. That's the
+selected blanket if it's out of place, and otherwise the first in the clubs' order that is.
+
+- It's one move: it starts the clock, can be undone, and can win the round. It costs no time.
+- It's unavailable during the search or a drag, when every blanket is in place, and when the round
+  is won or stopped for rain. It works after carrying on in the rain.
+- A helped round earns exactly one star. Saved stars never fall, and Peek doesn't count as help.
+- The first use in a round asks first. The clock stops meanwhile, and cancelling changes nothing.
+- The round stays helped through Undo, leaving and coming back, and in another tab. An edit of the
+  list carries that over, even after a win. "Start over", "Try again" and "Play again" begin an
+  unhelped round. A round that was kept before there was help opens unhelped.
 
 ## Unfinished rounds
 
