@@ -1,0 +1,47 @@
+// A layout for a typed picnic, with what a player gets by laying all of it. Any code may propose a
+// layout, but the figures come only from here, and so from the survey that the player's own gets.
+import ./picnic { Layout, Picnic }
+
+pub type Answer {
+  pub readonly picnic: Picnic,
+  pub readonly layout: Layout,
+  pub readonly seated: Int,
+  pub readonly wasted: Int,
+}
+  claim @layout.size == @picnic.start.size
+  claim every blanket in @layout { blanket.is_well_laid() }
+  claim @seated == @picnic.survey(@layout).seating.seated_count()
+  claim @wasted == @picnic.survey(@layout).spare_count()
+
+// This is none unless each club has a blanket that a player could have put down.
+pub fn Answer.of(picnic: Picnic, layout: Layout) -> Answer? {
+  claim (result is none)
+    == (layout.size != picnic.start.size or any blanket in layout { not blanket.is_well_laid() })
+
+  if layout.size != picnic.start.size { return none }
+  if not layout.all(blanket => blanket.is_well_laid()) { return none }
+
+  survey = picnic.survey(layout)
+  Answer { picnic, layout, seated: survey.seating.seated_count(), wasted: survey.spare_count() }
+}
+
+pub fn Answer.is_perfect(self) -> Bool {
+  claim result == @picnic.survey(@layout).is_perfect()
+
+  @seated == @picnic.guests.size and @wasted == 0
+}
+
+// Whether a layout with these figures would be a better answer.
+pub fn Answer.is_beaten_by(self, seated: Int, wasted: Int) -> Bool {
+  seated > @seated or seated == @seated and wasted < @wasted
+}
+
+// A better layout may have been missed, so this never calls a list impossible.
+pub fn Answer.in_words(self) -> Text {
+  if @is_perfect() { return "This picnic has a perfect layout." }
+  if @seated < @picnic.guests.size {
+    return "The best layout found seats {@seated} of {@picnic.guests.size}."
+  }
+
+  "Everyone can be seated. The best layout found wastes {@wasted.with_noun("patch", "patches")}."
+}
