@@ -1,7 +1,9 @@
-// Blankets for the rules' tests.
+// Blankets and picnics for the rules' tests.
 import random { Rng }
 import ./blanket { Blanket, Shape }
+import ./guest_list
 import ./outline { Outline }
+import ./picnic { Picnic }
 
 // The numbers from which a generated test makes a blanket.
 pub data Sample { shape: Shape, x: u8, y: u8, width: u8, height: u8, turn: u8 }
@@ -30,4 +32,24 @@ pub fn tangled(edit rng: Rng) -> List<Outline> {
 pub fn rectangle(left: F64, top: F64, right: F64, bottom: F64) -> Outline {
   at = ((left + right) / 2.0, (top + bottom) / 2.0)
   Blanket(:rectangle, at, (right - left, bottom - top)).outline()
+}
+
+// A typed picnic with so many guests in each mix, as in `[("AB", 2), ("", 1)]`.
+pub fn typed(parties: [(Text, Int)]) -> Picnic {
+  var lines = List<Text>()
+  for (clubs, size) in parties {
+    for _ in 0..size {
+      lines.push("Guest {lines.size}: {clubs.chars.list().map(club => "{club}").join(",")}")
+    }
+  }
+
+  guest_list.read(lines.join("\n")).picnic()
+}
+
+// Every mix of these clubs, starting with the empty one and ending with all of them.
+pub fn mixes_of(clubs: Str) -> List<Text> {
+  var mixes: List<Text> = [""]
+  for club in clubs.chars { mixes.append(mixes.map(mix => "{mix}{club}")) }
+
+  mixes
 }
