@@ -15,7 +15,7 @@ pub table Shape | label: Str {
 // The smallest blanket of any shape still has room for one guest.
 pub const min_side = 80.0
 
-const corner_radius = 6.0
+pub const corner_radius = 6.0
 
 // Each corner is rounded by short hems, which turn by at most this many degrees. Without them, a
 // guest couldn't sit close to the tip of another club's triangle.
@@ -37,7 +37,7 @@ pub fn Blanket.new(shape: Shape, at: (F64, F64), size: (F64, F64), degrees: F64 
 }
 
 // The shape's corners, clockwise, in a square that goes from -1 to 1.
-fn Shape.corners(self) -> List<Vector> {
+pub fn Shape.corners(self) -> List<Vector> {
   match self {
     :rectangle => at([(-1.0, -1.0), (1.0, -1.0), (1.0, 1.0), (-1.0, 1.0)])
     :triangle => at([(0.0, -1.0), (1.0, 1.0), (-1.0, 1.0)])
