@@ -38,6 +38,22 @@ pub fn Clubs.is_empty(self) -> Bool {
   @bits == 0
 }
 
+// The same set with this club if it lacks it, and without it if it has it.
+pub fn Clubs.toggled(self, club: Club) -> Clubs {
+  claim every other: Club { result.has(other) == (@has(other) != (other == club)) }
+
+  Clubs { bits: @bits ^ (u8(1) << club) }
+}
+
+pub const mix_count = 1 << max_clubs
+
+// Each set has a number of its own, by which to look it up in a list.
+pub fn Clubs.number(self) -> Size {
+  claim result < mix_count
+
+  @bits
+}
+
 // Each member once, in the clubs' order.
 pub fn Clubs.list(self) -> List<Club> {
   claim every club: Club { result.has(club) == @has(club) }
