@@ -17,6 +17,9 @@ h2 { font-size: 1.2rem }
 nav { display: flex; flex-wrap: wrap; gap: 0.375rem; margin-block: 0.125rem 0.5rem }
 .story { color: var(--muted-foreground) }
 
+/* The longest wording has room from the start, so that the lawn can't jump in the middle of a drag. */
+.finding { min-height: 2lh; margin-top: -0.5rem; font-weight: 600 }
+
 .notes { grid-area: notes; display: grid; gap: 0.75rem; align-content: start }
 
 .play { container-type: inline-size; grid-area: play; position: sticky; top: 1rem; align-self: start; display: grid; gap: 0.75rem }

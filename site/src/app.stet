@@ -8,6 +8,7 @@ import ./address
 import ./board { Board }
 import ./editor { Editor }
 import ./extras { ShapePicker, ShareButton }
+import ./finder
 import ./game
 import ./help { Help }
 import ./keys
@@ -47,6 +48,11 @@ view Page() {
         if game.choice is :level(number) { "{number}. " } {game.picnic.title}
       </h2>
       <p class="story">{game.picnic.story}</p>
+      if game.choice is :own(_) {
+        <p class="finding" role="status">
+          if finder.answer is some(answer) { {answer.in_words()} } else { "Looking for a layout…" }
+        </p>
+      }
     </header>
     <section class="play" aria-label="The picnic">
       <Toolbar/>

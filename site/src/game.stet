@@ -3,6 +3,7 @@
 import storage
 import extra/undo { History }
 import ./address
+import ./finder
 import ./progress
 import ./rounds
 import ./rules/blanket { Blanket }
@@ -49,13 +50,16 @@ pub live is_untouched = @round.phase == :ready and @laid == @picnic.start
 pub live can_undo = @round.is_open() and @history.can_undo()
 pub live can_redo = @round.is_open() and @history.can_redo()
 
+// This is none only while a typed picnic's is being looked for.
+live answer: Layout? = @picnic.answer else finder.answer?.layout
+
 // A peek is never allowed to bring the rain itself.
-pub live can_peek = @picnic.answer is not none
+pub live can_peek = @answer is not none
   and @round.is_open()
   and not peek.running
   and (@round.is_raining() or @round.left_ms > peek_cost_seconds * 1000)
 
-pub live ghost = if peek.running and @round.is_open() { @picnic.answer } else { none }
+pub live ghost = if peek.running and @round.is_open() { @answer } else { none }
 
 // What the browser should hold. A picnic that was only looked at, or has been won, needs nothing.
 live unfinished = if @is_untouched or @round.phase is :done(_) {

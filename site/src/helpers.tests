@@ -1,5 +1,5 @@
 // Steps and questions that the page's tests share.
-import test_tabs { BrowserTab, css }
+import test_tabs { BrowserTab, becomes_true, css }
 
 // The chess club's rectangle, as the first picnic begins.
 pub const chess_at_first = (140, 100, 380, 280)
@@ -117,4 +117,15 @@ pub fn spot_of(tab: BrowserTab, name: Str) -> (F64, F64) {
   style = tab.attribute(css("[data-name='{name}']"), "style") else panic("{name} has no style")
   words = style.replace("px", " ").replace(":", " ").words().list()
   (number(words[1]), number(words[2]))
+}
+
+pub fn finding(tab: BrowserTab) -> Text { tab.texts(css(".finding")).join("") }
+
+pub const looking = "Looking for a layout…"
+pub const perfect = "This picnic has a perfect layout."
+
+// Waits for the search to end, and returns what the page then says.
+pub fn found(tab: BrowserTab) -> Text {
+  expect becomes_true(10s, () => finding(tab) != looking)
+  finding(tab)
 }

@@ -225,7 +225,7 @@ type Way = reload | link | dialog | back | back_and_forward
 fn take_step(tab: BrowserTab, step: Step, club: Int) {
   match step {
     :move => for key in ["{club}", "down", "e", "shift+right"] { tab.press(key) }
-    :peek => if tab.is_visible("Peek") and tab.is_enabled("Peek") { tab.click("Peek") }
+    :peek => if tab.is_enabled("Peek") { tab.click("Peek") }
     :pause => wait(7s)
     :dawdle => wait(100s)
     :carry_on => if tab.is_visible("Carry on in the rain") { tab.click("Carry on in the rain") }

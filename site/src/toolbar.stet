@@ -10,17 +10,15 @@ pub view Toolbar() {
     </p>
     <Forecast/>
     <div class="tools">
-      if game.picnic.answer is not none {
-        <button
-          class="ghost peek"
-          aria-label="Peek"
-          data-tip="See one answer, for {game.peek_cost_seconds} seconds off the clock"
-          disabled={not game.can_peek}
-          on.click={game.peek()}
+      <button
+        class="ghost peek"
+        aria-label="Peek"
+        data-tip="See one answer, for {game.peek_cost_seconds} seconds off the clock"
+        disabled={not game.can_peek}
+        on.click={game.peek()}
         >
-          <Icon name={icons.eye}/><span>"Peek"</span>
-        </button>
-      }
+        <Icon name={icons.eye}/><span>"Peek"</span>
+      </button>
       <Tool label="Undo" disabled={not game.can_undo} on.click={game.undo()}>
         <Icon name={icons.undo_2}/>
       </Tool>

@@ -115,7 +115,7 @@ pub fn GuestList.picnic(self) -> Picnic {
   mixes = Set.of(@guests.map(guest => guest.clubs)).size
   Picnic {
     title: "Your own picnic",
-    story: "Pick up a blanket to change its shape. Real life is messy, so a perfect layout may not exist.",
+    story: "Pick up a blanket to change its shape.",
     club_names: @club_names,
     guests: @guests,
     seconds: 90 + 30 * mixes,

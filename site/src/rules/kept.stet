@@ -29,7 +29,7 @@ fn Kept.suits(self, picnic: Picnic) -> Bool {
   if @round.allowed_ms != picnic.seconds * 1000 { return false }
   if @blankets.size != picnic.start.size { return false }
   for club, blanket in @blankets {
-    // Only a typed list lets the player change shapes, and only a typed list has no answer.
+    // Only a typed list lets the player change shapes, and only it comes with no answer.
     has_fair_shape = picnic.answer is none or blanket.shape == picnic.start[club].shape
     if not (has_fair_shape and blanket.is_well_laid()) { return false }
   }

@@ -18,7 +18,7 @@ pub data Picnic {
   guests: List<Guest>,
   seconds: Int,
   start: Layout,
-  // A perfect layout. Nobody knows of one for clubs that were typed in.
+  // A perfect layout. Clubs that were typed in come with none, and get an Answer from a search.
   answer: Layout? = none,
 }
 

@@ -34,8 +34,8 @@ pub fn rectangle(left: F64, top: F64, right: F64, bottom: F64) -> Outline {
   Blanket(:rectangle, at, (right - left, bottom - top)).outline()
 }
 
-// A typed picnic with so many guests in each mix, as in `[("AB", 2), ("", 1)]`.
-pub fn typed(parties: [(Text, Int)]) -> Picnic {
+// A guest list with so many guests in each mix, as in `[("AB", 2), ("", 1)]`.
+pub fn list_of(parties: [(Text, Int)]) -> Text {
   var lines = List<Text>()
   for (clubs, size) in parties {
     for _ in 0..size {
@@ -43,8 +43,10 @@ pub fn typed(parties: [(Text, Int)]) -> Picnic {
     }
   }
 
-  guest_list.read(lines.join("\n")).picnic()
+  lines.join("\n")
 }
+
+pub fn typed(parties: [(Text, Int)]) -> Picnic { guest_list.read(list_of(parties)).picnic() }
 
 // Every mix of these clubs, starting with the empty one and ending with all of them.
 pub fn mixes_of(clubs: Str) -> List<Text> {
@@ -53,3 +55,5 @@ pub fn mixes_of(clubs: Str) -> List<Text> {
 
   mixes
 }
+
+pub fn one_of_each(clubs: Str) -> List<(Text, Int)> { mixes_of(clubs)[1..].map(mix => (mix, 1)) }

@@ -1,6 +1,6 @@
 import ./guest_list
 import ./levels
-import ./samples { mixes_of, typed }
+import ./samples { one_of_each, typed }
 
 fn answer_for(picnic: Picnic) -> Answer {
   var search = Search(picnic)
@@ -8,8 +8,6 @@ fn answer_for(picnic: Picnic) -> Answer {
 
   search.best
 }
-
-fn one_of_each(clubs: Str) -> List<(Text, Int)> { mixes_of(clubs)[1..].map(mix => (mix, 1)) }
 
 test "each level's guests, typed in, are all seated, and perfectly but for the sixth and eighth" {
   set_time_limit(120s)

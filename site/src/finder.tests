@@ -1,0 +1,84 @@
+import test_tabs { BrowserTab, css, open_tab, wait }
+import ./helpers {
+  drag, finding, forecast, found, link_to, looking, perfect, short_list, spans, type_in,
+}
+import ./rules/samples { list_of, one_of_each }
+
+with test_tabs
+
+fn hardest() -> Text { list_of(one_of_each("ABCDE") + [("ABCDE", 9)]) }
+
+fn peek(tab: BrowserTab) -> List<Text?> {
+  tab.click("Peek")
+  List.filled_by(tab.count(css(".ghost-hem")), club => {
+    tab.attribute(css(".ghost-hem.club-{club}"), "d")
+  })
+}
+
+test "a typed list gets an answer, which Peek shows at the usual price" {
+  tab = open_tab(link_to(short_list))
+  expect found(tab) == perfect
+  wait(5s)
+  expect spans(tab, 0, (140, 230, 380, 410)) and spans(tab, 1, (520, 230, 760, 410))
+  expect forecast(tab) == ["Rain in 3:00"] and tab.is_disabled("Start over")
+  expect peek(tab).size == 2 and forecast(tab) == ["Rain in 2:45"]
+  wait(2100ms)
+  expect forecast(tab) == ["Rain in 2:43"]
+
+  // A shape that isn't the answer's is still the player's to choose, and to keep.
+  tab.press("1")
+  tab.click("Half moon")
+  tab.reload()
+  tab.press("1")
+  expect tab.attribute("Half moon", "aria-pressed") == "true"
+}
+
+test "the box's example has a perfect layout, and so do two clubs with the same members" {
+  tab = open_tab("/")
+  expect tab.count(css(".finding")) == 0
+  for button in ["Your own clubs", "Lay out the blankets"] { tab.click(button) }
+  expect found(tab) == perfect
+  type_in(tab, "Ada, Bo: Chess, Choir")
+  expect found(tab) == perfect
+}
+
+test "play goes on during the search, and a reload finds the same answer" {
+  set_time_limit(120s)
+  tab = open_tab(link_to(hardest()))
+  drag(tab, (160.0, 190.0), (160.0, 150.0))
+  expect spans(tab, 0, (40, 60, 280, 240))
+  expect finding(tab) == looking and tab.is_disabled("Peek")
+
+  first = (found(tab), peek(tab))
+  expect spans(tab, 0, (40, 60, 280, 240)) and first.1.size == 5
+  tab.reload()
+  expect finding(tab) == looking
+  expect (found(tab), peek(tab)) == first
+}
+
+test "a list that's opened in the middle of a search only ever gets its own answer" {
+  set_time_limit(120s)
+  alone = open_tab(link_to(short_list), browser: "other")
+  expect found(alone) == perfect
+  own = peek(alone)
+
+  // This list can't be perfect, since two blankets with round corners can't make up a third.
+  tab = open_tab(link_to(list_of([("AB", 2), ("AC", 2)])))
+  expect finding(tab) == looking
+  tab.visit(link_to(short_list))
+  always(() => finding(tab) == looking or finding(tab) == perfect, () => wait(1s))
+  expect peek(tab) == own
+
+  tab.back()
+  expect finding(tab) == looking and tab.is_disabled("Peek") and tab.count(css(".ghost-hem")) == 0
+  expect found(tab) == "Everyone can be seated. The best layout found wastes 1 patch."
+}
+
+test "the lawn stays where it is on a phone when the search ends" {
+  set_time_limit(120s)
+  tab = open_tab(link_to(list_of([("AB", 2), ("AC", 2)])))
+  tab.resize(each(320, 390), 800)
+  before = tab.bounding_box(css("#lawn"))
+  expect finding(tab) == looking and found(tab).starts_with("Everyone can be seated.")
+  expect tab.bounding_box(css("#lawn")) == before
+}
