@@ -11,8 +11,8 @@ import ./vector { Vector }
 const margin = F64(guest_radius) + 4.0
 const spacing = 2.0 * F64(guest_radius) + 7.0
 
-// A guest who is short of that by less than this is taken to have a seat.
-const bearable_strain = 3.0
+// A guest who is short of that by less than this is likely to have a seat.
+const bearable_strain = 5.0
 
 const steps = 80
 

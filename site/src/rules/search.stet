@@ -11,7 +11,7 @@ import ./picnic { Layout, Picnic }
 import ./sketch { Sketch }
 
 const stages = 30
-const tries_in_stage = 20
+const tries_in_stage = 30
 
 // A survey takes about as long as this many tries, and counts as that.
 const tries_for_survey = 3
