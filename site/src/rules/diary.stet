@@ -3,22 +3,29 @@ import ./round { Round }
 import ./survey { Survey }
 
 // All that can happen in a round.
-pub type Event = begin | move(Survey) | finish(Survey) | pass(Size, Survey) | carry_on
+pub type Event = begin | move(Survey) | finish(Survey) | pass(Size, Survey) | carry_on | help
 
 // What someone who watched a round would have noted.
-spec data Diary { round: Round, has_begun: Bool, ms_spent: Int, has_carried_on: Bool }
+spec data Diary {
+  round: Round,
+  has_begun: Bool,
+  ms_spent: Int,
+  has_carried_on: Bool,
+  has_had_help: Bool,
+}
 
-spec fn watch(seconds: Int, events: [Event]) -> Diary {
+spec fn watch(seconds: Int, starts_helped: Bool, events: [Event]) -> Diary {
   require 0 < seconds <= 3600
 
   event = events.last() else return Diary {
-    round: Round(seconds),
+    round: Round(seconds, is_helped: starts_helped),
     has_begun: false,
     ms_spent: 0,
     has_carried_on: false,
+    has_had_help: starts_helped,
   }
 
-  var diary = watch(seconds, events[..events.size - 1])
+  var diary = watch(seconds, starts_helped, events[..events.size - 1])
   match event {
     :begin => {
       diary.has_begun = true
@@ -37,6 +44,10 @@ spec fn watch(seconds: Int, events: [Event]) -> Diary {
       if diary.round.phase == :rained_off { diary.has_carried_on = true }
       diary.round.carry_on()
     }
+    :help => {
+      if diary.round.phase is :ready | :racing | :wet { diary.has_had_help = true }
+      diary.round.take_help()
+    }
   }
 
   diary
@@ -44,11 +55,11 @@ spec fn watch(seconds: Int, events: [Event]) -> Diary {
 
 // Whatever happens, and in whatever order, the clock shows the time that was allowed, less all that
 // passed between the first move and the win. The star for the rain goes to just those who never
-// carried on in it, and nobody has to until their time is up.
-pub proof fn scores_whole_round(seconds: Int, events: [Event]) {
+// carried on in it, and nobody has to until their time is up. Whoever has had help gets one star.
+pub proof fn scores_whole_round(seconds: Int, starts_helped: Bool, events: [Event]) {
   require 0 < seconds <= 3600
 
-  spec diary = watch(seconds, events)
+  spec diary = watch(seconds, starts_helped, events)
   claim diary.round.left_ms == max(seconds * 1000 - diary.ms_spent, 0)
   claim match diary.round.phase {
     :ready => not diary.has_begun and not diary.has_carried_on
@@ -58,6 +69,12 @@ pub proof fn scores_whole_round(seconds: Int, events: [Event]) {
   }
 
   claim if diary.has_carried_on { diary.ms_spent >= seconds * 1000 }
+  claim diary.round.is_helped == diary.has_had_help
+  claim if diary.round.phase is :done(score) {
+    score.is_helped == diary.has_had_help and if diary.has_had_help { score.stars() == 1 }
+  }
 
-  if events.size > 0 { scores_whole_round(seconds, events[..events.size - 1]) }
+  if events.size > 0 {
+    scores_whole_round(seconds, starts_helped, events[..events.size - 1])
+  }
 }

@@ -41,7 +41,8 @@ fn Kept.suits(self, picnic: Picnic) -> Bool {
   }
 }
 
-// The weather and the time left, which has each Peek taken off it, read back as they were written.
+// The weather, any help, and the time left, which has each Peek taken off it, read back as they
+// were written.
 pub proof fn round_reads_back(round: Round) {
   claim json.try_decode<Round>(json.encode(round)) == round
 }

@@ -58,6 +58,18 @@ test "each level's round comes back in any weather" {
   }
 }
 
+test "a helped round comes back helped, and one from before there was help comes back unhelped" {
+  picnic = guest_list.read("Eve: Judo").picnic()
+  var kept = under_way(picnic)
+  blanket = `{"shape":"rectangle","center":{"x":450,"y":320},"width":240,"height":180,"degrees":0}`
+  round = `{"phase":"racing","allowed_ms":120000,"left_ms":115000}`
+  expect Kept.read("\{\"blankets\":[{blanket}],\"round\":{round}}", picnic) == kept
+  expect not kept.round.is_helped
+
+  kept.round.take_help()
+  expect Kept.read(kept.text(), picnic)?.round.is_helped == true
+}
+
 test "a round that's damaged, or that couldn't have been played, is refused" {
   picnic = levels.all[0]
   text = under_way(picnic).text()

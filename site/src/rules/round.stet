@@ -2,14 +2,18 @@
 import json { Json }
 import ./survey { Survey }
 
-// Seating everyone earns one star, and each of these earns another.
-pub data Score { is_tidy: Bool, is_dry: Bool }
+// Seating everyone earns one star. Without help, being tidy and being dry each earn another.
+pub data Score { is_tidy: Bool, is_dry: Bool, is_helped: Bool = false }
 
 pub type Stars = Int where 1 <= it <= 3
 
 pub fn Score.stars(self) -> Stars {
-  claim result == if @is_tidy and @is_dry { 3 } else if @is_tidy or @is_dry { 2 } else { 1 }
+  claim if @is_helped { result == 1 }
+  claim if not @is_helped {
+    result == if @is_tidy and @is_dry { 3 } else if @is_tidy or @is_dry { 2 } else { 1 }
+  }
 
+  if @is_helped { return 1 }
   1 + [@is_tidy, @is_dry].count(is_earned => is_earned)
 }
 
@@ -24,6 +28,7 @@ pub type Round {
   pub readonly phase: Phase,
   pub readonly allowed_ms: Int,
   pub readonly left_ms: Int,
+  pub readonly is_helped: Bool = false,
 }
   claim 0 <= @left_ms <= @allowed_ms and @allowed_ms > 0
   // The sky, which is drawn from the clock, agrees with the phase.
@@ -40,6 +45,10 @@ pub type Round {
   claim every method except [carry_on] {
     if old @phase == :rained_off { self == old self }
   }
+  claim every method {
+    if old @is_helped { @is_helped }
+  }
+  claim every method except [take_help] { @is_helped == old @is_helped }
 
 // Reading a round checks its claims, so not even a stored one can break them.
 pub Round is Json
@@ -54,11 +63,13 @@ spec fn may_follow(before: Phase, after: Phase) -> Bool {
   }
 }
 
-pub fn Round.new(seconds: Int) -> Round {
+// An edited list's round is helped from the start if the one that it came from was.
+pub fn Round.new(seconds: Int, is_helped: Bool = false) -> Round {
   require 0 < seconds <= 3600
   claim result.phase == :ready and result.left_ms == seconds * 1000
+  claim result.is_helped == is_helped
 
-  Round { phase: :ready, allowed_ms: seconds * 1000, left_ms: seconds * 1000 }
+  Round { phase: :ready, allowed_ms: seconds * 1000, left_ms: seconds * 1000, is_helped }
 }
 
 pub fn Round.is_open(self) -> Bool {
@@ -77,7 +88,7 @@ pub fn Round.is_raining(self) -> Bool {
 pub fn Round.gloom(self) -> F64 { 1.0 - F64(@left_ms) / F64(@allowed_ms) }
 
 // Whatever happens in a round, it can only be won with everyone seated, a star for tidiness means
-// that no region is nobody's, and a score that's been given stands.
+// that no region is nobody's, help leaves just one star, and a score that's been given stands.
 spec fn is_fair(before: Round, after: Round, survey: Survey) -> Bool {
   if before.phase is :done(_) { return after == before }
   :done(score) = after.phase else return true
@@ -85,12 +96,20 @@ spec fn is_fair(before: Round, after: Round, survey: Survey) -> Bool {
   (every seat in survey.seating.seats { seat is not none })
     and score.is_tidy == survey.is_perfect()
     and score.is_dry == (before.phase is :ready | :racing)
+    and score.is_helped == before.is_helped
 }
 
 pub fn Round.begin(edit self) {
   claim if old @phase == :ready { @phase == :racing } else { self == old self }
 
   if @phase == :ready { @phase = :racing }
+}
+
+pub fn Round.take_help(edit self) {
+  claim @is_helped == (old @is_helped or old @is_open())
+  claim @phase == old @phase
+
+  if @is_open() { @is_helped = true }
 }
 
 // A perfect layout ends the round by itself.
@@ -112,7 +131,8 @@ pub fn Round.finish(edit self, survey: Survey) {
   claim @phase is :done(_) or self == old self
 
   if @is_open() and survey.is_everyone_seated() {
-    @phase = :done(Score { is_tidy: survey.is_perfect(), is_dry: @phase != :wet })
+    @phase =
+      :done(Score { is_tidy: survey.is_perfect(), is_dry: @phase != :wet, is_helped: @is_helped })
   }
 }
 

@@ -56,4 +56,31 @@ test "the rain comes on the last millisecond, and not before" {
   expect round.phase == :rained_off and clock(round.left_ms) == "0:00"
 }
 
+test "a helped round earns one star, however it's won" {
+  var round = Round(10)
+  round.take_help()
+  expect round.phase == :ready and round.left_ms == 10_000
+
+  round.begin()
+  match each("perfectly", "untidily", "as the rain comes", "in the rain") {
+    "perfectly" => round.note_move(perfect())
+    "untidily" => round.finish(untidy())
+    "as the rain comes" => round.pass(10_000, untidy())
+    else => {
+      round.pass(10_000, unseated())
+      round.carry_on()
+      round.note_move(perfect())
+    }
+  }
+
+  expect stars(round) == 1
+}
+
+test "help that comes after the win takes no star away" {
+  var round = Round(10)
+  round.note_move(perfect())
+  round.take_help()
+  expect stars(round) == 3 and not round.is_helped
+}
+
 expect clock(125_000) == "2:05" and clock(59_001) == "1:00" and clock(1) == "0:01"
