@@ -13,6 +13,7 @@ import ./game
 import ./help { Help }
 import ./keys
 import ./ledger { Ledger }
+import ./offer { Offer }
 import ./outcome { Outcome }
 import ./picker { Picker }
 import ./sheets
@@ -75,6 +76,7 @@ view Page() {
       some(:help) => <Help on.close={sheets.close()}/>
       some(:picker) => <Picker on.close={sheets.close()}/>
       some(:editor) => <Editor on.close={sheets.close()}/>
+      some(:offer) => <Offer/>
       none => {}
     }
     <toasts.ToastList/>

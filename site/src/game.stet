@@ -12,7 +12,7 @@ import ./rules/clubs { Club }
 import ./rules/grip { Grip, Nudge, nudged, pull }
 import ./rules/guest_list { GuestList }
 import ./rules/kept { Kept }
-import ./rules/picnic { Layout, Picnic }
+import ./rules/picnic { Layout, Picnic, next_to_lay }
 import ./rules/round { Round }
 import ./rules/vector { Vector }
 import ./sheets
@@ -60,6 +60,18 @@ pub live can_peek = @answer is not none
   and (@round.is_raining() or @round.left_ms > peek_cost_seconds * 1000)
 
 pub live ghost = if peek.running and @round.is_open() { @answer } else { none }
+
+// The club whose blanket "Lay one for me" would lay, and how.
+live helping: (Club, Blanket)? = if @round.is_open()
+    and not @is_dragging
+    and @answer is some(answer)
+    and next_to_lay(@laid, answer, @selected) is some(club) {
+  (club, answer[club])
+} else {
+  none
+}
+
+pub live can_be_helped = @helping is not none
 
 // What the browser should hold. A picnic that was only looked at, or has been won, needs nothing.
 live unfinished = if @is_untouched or @round.phase is :done(_) {
@@ -195,6 +207,17 @@ pub action peek() {
   await sleep(peek_length)
 }
 
+// The first help in a round costs stars, so it's asked about first.
+pub fn ask_for_help() {
+  if @round.is_helped { lay_one() } else if @can_be_helped { sheets.open(:offer) }
+}
+
+pub fn lay_one() {
+  (club, blanket) = @helping else return
+  @round.take_help()
+  lay(replacing(@laid, club, blanket))
+}
+
 pub fn finish() {
   lay(@layout)
   @round.finish(@survey)
@@ -208,6 +231,7 @@ fn set_out(take blankets: Layout, round: Round) {
   (@laid, @round) = (blankets, round)
   @history.clear()
   peek.stop()
+  if sheets.current == :offer { sheets.close() }  // It was about the round that has gone.
   bring_the_rain.restart()
 }
 

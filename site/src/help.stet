@@ -29,6 +29,14 @@ pub view Help(on.close) {
     <p>
       "If you're stuck, Peek shows one answer for a moment, and brings the rain {game.peek_cost_seconds} seconds closer."
     </p>
+    <p>
+      "“Lay one for me” puts a blanket where that answer has it: the one in your hand if it's out of "
+      "place, or else the first that is. It costs no time, but a helped round earns just one star."
+    </p>
+    <p>
+      "When you type in your own clubs, the page looks for a layout, and says how good its best one is. "
+      "That becomes the answer. You may be able to do better."
+    </p>
     <details>
       <summary>"Playing with the keyboard"</summary>
       <shortcuts.Sheet commands={keys.all}/>

@@ -129,3 +129,19 @@ pub fn found(tab: BrowserTab) -> Text {
   expect becomes_true(10s, () => finding(tab) != looking)
   finding(tab)
 }
+
+pub fn goals_met(tab: BrowserTab) -> List<Text> {
+  tab.texts(css(".goals .met")).map(goal => goal.replace(" (met)", ""))
+}
+
+pub const lay_one = "Lay one for me"
+
+// Takes the first help of a round, which has to be agreed to.
+pub fn agree_to_help(tab: BrowserTab) {
+  for button in [lay_one, "Yes, lay one"] { tab.click(button) }
+}
+
+// The edge of each club's blanket.
+pub fn hems(tab: BrowserTab) -> List<Text?> {
+  List.filled_by(tab.count(css(".hem")), club => tab.attribute(css(".club-{club} > .hem"), "d"))
+}

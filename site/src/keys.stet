@@ -5,7 +5,7 @@ import ./rules/clubs { Club }
 import ./rules/grip { Nudge }
 import ./rules/vector { Vector }
 
-pub type Key = pick(Club) | nudge(Nudge) | let_go | undo | redo
+pub type Key = pick(Club) | nudge(Nudge) | let_go | lay_one | undo | redo
 
 const step = 8.0
 const turn = 3.0
@@ -25,6 +25,7 @@ const nudges: List<Command<Key>> = [
 
 const others: List<Command<Key>> = [
   Command { id: :let_go, label: "Let go", keys: "escape" },
+  Command { id: :lay_one, label: "Lay one for me", keys: "l" },
   Command { id: :undo, label: "Undo", keys: "mod+z" },
   Command { id: :redo, label: "Redo", keys: "mod+shift+z" },
 ]
@@ -46,6 +47,7 @@ pub fn press(event: KeyEvent) {
     :pick(club) => game.select(club)
     :nudge(nudge) => game.nudge(nudge, is_repeat: event.repeat)
     :let_go => game.let_go()
+    :lay_one => if not event.repeat { game.ask_for_help() }
     :undo => game.undo()
     :redo => game.redo()
   }

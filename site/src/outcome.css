@@ -20,6 +20,7 @@
 
 p { flex: 1 1 auto; margin: 0 }
 b { display: block; font: 700 1.25rem var(--font-heading) }
+.why { display: block }
 .award { display: flex; font-size: 1.6rem }
 
 @keyframes rise { from { translate: 0 1rem; opacity: 0 } }

@@ -13,7 +13,9 @@ pub view Outcome() {
       :done(score) => <div class="outcome">
         <span class="award"><Stars earned={score.stars()}/></span>
         <p>
-          <b>{headline(score.is_tidy, score.is_dry)}</b>{remark(score, @spare, game.round.left_ms)}
+          <b>{headline(score.is_helped, score.is_tidy, score.is_dry)}</b>
+          {remark(score, @spare, game.round.left_ms)}
+          if score.is_helped { <span class="why">" A helped round earns one star."</span> }
         </p>
         <div class="row">
           <button on.click={game.start_over()}>"Play again"</button>
@@ -43,7 +45,8 @@ pub view Outcome() {
           <p>
             <b>"Everyone has a seat"</b>
             if @spare > 0 {
-              "{@spare.with_noun("patch belongs", "patches belong")} to nobody. Tidy up for another star."
+              "{@spare.with_noun("patch belongs", "patches belong")} to nobody."
+              if not game.round.is_helped { " Tidy up for another star." }
             }
           </p>
           <button on.click={game.finish()}>"Start the picnic"</button>
@@ -53,11 +56,12 @@ pub view Outcome() {
   </div>
 }
 
-table headline(is_tidy: Bool, is_dry: Bool) -> Str {
-  true  | true  => "A perfect picnic!"
-  false | true  => "Seated before the rain"
-  true  | false => "Damp, but beautifully laid out"
-  false | false => "Soggy sandwiches all round"
+table headline(is_helped: Bool, is_tidy: Bool, is_dry: Bool) -> Str {
+  true  | _     | _     => "Seated, with a helping hand"
+  false | true  | true  => "A perfect picnic!"
+  false | false | true  => "Seated before the rain"
+  false | true  | false => "Damp, but beautifully laid out"
+  false | false | false => "Soggy sandwiches all round"
 }
 
 fn remark(score: Score, spare: Int, left_ms: Int) -> Text {
@@ -65,6 +69,6 @@ fn remark(score: Score, spare: Int, left_ms: Int) -> Text {
     return "Everyone has a seat, with {spare.with_noun("patch", "patches")} wasted."
   }
 
-  if not score.is_dry { return "Everyone has a seat, and no patch is wasted." }
+  if score.is_helped or not score.is_dry { return "Everyone has a seat, and no patch is wasted." }
   "Everyone has a seat, with {clock(left_ms)} to spare."
 }

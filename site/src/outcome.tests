@@ -1,14 +1,10 @@
-import test_tabs { BrowserTab, css, open_tab, wait }
+import test_tabs { css, open_tab, wait }
 import ./helpers {
-  chess_at_first, drag, forecast, hold, outcome, point, seat_chess_singers, seat_swimming_singers,
-  spans, stars, waiting,
+  chess_at_first, drag, forecast, goals_met, hold, outcome, point, seat_chess_singers,
+  seat_swimming_singers, spans, stars, waiting,
 }
 
 with test_tabs
-
-fn goals_met(tab: BrowserTab) -> List<Text> {
-  tab.texts(css(".goals .met")).map(goal => goal.replace(" (met)", ""))
-}
 
 test "the clock starts at the first move, and stops for Help and for a hidden tab" {
   tab = open_tab("/")

@@ -1,7 +1,7 @@
 import random
 import test_tabs { BrowserTab, css, open_tab, wait }
 import ./helpers {
-  chess_at_first, forecast, hold, link_to, outcome, press, seat_chess_singers,
+  chess_at_first, forecast, hems, hold, link_to, outcome, press, seat_chess_singers,
   seat_swimming_singers, short_list, spans, stars, title, type_in, win_first_level,
 }
 
@@ -213,11 +213,7 @@ test "the clock of a tab that missed a save doesn't bring back its old round" {
 // All that a player would miss: the hems, the clock and the card.
 type Snapshot = (List<Text?>, List<Text>, List<Text>)
 
-fn snapshot(tab: BrowserTab) -> Snapshot {
-  hems =
-    List.filled_by(tab.count(css(".hem")), club => tab.attribute(css(".club-{club} > .hem"), "d"))
-  (hems, forecast(tab), outcome(tab))
-}
+fn snapshot(tab: BrowserTab) -> Snapshot { (hems(tab), forecast(tab), outcome(tab)) }
 
 type Step = move | peek | pause | dawdle | carry_on | undo
 type Way = reload | link | dialog | back | back_and_forward

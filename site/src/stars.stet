@@ -13,6 +13,7 @@ view Star(is_lit: Bool) {
 }
 
 // The stars that the picnic would earn if it started now, which is none until everyone is seated.
+// Help puts all but the first out of reach.
 pub view Goals() {
   live is_seated = game.survey.is_everyone_seated()
   live is_dry = match game.round.phase {
@@ -22,15 +23,19 @@ pub view Goals() {
 
   <ul class="goals" aria-label="Goals">
     <Goal is_met={@is_seated} words="Seat everyone"/>
-    <Goal is_met={game.survey.is_perfect()} words="Waste no patch"/>
-    <Goal is_met={@is_seated and @is_dry} words="Beat the rain"/>
+    <Goal is_met={game.survey.is_perfect()} is_lost={game.round.is_helped} words="Waste no patch"/>
+    <Goal is_met={@is_seated and @is_dry} is_lost={game.round.is_helped} words="Beat the rain"/>
   </ul>
+  if game.round.is_helped { <p class="helped">"You've had help, so this round earns one star."</p> }
 }
 
-view Goal(is_met: Bool, words: Str) {
-  <li class.met={is_met}>
-    <Star is_lit={is_met}/>
+view Goal(is_met: Bool, words: Str, is_lost: Bool = false) {
+  live is_earned = is_met and not is_lost
+
+  <li class.met={@is_earned} class.lost={is_lost}>
+    <Star is_lit={@is_earned}/>
     {words}
-    if is_met { <span class="sr-only">" (met)"</span> }
+    if @is_earned { <span class="sr-only">" (met)"</span> }
+    if is_lost { <span class="sr-only">" (no star after help)"</span> }
   </li>
 }

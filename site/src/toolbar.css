@@ -12,14 +12,17 @@
 .cloud { color: light-dark(#4a6088, #b5c6e4); transition: left 0.25s linear }
 .cloud :global(svg) { fill: light-dark(#dbe4f3, #4a6088) }
 
+@container (width < 46rem) {
+  .worded { padding-inline: 0.6rem }
+  .worded span { display: none }
+}
+
 /* Side by side with no track between them, the count and the clock would read as one phrase. */
 @container (width < 36rem) {
-  .toolbar { display: grid; grid-template: "count tools" "forecast tools" / 1fr auto; gap: 0.125rem 0.75rem; padding-left: 0.25rem }
+  .toolbar { display: grid; grid-template: "count tools" "forecast forecast" / 1fr auto; gap: 0.25rem 0.5rem; padding-left: 0.25rem }
   .count b { font-size: 1em }
   .tools { grid-area: tools }
-  .forecast { gap: 0.9rem }
+  .forecast { grid-area: forecast; gap: 0.9rem; max-width: none; padding-right: 0.25rem }
   .track { margin-left: 0.5rem }
   .sun, .cloud { font-size: 1.1rem }
-  .peek { padding-inline: 0.6rem }
-  .peek span { display: none }
 }

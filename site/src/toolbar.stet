@@ -11,13 +11,22 @@ pub view Toolbar() {
     <Forecast/>
     <div class="tools">
       <button
-        class="ghost peek"
+        class="ghost worded"
         aria-label="Peek"
         data-tip="See one answer, for {game.peek_cost_seconds} seconds off the clock"
         disabled={not game.can_peek}
         on.click={game.peek()}
-        >
+      >
         <Icon name={icons.eye}/><span>"Peek"</span>
+      </button>
+      <button
+        class="ghost worded"
+        aria-label="Lay one for me"
+        data-tip="Have one blanket laid for you. A helped round earns one star"
+        disabled={not game.can_be_helped}
+        on.click={game.ask_for_help()}
+      >
+        <Icon name={icons.hand_helping}/><span>"Lay one for me"</span>
       </button>
       <Tool label="Undo" disabled={not game.can_undo} on.click={game.undo()}>
         <Icon name={icons.undo_2}/>

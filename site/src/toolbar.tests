@@ -58,6 +58,18 @@ test "on a phone, the count and the clock read as two things" {
   expect is_clock_apart(tab)
 }
 
+test "on a phone, each tool is in view, clear of the count and the clock" {
+  tab = open_tab("/#level-8")
+  tab.resize(390, 800)
+  for tool in ["Peek", "Lay one for me", "Undo", "Redo", "Start over"] {
+    box = tab.bounding_box(tool)
+    expect box.x + box.width <= 390.0 and box.width >= 32.0
+    for text in [".count b", "[role=timer]"] {
+      expect not box.overlaps(tab.bounding_box(css(text)))
+    }
+  }
+}
+
 test "at any width, the count, the clock and the tools are apart and on the screen" {
   set_time_limit(120s)
   crowd = List.filled_by(40, guest => "Guest {guest}: a{if guest > 0 { "" } else { ",b" }}")

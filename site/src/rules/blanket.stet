@@ -52,6 +52,12 @@ pub fn Shape.corners(self) -> List<Vector> {
 
 fn at(pairs: [(F64, F64)]) -> List<Vector> { pairs.map(((x, y)) => Vector { x, y }) }
 
+// Whether the two have the same place, shape, size and angle, whatever sizes they remember.
+pub fn Blanket.lies_like(self, other: Blanket) -> Bool {
+  (@shape, @center, @width, @height) == (other.shape, other.center, other.width, other.height)
+    and @degrees.floor_mod(360.0) == other.degrees.floor_mod(360.0)
+}
+
 // Where a position that's measured along the blanket's own width and height is on the lawn.
 pub fn Blanket.on_lawn(self, offset: Vector) -> Vector { @center + offset.turned(@degrees) }
 

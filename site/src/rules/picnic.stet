@@ -29,6 +29,29 @@ pub fn Picnic.survey(self, layout: Layout) -> Survey {
   Survey(layout.map(blanket => blanket.outline()), @guests.map(guest => guest.clubs))
 }
 
+// The blanket to help with: the selected one if it's out of place, and otherwise the first that is.
+pub fn next_to_lay(laid: Layout, answer: Layout, selected: Club?) -> Club? {
+  require laid.size == answer.size
+  claim (result is none) == every club, blanket in laid { blanket.lies_like(answer[club]) }
+  claim if result is some(club) { club < laid.size and not laid[club].lies_like(answer[club]) }
+  claim if selected is some(club) and club < laid.size and not laid[club].lies_like(answer[club]) {
+    result == club
+  }
+
+  claim if result is some(club) and result != selected {
+    every earlier in 0..club { laid[earlier].lies_like(answer[earlier]) }
+  }
+
+  var first: Club? = none
+  for club, blanket in laid {
+    if blanket.lies_like(answer[club]) { continue }
+    if selected == Club(club) { return selected }
+    if first is none { first = Club(club) }
+  }
+
+  first
+}
+
 // A set of clubs in words, such as "Chess + Choir".
 pub fn Picnic.describe(self, clubs: Clubs) -> Text {
   match clubs.list() {

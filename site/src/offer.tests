@@ -1,0 +1,132 @@
+import test_tabs { BrowserTab, css, open_tab, role, wait }
+import ./helpers {
+  agree_to_help, chess_at_first, forecast, found, goals_met, hems, hold, lay_one, link_to, outcome,
+  perfect, place_of, saved_stars, short_list, size_in_hand, spans, stars, win_first_level,
+}
+
+with test_tabs
+
+// The clubs whose blankets are moved by these steps.
+fn moved_by(tab: BrowserTab, steps: fn()) -> List<Int> {
+  before = hems(tab)
+  steps()
+  after = hems(tab)
+  List.filled_by(before.size, club => Int(club)).filter(club => before[club] != after[club])
+}
+
+test "the first help asks, cancelling changes nothing, and a helped win earns one star" {
+  set_time_limit(120s)
+  tab = open_tab(link_to(short_list))
+  expect found(tab) == perfect
+  tab.click("Peek")
+  expect moved_by(tab, () => {
+    tab.click(lay_one)
+    expect tab.has_text(role(:dialog), "earns just one star")
+    wait(1m)
+    tab.click("Cancel")
+  }) == []
+
+  expect forecast(tab) == ["Rain in 2:45"] and tab.count(css(".lost, .helped")) == 0
+
+  expect moved_by(tab, () => agree_to_help(tab)) == [0]
+  expect forecast(tab) == ["Rain in 2:45"] and tab.count(css(".lost")) == 2
+  expect tab.is_visible("You've had help, so this round earns one star.")
+  if outcome(tab) != ["Seated, with a helping hand"] { tab.click(lay_one) }
+  expect tab.texts(css(".count")) == ["3 of 3 seated"] and stars(tab) == "1 of 3 stars"
+  expect tab.has_text(css(".outcome"), "no patch is wasted.")
+  expect tab.texts(css(".outcome .why")) == ["A helped round earns one star."]
+  expect goals_met(tab) == ["Seat everyone"] and tab.is_disabled(lay_one)
+}
+
+test "help lays the selected blanket and then the first, and never lowers saved stars" {
+  set_time_limit(120s)
+  tab = open_tab("/#level-1")
+  tab.press("3")
+  expect moved_by(tab, () => agree_to_help(tab)) == [2]
+  expect size_in_hand(tab) == (360.0, 280.0) and place_of(tab, ".bounds") == (670.0, 320.0)
+  expect moved_by(tab, () => tab.click(lay_one)) == [0]
+  expect moved_by(tab, () => tab.click(lay_one)) == [1]
+  expect stars(tab) == "1 of 3 stars" and saved_stars(tab, 1) == 1
+
+  tab.click("Play again")
+  for button in [lay_one, "Cancel", "Peek"] { tab.click(button) }
+  win_first_level(tab)
+  expect stars(tab) == "3 of 3 stars"
+
+  tab.click("Play again")
+  agree_to_help(tab)
+  for _ in 0..2 { tab.click(lay_one) }
+  expect stars(tab) == "1 of 3 stars" and saved_stars(tab, 1) == 3
+}
+
+test "help is one move, which starts the clock and can be undone" {
+  tab = open_tab("/#level-1")
+  tab.click(lay_one)
+  tab.press("escape")
+  wait(5s)
+  expect forecast(tab) == ["Rain in 2:00"] and tab.is_disabled("Start over")
+
+  agree_to_help(tab)
+  wait(5100ms)
+  expect forecast(tab) == ["Rain in 1:55"]
+  tab.click("Undo")
+  expect spans(tab, 0, chess_at_first) and tab.is_disabled("Undo")
+}
+
+test "the L key helps once for each press, and not during a drag" {
+  tab = open_tab("/#level-1")
+  hold(tab, (200.0, 130.0), (200.0, 140.0))
+  tab.press("l")
+  expect tab.is_disabled(lay_one) and tab.count(role(:dialog)) == 0
+  tab.pointer_up()
+
+  tab.press("l")
+  expect moved_by(tab, () => tab.click("Yes, lay one")) == [0]
+
+  // Turning it and turning it back leaves it in place, though -8 degrees has become 352.
+  for key in ["q", "e"] { tab.press(key) }
+  expect moved_by(tab, () => {
+    tab.key_down("l")
+    tab.key_repeat("l")
+    tab.key_up("l")
+  }) == [1]
+}
+
+test "asking leaves the same blanket in hand, whichever tag had the focus" {
+  tab = open_tab("/#level-1")
+  tab.focus("Chess blanket")
+  for key in ["3", "l", "escape"] { tab.press(key) }
+  expect tab.attribute("Swimmers blanket", "aria-pressed") == "true"
+}
+
+test "help waits while the rain has stopped play, and works in the rain" {
+  set_time_limit(120s)
+  tab = open_tab("/#level-1")
+  for key in ["1", "down"] { tab.press(key) }
+  wait(121s)
+  tab.press("l")
+  expect tab.is_disabled(lay_one) and tab.count(role(:dialog)) == 0
+
+  tab.click("Carry on in the rain")
+  agree_to_help(tab)
+  for _ in 0..2 { tab.click(lay_one) }
+  expect stars(tab) == "1 of 3 stars"
+}
+
+test "the question goes if its picnic does" {
+  tab = open_tab("/#level-2")
+  tab.click("Picnics")
+  tab.click(css(".level:nth-child(1)"))
+  tab.click(lay_one)
+  tab.back()
+  expect tab.count(role(:dialog)) == 0 and tab.is_disabled("Start over")
+}
+
+test "every level, and a surprise, can be won by help alone" {
+  set_time_limit(120s)
+  number = each(1..=9)
+  tab = open_tab(if number == 9 { "/#surprise-7" } else { "/#level-{number}" })
+  agree_to_help(tab)
+  for _ in 1..hems(tab).size { tab.press("l") }
+  expect stars(tab) == "1 of 3 stars"
+}
