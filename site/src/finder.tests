@@ -1,8 +1,9 @@
 import test_tabs { BrowserTab, css, open_tab, wait }
 import ./helpers {
-  drag, finding, forecast, found, link_to, looking, perfect, short_list, spans, type_in,
+  agree_to_help, drag, finding, forecast, found, lay_one, link_to, looking, perfect, seated,
+  short_list, spans, stars, type_in, verdicts,
 }
-import ./rules/samples { list_of, one_of_each }
+import ./rules/samples { list_of, mixes_of, one_of_each }
 
 with test_tabs
 
@@ -47,7 +48,7 @@ test "play goes on during the search, and a reload finds the same answer" {
   tab = open_tab(link_to(hardest()))
   drag(tab, (160.0, 190.0), (160.0, 150.0))
   expect spans(tab, 0, (40, 60, 280, 240))
-  expect finding(tab) == looking and tab.is_disabled("Peek")
+  expect finding(tab) == looking and tab.is_disabled("Peek") and tab.is_disabled(lay_one)
 
   first = (found(tab), peek(tab))
   expect spans(tab, 0, (40, 60, 280, 240)) and first.1.size == 5
@@ -81,4 +82,39 @@ test "the lawn stays where it is on a phone when the search ends" {
   before = tab.bounding_box(css("#lawn"))
   expect finding(tab) == looking and found(tab).starts_with("Everyone can be seated.")
   expect tab.bounding_box(css("#lawn")) == before
+}
+
+// What the page ought to have said, going by the count and the list beside the lawn.
+fn as_laid(tab: BrowserTab) -> Text {
+  count = tab.texts(css(".count b")).join("")
+  wasted = verdicts(tab).count(line => line.ends_with("Nobody's"))
+  if count != "40 of 40" { return "The best layout found seats {count}." }
+  if wasted == 0 { return perfect }
+  "Everyone can be seated. The best layout found wastes {wasted} patch{if wasted > 1 { "es" } else { "" }}."
+}
+
+test "laying all of an answer gives just what the page said" {
+  set_time_limit(120s)
+  triples = mixes_of("ABCDE").filter(mix => mix.size == 3).map(mix => (mix, 4))
+  (list, start) = each(
+    (list_of(one_of_each("ABCD") + [("ABCD", 25)]), perfect),
+    (list_of([("A", 10), ("BD", 10), ("ABCD", 10), ("", 10)]), "Everyone can be seated."),
+    (hardest(), ""),
+    (list_of(triples), "The best layout found seats"),
+  )
+
+  tab = open_tab(link_to(list))
+  said = found(tab)
+  agree_to_help(tab)
+  for _ in 0..4 {
+    if tab.is_enabled(lay_one) { tab.click(lay_one) }
+  }
+
+  expect tab.is_disabled(lay_one) and said.starts_with(start) and said == as_laid(tab)
+  expect list != hardest() or seated(tab) >= 34
+  if start == "Everyone can be seated." {
+    expect not tab.has_text(css(".outcome"), "another star")
+    tab.click("Start the picnic")
+    expect stars(tab) == "1 of 3 stars"
+  }
 }

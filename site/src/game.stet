@@ -46,7 +46,7 @@ pub live layout = if @drag is some(drag) {
 
 pub live survey = @picnic.survey(@layout)
 pub live is_dragging = @drag is not none
-pub live is_untouched = @round.phase == :ready and @laid == @picnic.start
+pub live is_untouched = @round.phase == :ready and not @round.is_helped and @laid == @picnic.start
 pub live can_undo = @round.is_open() and @history.can_undo()
 pub live can_redo = @round.is_open() and @history.can_redo()
 
@@ -146,6 +146,7 @@ fn lay(take blankets: Layout, is_new_step: Bool = true) {
 }
 
 fn note_move() {
+  heed_missed_help()
   @round.note_move(@survey)
   wrap_up_if_over()
 }
@@ -220,6 +221,7 @@ pub fn lay_one() {
 
 pub fn finish() {
   lay(@layout)
+  heed_missed_help()
   @round.finish(@survey)
   wrap_up_if_over()
 }
@@ -254,6 +256,7 @@ task keep_the_round {
   restart on @choice, @unfinished
 
   if @unfinished == @stored { return }
+  if @unfinished is not none { heed_missed_help() }
   rounds.keep(@choice, @unfinished)
   @stored = rounds.find(@choice)
   if @stored is not none { address.hold_for_reload() }
@@ -269,7 +272,10 @@ fn catch_up() -> Bool {
 
   @stored = found
   kept = resumed()
-  if kept.blankets == @laid and kept.round.is_open() {
+
+  // If a helped round was started over, Redo mustn't be left to bring the help back for nothing.
+  is_help_gone = @round.is_helped and not kept.round.is_helped
+  if kept.blankets == @laid and kept.round.is_open() and not is_help_gone {
     // Only the clock has changed, so play isn't disturbed. The other tab has counted the time so
     // far.
     @round = kept.round
@@ -281,18 +287,28 @@ fn catch_up() -> Bool {
   true
 }
 
+// A tab that was frozen may not have heard that another took help. It mustn't win the round, or save
+// over it, as if there had been none.
+fn heed_missed_help() {
+  latest = rounds.find(@choice) else return
+  if latest != @stored and Kept.read(latest, @picnic) is some(kept) and kept.round.is_helped {
+    @round.take_help()
+  }
+}
+
 // Choosing the picnic that's on the lawn leaves it as it is, unless it has been won.
 pub fn play(wanted: Choice) {
   if wanted == @choice and @round.phase is :done(_) { start_over() }
   address.go_to(wanted)
 }
 
-// Editing your own picnic shouldn't undo your work, though it does begin a new round.
+// Editing your own picnic shouldn't undo your work, though it does begin a new round. Any help
+// goes along with the blankets.
 pub fn lay_out(list: GuestList) {
   if @choice is :own(earlier) and earlier != list {
-    blankets = list.carry_over(earlier, @laid)
+    (blankets, is_helped) = (list.carry_over(earlier, @laid), @round.is_helped)
     open(:own(list))
-    set_out(blankets, Round(@picnic.seconds))
+    set_out(blankets, Round(@picnic.seconds, is_helped: is_helped))
   }
 
   play(:own(list))

@@ -1,8 +1,10 @@
 import test_tabs { BrowserTab, css, open_tab, role, wait }
 import ./helpers {
-  agree_to_help, chess_at_first, forecast, found, goals_met, hems, hold, lay_one, link_to, outcome,
-  perfect, place_of, saved_stars, short_list, size_in_hand, spans, stars, win_first_level,
+  agree_to_help, chess_at_first, drag, finding, forecast, found, goals_met, hems, hold, lay_one,
+  link_to, looking, outcome, perfect, place_of, press, saved_stars, seat_chess_singers, short_list,
+  size_in_hand, spans, stars, type_in, win_first_level,
 }
+import ./rounds
 
 with test_tabs
 
@@ -129,4 +131,108 @@ test "every level, and a surprise, can be won by help alone" {
   agree_to_help(tab)
   for _ in 1..hems(tab).size { tab.press("l") }
   expect stars(tab) == "1 of 3 stars"
+}
+
+fn is_helped(tab: BrowserTab) -> Bool { tab.count(css(".helped")) == 1 }
+
+fn take_help_and_undo(tab: BrowserTab) {
+  agree_to_help(tab)
+  tab.click("Undo")
+}
+
+test "help outlasts Undo and a reload, but not starting over" {
+  set_time_limit(120s)
+  starts_over = each(false, true)
+  tab = open_tab("/#level-1")
+  take_help_and_undo(tab)
+  tab.reload()
+  expect spans(tab, 0, chess_at_first) and is_helped(tab)
+  if starts_over { tab.click("Start over") }
+  win_first_level(tab)
+  expect stars(tab) == if starts_over { "3 of 3 stars" } else { "1 of 3 stars" }
+}
+
+test "help stays with its own picnic, through the rain, until Try again" {
+  set_time_limit(120s)
+  tab = open_tab("/#level-1")
+  take_help_and_undo(tab)
+  tab.visit("/#level-2")
+  expect not is_helped(tab)
+  tab.back()
+  wait(121s)
+  tab.reload()
+  expect is_helped(tab)
+  tab.click("Try again")
+  expect not is_helped(tab)
+}
+
+test "an edit carries help over with the blankets, even after a win" {
+  set_time_limit(120s)
+  tab = open_tab(link_to(short_list))
+  expect found(tab) == perfect
+  agree_to_help(tab)
+  if tab.is_enabled(lay_one) { tab.click(lay_one) }
+  expect stars(tab) == "1 of 3 stars"
+
+  before = hems(tab)
+  type_in(tab, "{short_list}\nDi: Swim")
+  expect finding(tab) == looking and found(tab) == perfect
+  expect hems(tab)[..2] == before and forecast(tab) == ["Rain in 3:30"]
+
+  // Swim starts on top of Chess, and there's bare grass in the bottom left corner.
+  tab.reload()
+  tab.press("3")
+  drag(tab, (450.0, 500.0), (130.0, 600.0))
+  expect tab.has_text(css(".outcome"), "no patch is wasted") and stars(tab) == "1 of 3 stars"
+}
+
+test "an edit keeps a round helped even if every blanket is at its start" {
+  set_time_limit(120s)
+  tab = open_tab(link_to("{short_list}\nDi: Swim, Choir"))
+  expect found(tab) == perfect
+  take_help_and_undo(tab)
+  type_in(tab, "{short_list}\nDi, Ed: Swim, Choir")
+  tab.reload()
+  expect is_helped(tab) and forecast(tab) == ["Rain in 3:30"]
+  tab.click("Start over")
+  expect not is_helped(tab)
+}
+
+test "another tab shares the help, and starting over there leaves nothing to redo" {
+  set_time_limit(120s)
+  (first, second) = (open_tab("/#level-1"), open_tab("/#level-1"))
+  second.click(lay_one)
+  take_help_and_undo(first)
+  wait(1s)
+  expect is_helped(second) and second.count(role(:dialog)) == 0 and first.is_enabled("Redo")
+
+  second.click("Start over")
+  wait(1s)
+  expect not is_helped(first) and first.is_disabled("Redo")
+}
+
+test "a tab that missed another's help can't win more stars, or save over it" {
+  set_time_limit(120s)
+  key = "{rounds.prefix}level-1"
+  elsewhere = open_tab("/#level-1", browser: "other")
+  take_help_and_undo(elsewhere)
+
+  tab = open_tab("/#level-1")
+  wins = each(false, true)
+  if wins {
+    seat_chess_singers(tab)
+    tab.press("3")
+    press(tab, "right", times: 34)
+    press(tab, "up", times: 19)
+  }
+
+  tab.store(:local, key, elsewhere.stored(:local, key), is_heard: false)
+  if wins {
+    tab.press("up")
+    expect stars(tab) == "1 of 3 stars"
+  } else {
+    tab.click("Peek")
+    tab.reload()
+    expect is_helped(tab)
+  }
 }
