@@ -1,7 +1,8 @@
 import random { Rng }
 import test_tabs { BrowserTab, css, open_tab, wait }
 import ./helpers {
-  corners, forecast, link_to, outcome, press, short_list, spans, stars, title, type_in, verdicts,
+  corners, drag, forecast, link_to, outcome, press, short_list, spans, stars, title, type_in,
+  verdicts,
 }
 
 with test_tabs
@@ -173,6 +174,26 @@ test "Back shows a list's own round, and an edit replaces the round that was kep
   type_in(tab, longer)
   tab.reload()
   expect spans(tab, 0, (140, 230, 380, 410)) and forecast(tab) == ["Rain in 3:00"]
+}
+
+test "a list that shares no club and no guest isn't an edit, and has its own round" {
+  set_time_limit(120s)
+  tab = open_tab(link_to(short_list))
+  for (key, times) in [("1", 1), ("up", 5)] { press(tab, key, times: times) }
+  wait(10100ms)
+  tab.visit(link_to("Eve: Judo"))
+  type_in(tab, short_list)
+  expect spans(tab, 0, (140, 190, 380, 370)) and forecast(tab) == ["Rain in 2:50"]
+  wait(2100ms)
+  expect forecast(tab) == ["Rain in 2:48"]
+
+  tab.visit(link_to("Eve: Judo"))
+  drag(tab, (450.0, 320.0), (450.0, 280.0))
+  expect stars(tab) == "3 of 3 stars"
+  type_in(tab, "Eve: Karate")
+  expect spans(tab, 0, (330, 190, 570, 370)) and tab.texts(css(".tag")) == ["Karate"]
+  type_in(tab, "Flo: Yoga")
+  expect spans(tab, 0, (330, 230, 570, 410))
 }
 
 test "an edit keeps the blankets even if storage is full" {

@@ -305,7 +305,7 @@ pub fn play(wanted: Choice) {
 // Editing your own picnic shouldn't undo your work, though it does begin a new round. Any help
 // goes along with the blankets.
 pub fn lay_out(list: GuestList) {
-  if @choice is :own(earlier) and earlier != list {
+  if @choice is :own(earlier) and list.is_edit_of(earlier) {
     (blankets, is_helped) = (list.carry_over(earlier, @laid), @round.is_helped)
     open(:own(list))
     set_out(blankets, Round(@picnic.seconds, is_helped: is_helped))

@@ -194,6 +194,11 @@ test "an edit keeps a round helped even if every blanket is at its start" {
   type_in(tab, "{short_list}\nDi, Ed: Swim, Choir")
   tab.reload()
   expect is_helped(tab) and forecast(tab) == ["Rain in 3:30"]
+
+  // A list that isn't an edit takes no help along.
+  type_in(tab, "Eve: Judo")
+  expect not is_helped(tab)
+  tab.back()
   tab.click("Start over")
   expect not is_helped(tab)
 }

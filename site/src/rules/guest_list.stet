@@ -90,6 +90,10 @@ fn GuestList.find_club(self, name: Str) -> Club? {
   Club(try @club_names.find_where(known => is_same_name(known, name)))
 }
 
+fn GuestList.has_guest(self, name: Str) -> Bool {
+  @guests.any(guest => is_same_name(guest.name, name))
+}
+
 // A club keeps the spelling that it was first given.
 fn GuestList.club_named(edit self, name: Str) -> Club {
   if @find_club(name) is some(club) { return club }
@@ -103,7 +107,7 @@ fn GuestList.club_named(edit self, name: Str) -> Club {
 
 // Someone who was listed twice would be seated twice, and neither time with all of their clubs.
 fn GuestList.add_guest(edit self, take guest: Guest) {
-  if @guests.any(other => is_same_name(other.name, guest.name)) {
+  if @has_guest(guest.name) {
     refuse("{guest.name} is listed twice. Put all their clubs on one line, or add an initial.")
   }
 
@@ -121,6 +125,13 @@ pub fn GuestList.picnic(self) -> Picnic {
     seconds: 90 + 30 * mixes,
     start: spread_out(Shape.all[..@club_names.size]),
   }
+}
+
+// A list that shares no club and no guest with an earlier one is another picnic altogether.
+pub fn GuestList.is_edit_of(self, earlier: GuestList) -> Bool {
+  self != earlier
+    and (@club_names.any(name => earlier.find_club(name) is not none)
+      or @guests.any(guest => earlier.has_guest(guest.name)))
 }
 
 // The blankets to begin with, when this list is an edit of an earlier one. Each club keeps its own.

@@ -70,6 +70,17 @@ test "any text is read or refused, and what's read can be played" (name: Text, c
   expect picnic.survey(picnic.start).seating.places().size == list.guests.size
 }
 
+test "a changed list is an edit if it shares a club or a guest, however they're spelled" {
+  earlier = read("Ada: chess\nBo:")
+  for list in ["Jun: CHESS", "ada: judo", "Jun: judo\n bo :", "Ada: chess\nBo: "] {
+    expect read(list).is_edit_of(earlier)
+  }
+
+  for list in ["Jun: judo", "Chess: ada", earlier.typed] {
+    expect not read(list).is_edit_of(earlier)
+  }
+}
+
 // A blanket that no club starts with, and that tells whose it is.
 fn marked(club: Int) -> Blanket { Blanket(:oval, (100.0 + F64(club), 100.0), (90.0, 90.0)) }
 
