@@ -95,12 +95,13 @@ fn as_laid(tab: BrowserTab) -> Text {
 
 test "laying all of an answer gives just what the page said" {
   set_time_limit(120s)
-  triples = mixes_of("ABCDE").filter(mix => mix.size == 3).map(mix => (mix, 4))
+  busy = mixes_of("ABCDE").filter(mix => mix.size == 3).map(mix => (mix, 3))
+    + mixes_of("ABCDE").filter(mix => mix.size == 4).map(mix => (mix, 2))
   (list, start) = each(
     (list_of(one_of_each("ABCD") + [("ABCD", 25)]), perfect),
     (list_of([("A", 10), ("BD", 10), ("ABCD", 10), ("", 10)]), "Everyone can be seated."),
     (hardest(), ""),
-    (list_of(triples), "The best layout found seats"),
+    (list_of(busy), "The best layout found seats"),
   )
 
   tab = open_tab(link_to(list))

@@ -11,7 +11,7 @@ import ./vector { Vector }
 const margin = F64(guest_radius) + 4.0
 const spacing = 2.0 * F64(guest_radius) + 7.0
 
-// A guest who is short of that by less than this is likely to have a seat.
+// A guest who is short of that by less than this doesn't look for another spot.
 const bearable_strain = 5.0
 
 const steps = 80
@@ -186,8 +186,16 @@ fn Draft.discomfort(self, guest: Size, at: Vector, gaps: [F64], enough: F64) -> 
   total
 }
 
-// These two are only estimates, of a draft that has settled.
-pub fn Draft.seated(self) -> Int { @sitters.count(sitter => sitter.strain < bearable_strain) }
+// These two are only estimates, of a draft that has settled. A crowded region strains all of its
+// guests, though most would get a seat, so a guest who nearly fits counts as part of one.
+pub fn Draft.seated(self) -> Int {
+  var total = 0.0
+  for sitter in @sitters {
+    total += 1.0 - ((sitter.strain - 3.0) / 20.0).clamp(0.0, 1.0)
+  }
+
+  total.floor().to_int_clamped()
+}
 
 pub fn Draft.regions(self) -> Mixes {
   var found = List.filled(mix_count, false)

@@ -1,6 +1,6 @@
 import ./guest_list
 import ./levels
-import ./samples { one_of_each, typed }
+import ./samples { mixes_of, one_of_each, typed }
 
 fn answer_for(picnic: Picnic) -> Answer {
   var search = Search(picnic)
@@ -46,6 +46,13 @@ test "five clubs in all 31 mixes seat at least 34, and get the same answer each 
   picnic = typed(one_of_each("ABCDE") + [("ABCDE", 9)])
   answer = answer_for(picnic)
   expect answer.seated >= 34 and answer_for(picnic).layout == answer.layout
+}
+
+// Every draft of this is crowded, and a search that counted only easy seats got stuck at 24.
+test "forty guests who are each in three of five clubs are nearly all seated" {
+  set_time_limit(120s)
+  triples = mixes_of("ABCDE").filter(mix => mix.size == 3)
+  expect answer_for(typed(triples.map(mix => (mix, 4)))).seated >= 34
 }
 
 // From 10 to 40 guests. Three in four are in one or two clubs, and some are in none, three or four.
