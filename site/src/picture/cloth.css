@@ -4,6 +4,8 @@
 .wash { fill: var(--club); opacity: 0.21 }
 .thread > * { fill: var(--club); opacity: 0.14 }
 .thread > .bold { opacity: 0.36 }
+.bleach { fill: #fff6e3; opacity: 0.55; pointer-events: none }
+.deepest { opacity: 0.7 }
 .hem, .stitches { fill: none; stroke-linejoin: round }
 .hem { stroke: var(--club); stroke-width: 5 }
 .stitches { stroke: #fffaf0; stroke-width: 1.3; stroke-dasharray: 5 6 }

@@ -1,12 +1,17 @@
 // The blankets. Each is drawn from the same outline that seats are tested against.
 import ../rules/blanket { Blanket }
+import ../rules/clubs { Clubs }
 import ../rules/outline { Outline }
 import ../rules/polygon { Polygon }
+import ../rules/regions { Region }
 import ./paths { pair, path_of }
+
+// Four or five dyes would add up to mud.
+pub fn is_bleached(clubs: Clubs) -> Bool { clubs.list().size >= 4 }
 
 // The dyes are laid over one undyed layer, so that an overlap shows the colors of all its blankets,
 // and no blanket hides another.
-pub view Blankets(layout: List<Blanket>, outlines: List<Outline>) {
+pub view Blankets(layout: List<Blanket>, outlines: List<Outline>, regions: List<Region>) {
   live edges = outlines.map(outline => path_of([Polygon.of(outline)]))
 
   <g aria-hidden="true">
@@ -26,6 +31,14 @@ pub view Blankets(layout: List<Blanket>, outlines: List<Outline>) {
         </pattern>
         <path class="dye" d={edge} fill="url(#weave-{club})"/>
       </g>
+    }
+    for region in regions key region.clubs {
+      if not is_bleached(region.clubs) { continue }
+      <path
+        class="bleach"
+        class.deepest={region.clubs.list().size == 5}
+        d={path_of(region.pieces)}
+      />
     }
     for club, edge in @edges key club {
       <g class="club-{club}">

@@ -1,5 +1,6 @@
 g { pointer-events: none }
 .crowded { opacity: 0.7 }
+.faint { opacity: 0.45 }
 .spotlight { fill: #fff; opacity: 0.6 }
 .pin { scale: var(--control-scale) }
 .pin circle { stroke: #fff; stroke-width: 2 }
