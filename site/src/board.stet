@@ -36,6 +36,7 @@ task follow_the_window {
 live in_hand = game.selected.map(club => game.layout[club])
 live waiting = game.survey.seating.waiting_count()
 live places = game.survey.seating.places()
+live pins = marks.pins_for(game.survey)
 
 // How many of the lawn's units there are to a pixel.
 fn scale(event: PointerEvent) -> F64 { F64(lawn.width) / max(event.width, 1.0) }
@@ -83,7 +84,7 @@ pub view Board() {
     if @in_hand is some(blanket) { <handles.Frame blanket={blanket}/> }
     <Guests/>
     <Tags/>
-    <marks.Pins survey={game.survey}/>
+    <marks.Pins pins={@pins}/>
     if game.selected is some(club) and @in_hand is some(blanket) {
       <handles.Handles blanket={blanket} club={club}/>
     }
@@ -115,7 +116,7 @@ view Guests() {
 
 view Tags() {
   var name_widths = List.filled(max_clubs, 0.0)
-  live positions = tags.positions(@name_widths, game.layout, game.survey.seating, @zoom)
+  live positions = tags.positions(@name_widths, game.layout, game.survey.seating, @pins, @zoom)
 
   for club, name in game.picnic.club_names key club {
     at = @positions.get(club) else continue

@@ -1,4 +1,4 @@
-import test_tabs { BrowserTab, css, open_tab, wait }
+import test_tabs { BoundingBox, BrowserTab, css, open_tab, wait }
 import ./helpers {
   agree_to_help, drag, finding, forecast, found, lay_one, link_to, looking, perfect, seated,
   short_list, spans, stars, type_in, verdicts,
@@ -93,7 +93,19 @@ fn as_laid(tab: BrowserTab) -> Text {
   "Everyone can be seated. The best layout found wastes {wasted} patch{if wasted > 1 { "es" } else { "" }}."
 }
 
-test "laying all of an answer gives just what the page said" {
+// A pin is round, so only the square inside it counts.
+fn are_tags_clear(tab: BrowserTab) -> Bool {
+  if tab.count(css(".pin")) == 0 { return true }
+
+  tags = tab.bounding_boxes(css(".tag rect"))
+  tab.bounding_boxes(css(".pin circle")).all(pin => {
+    (inset, side) = (0.15 * pin.width, 0.7 * pin.width)
+    square = BoundingBox { x: pin.x + inset, y: pin.y + inset, width: side, height: side }
+    not tags.any(tag => tag.overlaps(square))
+  })
+}
+
+test "laying all of an answer gives just what the page said, with no pin on a tag" {
   set_time_limit(120s)
   busy = mixes_of("ABCDE").filter(mix => mix.size == 3).map(mix => (mix, 3))
     + mixes_of("ABCDE").filter(mix => mix.size == 4).map(mix => (mix, 2))
@@ -112,6 +124,7 @@ test "laying all of an answer gives just what the page said" {
   }
 
   expect tab.is_disabled(lay_one) and said.starts_with(start) and said == as_laid(tab)
+  expect are_tags_clear(tab)
   expect list != hardest() or seated(tab) >= 34
   if start == "Everyone can be seated." {
     expect not tab.has_text(css(".outcome"), "another star")

@@ -41,15 +41,26 @@ pub view Hatching(survey: Survey, spotlight: Clubs?) {
   </g>
 }
 
-// A pin goes over the guests, and shows up even a region that's too thin to see.
-pub view Pins(survey: Survey) {
+pub const pin_radius = 13.0
+
+pub data Pin { patch: Patch, at: Vector }
+
+// Each region that's crowded or nobody's has a pin, which shows up even one that's too thin to see.
+pub fn pins_for(survey: Survey) -> List<Pin> {
+  crowd = crowd_of(survey.seating)
+  survey.patches.filter(patch => patch.verdict is :crowded | :nobodys).filter_map(patch => {
+    Pin { patch, at: (try survey.region_of(patch.clubs)).open_spot(survey.seating.blankets, crowd) }
+  })
+}
+
+// The pins go over the guests.
+pub view Pins(pins: List<Pin>) {
   <g aria-hidden="true">
-    for patch in survey.patches key patch.clubs {
-      if patch.verdict is not (:crowded | :nobodys) { continue }
-      spot = pin_spot(survey, patch) else continue
-      <g transform="translate({pair(spot)})">
+    for pin in pins key pin.patch.clubs {
+      patch = pin.patch
+      <g transform="translate({pair(pin.at)})">
         <g class="pin pin-{patch.verdict.name}">
-          <circle r="13"/>
+          <circle r={pin_radius}/>
           <text y="5">
             if patch.verdict == :nobodys { "?" } else { "+{patch.invited - patch.seated}" }
           </text>
@@ -57,8 +68,4 @@ pub view Pins(survey: Survey) {
       </g>
     }
   </g>
-}
-
-fn pin_spot(survey: Survey, patch: Patch) -> Vector? {
-  (try survey.region_of(patch.clubs)).open_spot(survey.seating.blankets, crowd_of(survey.seating))
 }

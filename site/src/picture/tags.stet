@@ -7,6 +7,7 @@ import ../rules/polygon { Polygon, distance_outside }
 import ../rules/seating { Seating }
 import ../rules/vector { Vector }
 import ./lettering { Lettering }
+import ./marks { Pin, pin_radius }
 import ./paths { pair }
 import ./people { crowd_of }
 
@@ -17,6 +18,9 @@ const ample_room = 24.0
 
 // The gap that a tag leaves at the edge of the picture.
 const margin = 4.0
+
+// This leaves room for a pin's rim and a tag's.
+const pin_gap = 2.0
 
 // `name_width` is what the tag last reported to `on.measure`.
 pub view Tag(
@@ -63,19 +67,20 @@ fn scale_for(name_width: F64, zoom: F64) -> F64 {
 }
 
 // Each tag goes where it's on no other blanket, and covers no guest, handle or earlier tag, as far
-// as that can be done.
+// as that can be done. Keeping clear of the pins comes first, since they're drawn on top of it.
 pub fn positions(
   name_widths: [F64],
   layout: [Blanket],
   seating: Seating,
+  pins: [Pin],
   zoom: F64,
 ) -> List<Vector> {
   var crowd = crowd_of(seating)
-  var placed = List<Vector>()
+  var placed = List<Label>()
   for club, blanket in layout {
     half = Vector { x: half_width(name_widths[club]), y: 12.0 } * scale_for(name_widths[club], zoom)
     handles = grip.handles(blanket).map(handle => handle.at)
-    candidates = along_hem(Polygon.of(seating.blankets[club])).map(at => in_picture(at, half))
+    candidates = clear_places(Polygon.of(seating.blankets[club]), half, pins, placed, zoom)
     best = candidates.max_by(at => {
       // Where there's a choice, the top left is the usual place.
       3.0 * room_at(at, half, crowd)
@@ -84,11 +89,46 @@ pub fn positions(
         - (at.y + at.x / 4.0) / 50.0
     }) else blanket.center
 
-    placed.push(best)
+    placed.push(Label { at: best, half })
     crowd.extend([best - Vector { x: half.x - half.y }, best, best + Vector { x: half.x - half.y }])
   }
 
-  placed
+  placed.map(label => label.at)
+}
+
+// The box that a tag takes up, which reaches `half` each way.
+data Label { at: Vector, half: Vector }
+
+fn Label.overlaps(self, other: Label) -> Bool {
+  (@at.x - other.at.x).abs() < @half.x + other.half.x
+    and (@at.y - other.at.y).abs() < @half.y + other.half.y
+}
+
+// The places on a hem where a tag is clear of the pins and of earlier tags. Failing that, it's
+// those where it just touches the hem, and failing that, anywhere on it.
+fn clear_places(
+  edge: Polygon,
+  half: Vector,
+  pins: [Pin],
+  earlier: [Label],
+  zoom: F64,
+) -> List<Vector> {
+  spots = pins.map(pin => pin.at)
+  reach = (pin_radius + pin_gap) * zoom
+  on_hem = along_hem(edge)
+  for shifts in [
+    List.filled(1, Vector {}),
+    [Vector { y: -half.y }, Vector { y: half.y }, Vector { x: -half.x }, Vector { x: half.x }],
+  ] {
+    clear = shifts.flat_map(shift => on_hem.map(at => in_picture(at + shift, half))).filter(at => {
+      room_at(at, half, spots, ample: reach) >= reach
+        and not earlier.any(label => label.overlaps(Label { at, half }))
+    })
+
+    if not clear.is_empty() { return clear }
+  }
+
+  on_hem.map(at => in_picture(at, half))
 }
 
 fn along_hem(edge: Polygon) -> List<Vector> {
@@ -110,8 +150,8 @@ fn in_picture(at: Vector, half: Vector) -> Vector {
 }
 
 // How far the nearest obstacle is from a box that reaches `half` each way.
-fn room_at(at: Vector, half: Vector, obstacles: [Vector]) -> F64 {
-  var least = ample_room
+fn room_at(at: Vector, half: Vector, obstacles: [Vector], ample: F64 = ample_room) -> F64 {
+  var least = ample
   for obstacle in obstacles {
     gap = Vector {
       x: max((obstacle.x - at.x).abs() - half.x, 0.0),
