@@ -76,7 +76,11 @@ pub view Board() {
     on.pointercancel={game.lose(event.id)}
   >
     <scenery.Scenery/>
-    <cloth.Blankets layout={game.layout} outlines={game.survey.seating.blankets} regions={game.survey.regions}/>
+    <cloth.Blankets
+      layout={game.layout}
+      outlines={game.survey.seating.blankets}
+      regions={game.survey.regions}
+    />
     <marks.Hatching survey={game.survey} spotlight={ledger.spotlight}/>
     <weather.Sky gloom={game.round.gloom()} is_raining={game.round.is_raining()}/>
     if game.round.phase is :done(_) { <weather.Bunting colors={game.layout.size}/> }

@@ -287,8 +287,8 @@ fn catch_up() -> Bool {
   true
 }
 
-// A tab that was frozen may not have heard that another took help. It mustn't win the round, or save
-// over it, as if there had been none.
+// A tab that was frozen may not have heard that another took help. It mustn't win the round, or
+// save over it, as if there had been none.
 fn heed_missed_help() {
   latest = rounds.find(@choice) else return
   if latest != @stored and Kept.read(latest, @picnic) is some(kept) and kept.round.is_helped {

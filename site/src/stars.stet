@@ -26,7 +26,9 @@ pub view Goals() {
     <Goal is_met={game.survey.is_perfect()} is_lost={game.round.is_helped} words="Waste no patch"/>
     <Goal is_met={@is_seated and @is_dry} is_lost={game.round.is_helped} words="Beat the rain"/>
   </ul>
-  if game.round.is_helped { <p class="helped">"You've had help, so this round earns one star."</p> }
+  if game.round.is_helped {
+    <p class="helped">"You've had help, so this round earns one star."</p>
+  }
 }
 
 view Goal(is_met: Bool, words: Str, is_lost: Bool = false) {

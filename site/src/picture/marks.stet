@@ -33,7 +33,12 @@ pub view Hatching(survey: Survey, spotlight: Clubs?) {
       region = survey.region_of(patch.clubs) else continue
       match patch.verdict {
         :crowded => <path class="crowded" d={path_of(region.pieces)} fill="url(#crowded)"/>
-        :nobodys => <path class="nobodys" class.faint={is_bleached(patch.clubs)} d={path_of(region.pieces)} fill="url(#nobodys)"/>
+        :nobodys => <path
+          class="nobodys"
+          class.faint={is_bleached(patch.clubs)}
+          d={path_of(region.pieces)}
+          fill="url(#nobodys)"
+        />
         else => {}
       }
       if spotlight == patch.clubs { <path class="spotlight" d={path_of(region.pieces)}/> }

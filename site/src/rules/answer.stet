@@ -18,6 +18,10 @@ pub fn Answer.of(picnic: Picnic, layout: Layout) -> Answer? {
   claim (result is none)
     == (layout.size != picnic.start.size or any blanket in layout { not blanket.is_well_laid() })
 
+  claim if result is some(answer) {
+    identical(answer.picnic, picnic) and identical(answer.layout, layout)
+  }
+
   if layout.size != picnic.start.size { return none }
   if not layout.all(blanket => blanket.is_well_laid()) { return none }
 
@@ -26,7 +30,7 @@ pub fn Answer.of(picnic: Picnic, layout: Layout) -> Answer? {
 }
 
 pub fn Answer.is_perfect(self) -> Bool {
-  claim result == @picnic.survey(@layout).is_perfect()
+  claim if @picnic.survey(@layout) returns survey { result == survey.is_perfect() }
 
   @seated == @picnic.guests.size and @wasted == 0
 }

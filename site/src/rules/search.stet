@@ -35,6 +35,9 @@ pub type Search {
   rng: Rng,
   stage: Int = 0,
 }
+  // A search stays with its picnic, and never trades its answer for one that seats fewer.
+  claim every method { identical(@best.picnic, old @best.picnic) }
+  claim every method { @best.seated >= old @best.seated }
 
 pub fn Search.new(picnic: Picnic) -> Search {
   claim identical(result.best.picnic, picnic)
@@ -57,6 +60,8 @@ pub fn Search.is_over(self) -> Bool { @stage >= stages or @best.is_perfect() }
 
 // The search after one more stage, which takes a small part of a second.
 pub fn Search.advanced(self) -> Search {
+  claim identical(result.best.picnic, @best.picnic) and result.best.seated >= @best.seated
+
   var search = self, tries = 0
   while tries < tries_in_stage and not search.best.is_perfect() { tries += search.try_once() }
 
