@@ -8,7 +8,8 @@ Drag a blanket to move it, pull its dots to stretch it, and pull its round arrow
 keyboard does all three too, and Help lists the keys. Guests walk to their seats as you go. A
 crowded region is striped and says how many are left out, and a region that belongs to nobody is
 hatched and has a question mark. You earn a star for seating everyone, another for leaving no region
-that's nobody's, and a third for beating the rain.
+that's nobody's, and a third for beating the rain. If you're stuck, Peek shows an answer,
+and "Lay one for me" lays it a blanket at a time.
 
 There are eight picnics, and any number of surprise ones. Under "Your own clubs" you can type in up
 to 5 clubs and 40 guests, and send the picnic to a friend as a link. The browser saves your stars,
@@ -50,11 +51,23 @@ seated is better, and then fewer patches that are nobody's. The best that it fin
 
 - With up to four clubs, the answer always seats everyone. With five, it does for nearly all
   everyday lists.
-- The search ends within ten seconds on a laptop. It moves no blanket, and leaves the clock alone.
+- The search ends within ten seconds on a laptop. In Chromium, the hardest lists that were tried
+  took 2.3 seconds. It moves no blanket, and leaves the clock alone.
 - The same list always gets the same answer, and one list's answer is never shown for another.
 - The page says how many guests the answer seats or, if that's everyone, how many patches it wastes.
   That's exactly what a player gets by laying all of it. It never calls a list impossible.
 - Once there's an answer, Peek shows it at the usual price. The player can still change shapes.
+- Clubs that have just the same members get the same blanket, one on top of the other.
+
+These shares were measured on 300 made-up lists for each row, from `everyday` in search.tests. A
+guest is in no club, or in one, two, three or four, with chances of 5, 40, 35, 15 and 5 in 100.
+
+| Clubs | Guests | Fully seated | Perfect | Patches wasted, on average |
+|-|-|-|-|-|
+| 3 | 10 to 40 | 100% | 98% | 0.02 |
+| 4 | 10 to 40 | 100% | 43% | 0.8 |
+| 5 | 10 to 40 | 100% | 6% | 2.9 |
+| 5 | 40 | 100% | 8% | 2.5 |
 
 ## "Lay one for me"
 
@@ -110,16 +123,25 @@ or refuses each one. These are proved for any blankets and any guests.
 4. **Nobody waits while there's a gap for them.** A gap is a whole-numbered spot on the lawn where
    they'd be inside every hem of their own blankets, outside some hem of each other blanket, and on
    top of nobody who's seated (gaps.stet, survey.stet).
-5. **A round is won only with everyone seated.** That's worth one star. There's one more just when
-   none of the regions that were found is nobody's, and one more just when the player never carried
-   on in the rain. Nothing in a round changes a score once it's given (round.stet, diary.stet).
+5. **A round is won only with everyone seated.** That's worth one star. Without help, there's one
+   more just when none of the regions that were found is nobody's, and one more just when the player
+   never carried on in the rain. **A round that has been told of help earns exactly one star,**
+   whatever else happens in it. Nothing in a round changes a score once it's given (round.stet,
+   diary.stet).
 6. **The rain comes when the time is up, and not before.** The clock shows the time allowed, less
    all that the round was told had passed between its start and its win, down to zero. If someone is
    waiting at zero, nothing counts until the player carries on, and no move brings back the dry
    weather. That holds for any events in any order (round.stet, diary.stet).
 7. **A stored round is used just as it was read, or not at all.** One that's used hasn't been won,
-   and has its picnic's time allowed and number of blankets. A clock and its weather read back as
-   they were written (kept.stet). Rules 1 to 4 hold for any blankets, so they hold for stored ones.
+   and has its picnic's time allowed and number of blankets. A clock, its weather and any help read
+   back as they were written (kept.stet). Rules 1 to 4 hold for any blankets, so they hold for stored
+   ones, and for any answer.
+8. **An answer's figures are those of its own layout,** by the same survey that the player's layout
+   gets. It has a blanket for each club, and each has passed the check that it's wholly on the lawn
+   (answer.stet). A search stays with its picnic, and never trades its answer for one that seats
+   fewer (search.stet).
+9. **Help picks the selected blanket if it's out of place, and otherwise the first that is.** It
+   picks none just when all are in place (picnic.stet). What counts as in place is only tested.
 
 ### Where the proofs stop
 
@@ -130,8 +152,11 @@ or refuses each one. These are proved for any blankets and any guests.
   round the layout that's on the screen, are only tested. Starting over or editing a list makes a new
   round, and one that comes back from storage goes on from the time that was stored.
 - Rule 7 doesn't say that a round is saved, or that a sound one is accepted. Those are only tested.
+- Telling a round that it was helped, and carrying that through an edit or to another tab, are only
+  tested. So are putting an answer's figures into words, and the check that a blanket is on the lawn.
 - They say nothing of a call that panics or never ends, though the search for a gap is proved to
-  end. `stet prove` lists it as assumed that `Blanket.outline` returns.
+  end. `stet prove` lists it as assumed that `Blanket.outline`, `Blanket.is_well_laid` and
+  `Picnic.survey` return.
 
 Two limits are checked at run time: a layout has at most five blankets, and a round lasts from a
 second to an hour.
@@ -148,6 +173,12 @@ second to an hour.
 - **That the picnics can be won.** Each of the eight has a perfect answer, and so does each surprise
   that the tests try. Clubs that you type in may have none. It's proved that making up a surprise
   stops after 30 tries at placing a blanket, but only tested that it has three clubs or more by then.
+- **That the search finds a good answer, and the same one each time** (search.tests). It's counted
+  in tries, and reads no clock. Up to four clubs can always fall back on a grid of rectangles. It's
+  proved that the grid's rows fit on the lawn, and tested that they seat a party of every size in
+  every mix, and generated lists of 40 (grid.tests). The search's speed was measured by hand.
+- **That the page shows the right list's answer, and that laying it gives what the page said**
+  (finder.tests), and the rest of "Lay one for me" (offer.tests).
 - **That the picture and the list tell the truth.** In 48 layouts of two to five blankets, in all
   shapes and at odd angles, every guest, mark, pin and line of the list is held against the drawn
   blankets (layouts.tests). Guests take about half a second to walk to a new place, and may cross
@@ -163,7 +194,10 @@ second to an hour.
 - **That turning a blanket or changing its shape never loses its size,** on generated runs of moves
   (grip.tests).
 - **That an edit keeps the blankets.** It's proved that a club which is found in the earlier list
-  gets its own blanket. Matching the names, renames and new clubs are only tested.
+  gets its own blanket. Matching the names, renames, new clubs and what counts as an edit are only
+  tested.
+- **That tags keep clear of pins,** in generated tangles (tags.tests), and that just the ground under
+  four or five blankets is lightened (cloth.tests). How light it looks was judged from pictures.
 - **That names fit their tags,** in eight alphabets (lettering.tests). The page measures each name,
   so all of its tests need Chromium. It hasn't been seen with a Chinese font installed.
 - **The rest of the page:** the gestures, undo, saving, links, and reading a typed guest list.
@@ -172,9 +206,10 @@ second to an hour.
 
 | In site/src | What it has |
 |-|-|
-| rules/ | The geometry, the seating, the round and the picnics, with no vars or views |
+| rules/ | The geometry, the seating, the round, the picnics and the search, with no vars or views |
 | picture/ | The parts of the SVG, which draw what they're given |
 | game.stet, address.stet, progress.stet, rounds.stet, sheets.stet | The page's state |
+| finder.stet | Runs the search in a worker, or in short stages on the page if there's none |
 | stopwatch.stet | The real time, behind a port that tests can fake |
 | The rest | The views and their handlers, starting from app.stet |
 
@@ -183,6 +218,8 @@ a few parts that might have fitted.
 
 - **MultiSelect,** for a guest's clubs. A guest list is one piece of text, so that a whole one can be
   pasted from a message.
+- **dialog.confirm,** for the question before help. That's a Dialog like the page's others, so that
+  it stops the clock as they do, and goes if another tab changes the round.
 - **extra/data_table,** for the list beside the lawn. That's the picture's key, which orders itself
   as the blankets move, and has nothing to sort, search or page through.
 - **extra/gestures and extra/zoomable,** which pan and zoom a whole picture. Here a pointer holds one

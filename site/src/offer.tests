@@ -115,6 +115,15 @@ test "help waits while the rain has stopped play, and works in the rain" {
   expect stars(tab) == "1 of 3 stars"
 }
 
+test "Help explains the search and the button, and lists its key" {
+  tab = open_tab("/")
+  tab.click("Help")
+  expect tab.has_text(role(:dialog), "a helped round earns just one star")
+  expect tab.has_text(role(:dialog), "the page looks for a layout")
+  tab.click(css("summary"))
+  expect tab.has_text(css("details"), lay_one)
+}
+
 test "the question goes if its picnic does" {
   tab = open_tab("/#level-2")
   tab.click("Picnics")
