@@ -12,8 +12,8 @@ that's nobody's, and a third for beating the rain. If you're stuck, Peek shows a
 and "Lay one for me" lays it a blanket at a time.
 
 There are eight picnics, and any number of surprise ones. Under "Your own clubs" you can type in up
-to 5 clubs and 40 guests, and send the picnic to a friend as a link. The browser saves your stars,
-your guest list and your unfinished rounds.
+to 5 clubs and 40 guests. "Copy link" sends a friend a surprise or a typed picnic, with your blankets.
+The browser saves your stars, your guest list and your unfinished rounds.
 
 - Names that differ only in capitals, spacing or invisible marks count as the same.
 - The commas ， and 、 and ، separate names just as "," does, and ： counts as a colon.
@@ -103,6 +103,28 @@ typed list.
 - A round counts as played when it changes, even if that's only its clock running.
 - Tabs that show the same picnic share its round. If two of them save within a few milliseconds, one
   change may be lost.
+
+## Links
+
+A link carries the picnic, with a typed list's names, and each blanket's shape, place, size and angle
+as last put down. That includes the size that a blanket remembers. It doesn't carry the clock, the
+weather, stars or help. The blankets add at most 600 characters.
+
+- "Copy link" works in an unfinished round, in one that's stopped for rain and after a win. It changes
+  nothing in the round. If the browser won't copy, the link shows below the button, where it follows
+  the blankets, and the clock runs on.
+- A link opens with exactly the blankets that were copied, in a new, unhelped round whose clock waits
+  for the first move. It never wins by itself. "Start over", "Try again" and "Play again" go to the
+  picnic's usual starting blankets.
+- Until it's played, a link's layout was only looked at, so it isn't kept, and other tabs don't show
+  it. After that it's a round like any other, and the address drops the blankets, so that a reload or
+  Back can't undo the play.
+- **A link never replaces an unfinished round by itself.** That round comes back as usual, and the
+  page asks whether to keep it or use the link's blankets, unless the two have the same blankets.
+  The clock stops meanwhile. Using the link's drops the round, as "Start over" does.
+- If a link's blankets can't be read, or don't suit its picnic, it opens as one without blankets
+  does, and the page says so. Blankets never suit the eight picnics, which have no "Copy link", and
+  whose stars are saved. Whatever a link says, every blanket is wholly on the lawn.
 
 ## The rules, and what's proved
 
