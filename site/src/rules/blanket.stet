@@ -52,6 +52,9 @@ pub fn Shape.corners(self) -> List<Vector> {
 
 fn at(pairs: [(F64, F64)]) -> List<Vector> { pairs.map(((x, y)) => Vector { x, y }) }
 
+// The width and height that the player gave it, whether or not there's room for them.
+pub fn Blanket.given_size(self) -> (F64, F64) { @full_size else (@width, @height) }
+
 // Whether the two have the same place, shape, size and angle, whatever sizes they remember.
 pub fn Blanket.lies_like(self, other: Blanket) -> Bool {
   (@shape, @center, @width, @height) == (other.shape, other.center, other.width, other.height)
@@ -146,7 +149,7 @@ fn longest_fit(present: F64, wanted: F64, with_length: fn(F64) -> Blanket) -> F6
 // The same blanket, slid back onto the lawn, at its full size or else made smaller until it fits.
 // That way no overlap can be hidden past the edge of the picture.
 pub fn Blanket.kept_on_lawn(self) -> Blanket {
-  given = @full_size else (@width, @height)
+  given = @given_size()
   (width, height) = (max(given.0, min_side), max(given.1, min_side))
   var blanket = Blanket { ..self, width, height, full_size: none }
   loop {
@@ -167,12 +170,25 @@ pub fn Blanket.kept_on_lawn(self) -> Blanket {
 // Whether the player could have put it down like this: wholly on the lawn, and at the size that
 // its angle and shape allow. Its numbers may be anything at all.
 pub fn Blanket.is_well_laid(self) -> Bool {
-  // No move comes near these limits, and a huge number would make the sums below overflow.
-  (width, height) = @full_size else (@width, @height)
-  longest = F64(lawn.width + lawn.height)
-  if not (width <= longest and height <= longest and @degrees.abs() <= 720.0) { return false }
+  if not @is_within_limits() { return false }
 
   // Rounding can leave a blanket that was slid to the edge a hair beyond it.
   fitted = @kept_on_lawn()
   Blanket { ..fitted, center: @center } == self and (fitted.center - @center).length() < 1e-6
+}
+
+// No move comes near these limits, and a huge number would make the sums that fit it overflow.
+fn Blanket.is_within_limits(self) -> Bool {
+  (width, height) = @given_size()
+  longest = F64(lawn.width + lawn.height)
+  width <= longest and height <= longest and @degrees.abs() <= 720.0
+}
+
+// The same blanket in the same place, drawn as large as its angle and shape allow. It's none if it
+// was given a size or an angle that no player could give it.
+pub fn Blanket.drawn_in_place(self) -> Blanket? {
+  if not @is_within_limits() { return none }
+
+  drawn = Blanket { ..@kept_on_lawn(), center: @center }
+  if drawn.given_size() == @given_size() { drawn } else { none }
 }

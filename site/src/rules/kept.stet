@@ -27,12 +27,7 @@ pub fn Kept.read(text: Str, picnic: Picnic) -> Kept? {
 
 fn Kept.suits(self, picnic: Picnic) -> Bool {
   if @round.allowed_ms != picnic.seconds * 1000 { return false }
-  if @blankets.size != picnic.start.size { return false }
-  for club, blanket in @blankets {
-    // Only a typed list lets the player change shapes, and only it comes with no answer.
-    has_fair_shape = picnic.answer is none or blanket.shape == picnic.start[club].shape
-    if not (has_fair_shape and blanket.is_well_laid()) { return false }
-  }
+  if not picnic.allows(@blankets) { return false }
 
   match @round.phase {
     :ready | :racing | :wet => true

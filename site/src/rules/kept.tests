@@ -1,10 +1,8 @@
 import random
-import ./blanket { Blanket, Shape }
-import ./grip { Grip, nudged, pull }
+import ./blanket { Blanket }
 import ./guest_list
 import ./levels
-import ./polygon { Polygon }
-import ./samples { Sample }
+import ./samples { Move, Sample, is_on_the_lawn, moved, spot }
 import ./vector { Vector }
 
 fn typed_picnic() -> Picnic {
@@ -16,22 +14,6 @@ fn under_way(picnic: Picnic, ms: Size = 5000) -> Kept {
   round.begin()
   round.pass(ms, picnic.survey(picnic.start))
   Kept { blankets: picnic.start, round }
-}
-
-type Move = pull(handle: u8, x: u8, y: u8) | slide(x: u8, y: u8) | turn(u8) | reshape(Shape)
-
-fn spot(x: u8, y: u8) -> Vector { Vector { x: F64(x) * 3.7 - 20.0, y: F64(y) * 2.7 - 20.0 } }
-
-fn moved(blanket: Blanket, move: Move) -> Blanket {
-  match move {
-    :pull(number, x, y) => {
-      handle = grip.handles(blanket)[number % 9]
-      pull(blanket, handle.grip, handle.at, spot(x, y))
-    }
-    :slide(x, y) => pull(blanket, Grip.slide, blanket.center, spot(x, y))
-    :turn(presses) => nudged(blanket, :turn(-3.0 * F64(presses)))
-    :reshape(shape) => nudged(blanket, :reshape(shape))
-  }
 }
 
 test "any round that can be played comes back exactly" (
@@ -119,17 +101,7 @@ test "whatever numbers were stored, a blanket that comes back is wholly on the l
   ] {
     text = Kept { ..under_way(picnic), blankets: [blanket, picnic.start[1]] }.text()
     kept = Kept.read(text, picnic) else continue
-
-    // The hems are cut from a sheet that's much larger than the lawn, so nothing hides past its
-    // edge.
-    sheet = Polygon {
-      corners: [(-1.0, -1.0), (1.0, -1.0), (1.0, 1.0), (-1.0, 1.0)].map(
-        ((x, y)) => Vector { x, y } * 9000.0
-      ),
-    }
-
-    bounds = sheet.within(kept.blankets[0].outline()).bounds()
-    expect -0.5 < bounds.left < bounds.right < 900.5 and -0.5 < bounds.top < bounds.bottom < 640.5
+    expect is_on_the_lawn(kept.blankets[0])
     expect picnic.survey(kept.blankets).seating.places().size == 3
   }
 }

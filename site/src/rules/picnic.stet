@@ -29,6 +29,18 @@ pub fn Picnic.survey(self, layout: Layout) -> Survey {
   Survey(layout.map(blanket => blanket.outline()), @guests.map(guest => guest.clubs))
 }
 
+// Whether a player of this picnic could have put its blankets down like this.
+pub fn Picnic.allows(self, layout: Layout) -> Bool {
+  if layout.size != @start.size { return false }
+  for club, blanket in layout {
+    // Only a typed list lets the player change shapes, and only it comes with no answer.
+    has_fair_shape = @answer is none or blanket.shape == @start[club].shape
+    if not (has_fair_shape and blanket.is_well_laid()) { return false }
+  }
+
+  true
+}
+
 // The blanket to help with: the selected one if it's out of place, and otherwise the first that is.
 pub fn next_to_lay(laid: Layout, answer: Layout, selected: Club?) -> Club? {
   require laid.size == answer.size

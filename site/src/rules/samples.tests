@@ -1,9 +1,12 @@
 // Blankets and picnics for the rules' tests.
 import random { Rng }
 import ./blanket { Blanket, Shape }
+import ./grip { Grip, nudged, pull }
 import ./guest_list
 import ./outline { Outline }
 import ./picnic { Picnic }
+import ./polygon { Polygon }
+import ./vector { Vector }
 
 // The numbers from which a generated test makes a blanket.
 pub data Sample { shape: Shape, x: u8, y: u8, width: u8, height: u8, turn: u8 }
@@ -12,6 +15,34 @@ pub data Sample { shape: Shape, x: u8, y: u8, width: u8, height: u8, turn: u8 }
 pub fn Sample.loose(self) -> Blanket {
   at = (F64(@x) * 4.0, F64(@y) * 3.0)
   Blanket(@shape, at, (F64(@width) * 5.0, F64(@height) * 3.0), degrees: F64(@turn) * 1.5)
+}
+
+pub type Move = pull(handle: u8, x: u8, y: u8) | slide(x: u8, y: u8) | turn(u8) | reshape(Shape)
+
+pub fn spot(x: u8, y: u8) -> Vector { Vector { x: F64(x) * 3.7 - 20.0, y: F64(y) * 2.7 - 20.0 } }
+
+pub fn moved(blanket: Blanket, move: Move) -> Blanket {
+  match move {
+    :pull(number, x, y) => {
+      handle = grip.handles(blanket)[number % 9]
+      pull(blanket, handle.grip, handle.at, spot(x, y))
+    }
+    :slide(x, y) => pull(blanket, Grip.slide, blanket.center, spot(x, y))
+    :turn(presses) => nudged(blanket, :turn(-3.0 * F64(presses)))
+    :reshape(shape) => nudged(blanket, :reshape(shape))
+  }
+}
+
+// The hems are cut from a sheet that's much larger than the lawn, so nothing hides past its edge.
+pub fn is_on_the_lawn(blanket: Blanket) -> Bool {
+  sheet = Polygon {
+    corners: [(-1.0, -1.0), (1.0, -1.0), (1.0, 1.0), (-1.0, 1.0)].map(
+      ((x, y)) => Vector { x, y } * 9000.0
+    ),
+  }
+
+  bounds = sheet.within(blanket.outline()).bounds()
+  -0.5 < bounds.left < bounds.right < 900.5 and -0.5 < bounds.top < bounds.bottom < 640.5
 }
 
 pub fn outlines_of(samples: [Sample]) -> List<Outline> {
