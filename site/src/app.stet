@@ -45,6 +45,9 @@ view Page() {
           "That link doesn't lead to a picnic, so here's another."
         </p>
       }
+      if game.is_link_spoiled {
+        <p class="alert warning" role="alert">"The blankets in that link couldn't be used."</p>
+      }
       <h2>
         if game.choice is :level(number) { "{number}. " } {game.picnic.title}
       </h2>

@@ -35,6 +35,7 @@ var stored = rounds.find(@choice)
 pub var round = resumed().round
 pub var selected: Club? = none
 var laid: Layout = resumed().blankets
+var linked: Layout? = none  // What a link laid out, for as long as the address has it.
 var drag: Drag? = none
 var history = History<Layout>.new()
 
@@ -46,7 +47,9 @@ pub live layout = if @drag is some(drag) {
 
 pub live survey = @picnic.survey(@layout)
 pub live is_dragging = @drag is not none
-pub live is_untouched = @round.phase == :ready and not @round.is_helped and @laid == @picnic.start
+live is_unplayed = @round.phase == :ready and not @round.is_helped
+pub live is_untouched = @is_unplayed and @laid == @picnic.start
+live is_as_linked = @is_unplayed and @linked == @laid
 pub live can_undo = @round.is_open() and @history.can_undo()
 pub live can_redo = @round.is_open() and @history.can_redo()
 
@@ -74,7 +77,7 @@ live helping: (Club, Blanket)? = if @round.is_open()
 pub live can_be_helped = @helping is not none
 
 // What the browser should hold. A picnic that was only looked at, or has been won, needs nothing.
-live unfinished = if @is_untouched or @round.phase is :done(_) {
+live unfinished = if @is_untouched or @is_as_linked or @round.phase is :done(_) {
   none
 } else {
   some(Kept { blankets: @laid, round: @round }.text())
@@ -247,7 +250,7 @@ fn resumed() -> Kept {
 
 fn open(take wanted: Choice) {
   (@picnic, @stored) = (wanted.picnic(), rounds.find(wanted))
-  @choice = wanted
+  (@choice, @linked) = (wanted, none)
   kept = resumed()
   set_out(kept.blankets, kept.round)
 }
@@ -299,7 +302,7 @@ fn heed_missed_help() {
 // Choosing the picnic that's on the lawn leaves it as it is, unless it has been won.
 pub fn play(wanted: Choice) {
   if wanted == @choice and @round.phase is :done(_) { start_over() }
-  address.go_to(wanted)
+  if wanted != @choice or not @is_as_linked { address.go_to(wanted) }
 }
 
 // Editing your own picnic shouldn't undo your work, though it does begin a new round. Any help
@@ -315,7 +318,35 @@ pub fn lay_out(list: GuestList) {
 }
 
 task follow_the_address {
-  restart on address.choice
+  restart on address.link
 
-  if address.choice != @choice { open(address.choice) }
+  if address.choice != @choice { open(address.choice) } else if @is_as_linked { start_over() }
+  @linked = none
+  if @sent is some(blankets) { open_sent(blankets) }
+}
+
+// The blankets in the address, if they can be used here.
+live sent = if address.choice == @choice { address.link.layout(@picnic) } else { none }
+
+pub live is_link_spoiled =
+  address.choice == @choice and address.link.blankets is not none and @sent is none
+
+// Coming back to an unfinished round never moves a blanket, refunds a Peek or brings back dry
+// weather, and that goes for coming back by a link too.
+fn open_sent(blankets: Layout) {
+  _ = catch_up()
+  if @unfinished is none {
+    set_out(blankets, Round(@picnic.seconds))
+    @linked = blankets
+  } else {
+    address.drop_blankets()
+  }
+}
+
+// Once there has been play, a reload or Back has to find the round, and not the link's blankets.
+task leave_the_link {
+  run while @linked is not none and not @is_as_linked
+
+  @linked = none
+  address.drop_blankets()
 }

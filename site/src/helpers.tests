@@ -1,5 +1,6 @@
 // Steps and questions that the page's tests share.
 import test_tabs { BrowserTab, becomes_true, css }
+import ./rounds
 
 // The chess club's rectangle, as the first picnic begins.
 pub const chess_at_first = (140, 100, 380, 280)
@@ -144,4 +145,17 @@ pub fn agree_to_help(tab: BrowserTab) {
 // The edge of each club's blanket.
 pub fn hems(tab: BrowserTab) -> List<Text?> {
   List.filled_by(tab.count(css(".hem")), club => tab.attribute(css(".club-{club} > .hem"), "d"))
+}
+
+// All that a player would miss: the hems, the clock and the card.
+pub type Snapshot = (List<Text?>, List<Text>, List<Text>)
+
+pub fn snapshot(tab: BrowserTab) -> Snapshot { (hems(tab), forecast(tab), outcome(tab)) }
+
+pub fn make_small_move(tab: BrowserTab) {
+  for key in ["1", "down"] { tab.press(key) }
+}
+
+pub fn kept_keys(tab: BrowserTab) -> List<Text> {
+  tab.stored_keys(:local).filter(key => key.starts_with(rounds.prefix))
 }

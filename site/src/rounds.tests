@@ -1,25 +1,18 @@
 import random
 import test_tabs { BrowserTab, css, open_tab, wait }
 import ./helpers {
-  chess_at_first, forecast, hems, hold, link_to, outcome, press, seat_chess_singers,
-  seat_swimming_singers, short_list, spans, stars, title, type_in, win_first_level,
+  Snapshot, chess_at_first, forecast, hold, kept_keys, link_to, make_small_move, outcome, press,
+  seat_chess_singers, seat_swimming_singers, short_list, snapshot, spans, stars, title, type_in,
+  win_first_level,
 }
 
 with test_tabs
 
 const chess_moved_down = (140, 108, 380, 288)
 
-fn make_small_move(tab: BrowserTab) {
-  for key in ["1", "down"] { tab.press(key) }
-}
-
 fn pick_level(tab: BrowserTab, level: Int) {
   tab.click("Picnics")
   tab.click(css(".level:nth-child({level})"))
-}
-
-fn kept_keys(tab: BrowserTab) -> List<Text> {
-  tab.stored_keys(:local).filter(key => key.starts_with(prefix))
 }
 
 test "a round comes back with its blankets, and its clock runs on from where it was" {
@@ -209,11 +202,6 @@ test "the clock of a tab that missed a save doesn't bring back its old round" {
   wait(2400ms)
   expect spans(tab, 0, chess_moved_down) and forecast(tab) == ["Rain in 1:43"]
 }
-
-// All that a player would miss: the hems, the clock and the card.
-type Snapshot = (List<Text?>, List<Text>, List<Text>)
-
-fn snapshot(tab: BrowserTab) -> Snapshot { (hems(tab), forecast(tab), outcome(tab)) }
 
 type Step = move | peek | pause | dawdle | carry_on | undo
 type Way = reload | link | dialog | back | back_and_forward

@@ -1,0 +1,131 @@
+// Opening a link that has blankets. Copying one is in extras.tests.
+import test_tabs { BrowserTab, css, open_tab, role, wait }
+import ./helpers {
+  forecast, hems, hold, kept_keys, link_to, make_small_move, outcome, short_list, snapshot, spans,
+  stars, title, type_in,
+}
+
+with test_tabs
+
+const spoiled = "The blankets in that link couldn't be used."
+
+// A link to the short list, with Chess's middle at this height. It starts at 320.
+fn chess_at(y: Int) -> Text {
+  "{link_to(short_list)}::blankets=260,{y},240,180,0,rectangle;640,320,240,180,0,oval"
+}
+
+fn is_chess_at(tab: BrowserTab, y: Int) -> Bool { spans(tab, 0, (140, y - 90, 380, y + 90)) }
+
+test "a link that was only looked at isn't kept, and gives way to the next" {
+  set_time_limit(120s)
+  tab = open_tab(chess_at(200))
+  tab.press("1")
+  wait(5s)
+  tab.reload()
+  type_in(tab, short_list)
+  expect is_chess_at(tab, 200) and forecast(tab) == ["Rain in 3:00"] and kept_keys(tab) == []
+  expect tab.is_disabled("Undo") and tab.count(role(:alert)) == 0
+
+  for (address, y) in [(chess_at(400), 400), (link_to(short_list), 320), (chess_at(250), 250)] {
+    tab.visit(address)
+    expect is_chess_at(tab, y)
+  }
+
+  tab.visit("/#level-2")
+  tab.back()
+  expect is_chess_at(tab, 250) and kept_keys(tab) == []
+}
+
+test "once a link is played, a reload or Back finds the round" {
+  set_time_limit(120s)
+  tab = open_tab(chess_at(200))
+  hold(tab, (260.0, 200.0), (260.0, 220.0))
+  wait(5100ms)
+  expect tab.address() == link_to(short_list) and is_chess_at(tab, 220)
+  tab.pointer_up()
+  tab.click("Undo")
+  expect is_chess_at(tab, 200)
+
+  make_small_move(tab)
+  tab.reload()
+  expect is_chess_at(tab, 208) and forecast(tab) == ["Rain in 2:55"]
+  tab.visit("/#level-2")
+  tab.back()
+  expect is_chess_at(tab, 208) and forecast(tab) == ["Rain in 2:55"]
+}
+
+test "starting over leaves a link behind, and an edit takes its blankets along" {
+  set_time_limit(120s)
+  tab = open_tab(chess_at(200))
+  tab.click("Start over")
+  tab.reload()
+  expect is_chess_at(tab, 320) and kept_keys(tab) == []
+
+  tab.visit(chess_at(200))
+  type_in(tab, "{short_list}\nDi: Chess")
+  tab.reload()
+  expect is_chess_at(tab, 200) and tab.texts(css(".count")) == ["3 of 4 seated"]
+}
+
+test "a link opens over a round that has been won" {
+  tab = open_tab(chess_at(320).replace("640", "400"))
+  tab.click("Start the picnic")
+  expect stars(tab) == "3 of 3 stars"
+  tab.visit(chess_at(200))
+  expect is_chess_at(tab, 200) and outcome(tab) == [] and forecast(tab) == ["Rain in 3:00"]
+}
+
+test "a link never moves a kept round's blanket, refunds its Peek or brings back dry weather" {
+  set_time_limit(120s)
+  tab = open_tab(link_to(short_list))
+  make_small_move(tab)
+  if each(false, true) {
+    wait(181s)
+  } else {
+    wait(1s)
+    tab.click("Peek")
+  }
+
+  before = snapshot(tab)
+  for address in [chess_at(200), chess_at(328), chess_at(0)] {
+    tab.visit(address)
+    expect snapshot(tab) == before
+    tab.visit("/#level-2")
+    tab.visit(address)
+    expect snapshot(tab) == before
+    tab.reload()
+    expect snapshot(tab) == before
+  }
+}
+
+test "tabs share a link's round once either of them plays" {
+  set_time_limit(120s)
+  (plain, linked) = (open_tab(link_to(short_list)), open_tab(chess_at(200)))
+  wait(1s)
+  expect is_chess_at(plain, 320) and is_chess_at(linked, 200)
+
+  is_link_played = each(false, true)
+  make_small_move(if is_link_played { linked } else { plain })
+  wait(1s)
+  linked.reload()
+  expect is_chess_at(plain, if is_link_played { 208 } else { 328 }) and hems(linked) == hems(plain)
+}
+
+test "blankets that can't be used are left out, and the page says so" {
+  set_time_limit(120s)
+  tab = open_tab(chess_at(200))
+  for address in [chess_at(0), chess_at(200).replace("260", "%zz"), chess_at(200) + "%E2"] {
+    tab.visit(address)
+    expect is_chess_at(tab, 320) and tab.texts(role(:alert)) == [spoiled]
+    tab.visit(chess_at(200))
+    expect is_chess_at(tab, 200) and tab.count(role(:alert)) == 0
+  }
+
+  // These are the first level's own blankets, but for one that's a little lower.
+  blankets = "260,198,240,180,0,rectangle;640,190,240,180,0,oval;450,450,240,180,0,hexagon"
+  tab.visit("/#level-1::blankets={blankets}")
+  expect tab.is_disabled("Start over") and tab.texts(role(:alert)) == [spoiled]
+  tab.visit("/#level-99::blankets={blankets}")
+  expect title(tab) == ["1. Room for two clubs"] and tab.is_disabled("Start over")
+  expect tab.texts(role(:alert)) == ["That link doesn't lead to a picnic, so here's another."]
+}
