@@ -4,12 +4,20 @@ import icons { Icon }
 import widgets/toasts
 import ./game
 import ./rules/blanket { Shape }
+import ./rules/link
+
+live fragment = link.fragment_for(game.choice, game.laid)
+
+fn page_address() -> Text { window.location.href.cut('#').0 }
 
 action copy_link() {
   skip if running
 
-  if await Clipboard.write(window.location.href) {
-    toasts.show("Copied. The link opens this picnic, with its guests' names.", kind: :success)
+  if await Clipboard.write("{page_address()}#{@fragment}") {
+    toasts.show(
+      "Copied. The link opens this picnic, with its guests' names and your blankets.",
+      kind: :success,
+    )
   } else {
     toasts.show("This browser wouldn't copy it. Use the address bar instead.", kind: :error)
   }

@@ -34,7 +34,7 @@ var stored = rounds.find(@choice)
 
 pub var round = resumed().round
 pub var selected: Club? = none
-var laid: Layout = resumed().blankets
+pub var laid: Layout = resumed().blankets
 var linked: Layout? = none  // What a link laid out, for as long as the address has it.
 var drag: Drag? = none
 var history = History<Layout>.new()

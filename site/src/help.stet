@@ -37,6 +37,10 @@ pub view Help(on.close) {
       "When you type in your own clubs, the page looks for a layout, and says how good its best one is. "
       "That becomes the answer. You may be able to do better."
     </p>
+    <p>
+      "On a surprise or your own picnic, “Copy link” gives you a link for a friend. It carries the picnic, "
+      "its guests' names and your blankets as they lie. It doesn't carry your clock, your stars or any help."
+    </p>
     <details>
       <summary>"Playing with the keyboard"</summary>
       <shortcuts.Sheet commands={keys.all}/>

@@ -1,0 +1,214 @@
+// "Copy link", from the sender's lawn to the friend's.
+import test_tabs { BrowserTab, css, open_tab, role, wait }
+import ./helpers {
+  agree_to_help, drag, forecast, hems, hold, kept_keys, link_to, make_small_move, outcome, press,
+  short_list, size_in_hand, snapshot, spans, spot_of, stars, title, type_in, verdicts,
+}
+import ./rules/samples { list_of, one_of_each }
+
+with test_tabs
+
+const copied = "Copied. The link opens this picnic, with its guests' names and your blankets."
+
+// A whole link, as an address on this site.
+fn address_in(link: Str) -> Text {
+  (page, some(rest)) = link.cut('#') else panic("{link} names no picnic")
+  expect page.starts_with("http") and page.ends_with("/")
+  "/#{rest}"
+}
+
+fn copy_from(tab: BrowserTab) -> Text {
+  tab.click("Copy link")
+  expect tab.is_visible(copied)
+  address_in(tab.copied() else panic("nothing was copied"))
+}
+
+fn friend_of(tab: BrowserTab) -> BrowserTab { open_tab(copy_from(tab), browser: "friend") }
+
+fn count(tab: BrowserTab) -> Text { tab.texts(css(".count")).join("") }
+
+// Each blanket, where each guest is, and the list of patches with its names.
+fn scene(tab: BrowserTab) -> (List<Text?>, List<Text?>, List<Text>) {
+  guests = List.filled_by(tab.count(css(".guest")), i => {
+    tab.attribute(css(":nth-child({i + 1} of .guest)"), "style")
+  })
+
+  (hems(tab), guests, tab.texts(css(".count, .ledger li")))
+}
+
+fn chess_moved_up_ten_seconds_ago() -> BrowserTab {
+  tab = open_tab(link_to(short_list))
+  drag(tab, (260.0, 320.0), (260.0, 280.0))
+  wait(10100ms)
+  expect forecast(tab) == ["Rain in 2:50"]
+  tab
+}
+
+fn expect_friend_to_play_on(sender: BrowserTab, address: Str) {
+  friend = open_tab(address, browser: "friend")
+  wait(5s)
+  expect forecast(sender) == ["Rain in 2:45"] and sender.is_enabled("Undo")
+  expect spans(friend, 0, (140, 190, 380, 370)) and spans(friend, 1, (520, 230, 760, 410))
+  expect count(friend) == "2 of 3 seated" and forecast(friend) == ["Rain in 3:00"]
+  drag(friend, (640.0, 320.0), (400.0, 280.0))
+  expect stars(friend) == "3 of 3 stars"
+}
+
+test "a friend plays on from an unfinished round, while the sender's clock runs on" {
+  set_time_limit(120s)
+  tab = chess_moved_up_ten_seconds_ago()
+  before = (snapshot(tab), tab.address())
+  address = copy_from(tab)
+  expect (snapshot(tab), tab.address()) == before
+  expect_friend_to_play_on(tab, address)
+}
+
+test "a winning layout waits for the friend to start the picnic" {
+  set_time_limit(120s)
+  tab = open_tab(link_to(short_list))
+  drag(tab, (640.0, 320.0), (400.0, 320.0))
+  friend = friend_of(tab)
+  wait(5s)
+  expect stars(tab) == "3 of 3 stars" and scene(friend) == scene(tab)
+  expect count(friend) == "3 of 3 seated" and forecast(friend) == ["Rain in 3:00"]
+  expect friend.texts(css(".outcome p")) == ["Everyone has a seat"]
+
+  friend.click("Start the picnic")
+  expect stars(friend) == "3 of 3 stars"
+  friend.click("Play again")
+  expect spans(friend, 1, (520, 230, 760, 410))
+}
+
+test "a blanket that's drawn smaller is the same for the friend, and remembers its size" {
+  set_time_limit(120s)
+  tab = open_tab(link_to(short_list))
+  drag(tab, (640.0, 320.0), (890.0, 10.0))
+  tab.press("1")
+  press(tab, "shift+right", times: 42)
+  expect size_in_hand(tab) == (900.0, 180.0)
+  press(tab, "e", times: 30)
+
+  friend = friend_of(tab)
+  friend.press("1")
+  expect scene(friend) == scene(tab) and size_in_hand(friend).0 <= 640.0
+  press(friend, "q", times: 30)
+  expect size_in_hand(friend) == (900.0, 180.0)
+}
+
+// Drags each blanket from where it starts toward the middle, stretches it and turns it.
+fn tangle(tab: BrowserTab, starts: [(F64, F64)]) {
+  for club, from in starts {
+    to = (from.0 * 0.37 + 283.1, from.1 * 0.41 + 188.3)
+    tab.press("{club + 1}")
+    drag(tab, from, to)
+    drag(tab, (to.0 + 120.0, to.1 + 90.0), (to.0 + 233.3, to.1 + 151.7))
+    press(tab, "e", times: 3 + 4 * club)
+  }
+}
+
+fn rained_off_surprise() -> BrowserTab {
+  tab = open_tab("/#surprise-7")
+  before = hems(tab)
+  tangle(tab, [(260.0, 190.0), (640.0, 190.0), (260.0, 450.0), (640.0, 450.0)])
+  wait(331s)
+  expect outcome(tab) == ["Here comes the rain!"] and hems(tab).all(hem => not before.has(hem))
+  tab
+}
+
+test "a round that stopped for rain is dry for the friend, who can start over" {
+  set_time_limit(240s)
+  tab = rained_off_surprise()
+  friend = friend_of(tab)
+  wait(5s)
+  expect outcome(tab) == ["Here comes the rain!"] and scene(friend) == scene(tab)
+  expect outcome(friend) == [] and forecast(friend) == ["Rain in 5:30"]
+  friend.click("Start over")
+  expect count(friend) == "13 of 25 seated"
+  expect scene(friend) == scene(open_tab("/#surprise-7", browser: "new"))
+}
+
+test "a link whose blankets were spoiled opens the starting ones, and says so" {
+  set_time_limit(240s)
+  (picnic, some(written)) = copy_from(rained_off_surprise()).cut('=') else panic("no blankets")
+  (first, some(others)) = written.cut(';') else panic("it has four blankets")
+  (_, some(after_x)) = first.cut(',') else panic("a blanket has several numbers")
+  shape = first.cut_last(',').1 else panic("a blanket has a shape")
+  start = scene(open_tab("/#surprise-7", browser: "new"))
+  for number, blankets in [
+    "nonsense,{after_x};{others}",
+    others,
+    "0,{after_x};{others}",
+    "260,190,240,180,0,{if shape == "oval" { "hexagon" } else { "oval" }};{others}",
+  ] {
+    friend = open_tab("{picnic}={blankets}", browser: "friend {number}")
+    expect title(friend) == ["Surprise picnic no. 7"] and scene(friend) == start
+    expect friend.texts(role(:alert)) == ["The blankets in that link couldn't be used."]
+  }
+
+  // It was just the shape that spoiled the last of them.
+  sound = open_tab("{picnic}=260,190,240,180,0,{shape};{others}", browser: "friend")
+  expect sound.count(role(:alert)) == 0 and scene(sound) != start
+}
+
+test "the largest tangle adds at most 600 characters, and seats everyone in the same place" {
+  set_time_limit(240s)
+  tab = open_tab(link_to(list_of(one_of_each("ABCDE") + [("ABCDE", 9)])))
+  tangle(tab, [(160.0, 190.0), (450.0, 190.0), (740.0, 190.0), (290.0, 450.0), (610.0, 450.0)])
+  tab.press("1")
+  tab.click("Oval")
+  tab.press("2")
+  tab.click("Rectangle")
+
+  address = copy_from(tab)
+  expect address.starts_with(tab.address()) and address.size <= tab.address().size + 600
+  expect scene(open_tab(address, browser: "friend")) == scene(tab) and scene(tab).1.size == 40
+}
+
+test "names that mean something in an address are spelled the same, with blankets or without" {
+  set_time_limit(120s)
+  tab = open_tab("/")
+  type_in(tab, "Jo-Ann: five-a-side, R&B #1\nZoë: 50%/50%?, a=b;c~d")
+  start = hems(tab)
+  make_small_move(tab)
+  todays = "/#guests-Jo-Ann%3A%20five-a-side%2C%20R%26B%20%231%0A"
+    + "Zo%C3%AB%3A%2050%25%2F50%25%3F%2C%20a%3Db%3Bc~d"
+
+  (friend, other) = (friend_of(tab), open_tab(todays, browser: "other"))
+  expect hems(friend) == hems(tab) and hems(friend) != start and hems(other) == start
+  for opened in [friend, other] {
+    expect opened.texts(css(".tag")) == ["five-a-side", "R&B #1", "50%/50%?", "a=b;c~d"]
+    expect opened.count(css("[data-name='Jo-Ann'], [data-name='Zoë']")) == 2
+    expect opened.count(css(".guest")) == 2 and opened.count(role(:alert)) == 0
+  }
+}
+
+test "a link has no blanket that's in the air, starts no clock, and can be passed on" {
+  set_time_limit(120s)
+  tab = open_tab("/#surprise-7")
+  untouched = copy_from(tab)
+  wait(5s)
+  expect forecast(tab) == ["Rain in 5:30"] and kept_keys(tab) == []
+
+  hold(tab, (260.0, 190.0), (300.0, 250.0))
+  tab.press_in("Copy link", "enter")
+  expect address_in(tab.copied() else "") == untouched
+  tab.pointer_up()
+  address = copy_from(tab)
+  expect address != untouched and copy_from(open_tab(address, browser: "friend")) == address
+}
+
+test "a link carries no help, and doesn't take the sender's away" {
+  set_time_limit(120s)
+  tab = open_tab("/#surprise-7")
+  agree_to_help(tab)
+  friend = friend_of(tab)
+  tab.visit(copy_from(tab))
+  expect hems(friend) == hems(tab)
+  expect tab.count(css(".helped")) == 1 and friend.count(css(".helped")) == 0
+}
+
+test "Help says what a link carries" {
+  tab = open_tab("/")
+  tab.click("Help")
+  expect tab.has_text(role(:dialog), "It carries the picnic, its guests' names and your blankets")
+}
