@@ -6,6 +6,7 @@ import widgets/toasts
 import widgets/tooltips
 import ./address
 import ./board { Board }
+import ./copier { BrowserCopier, Copier }
 import ./editor { Editor }
 import ./extras { ShapePicker, ShareButton }
 import ./finder
@@ -23,7 +24,7 @@ import ./toolbar { Toolbar }
 
 const config = site.Config { base: "./" }
 
-with Stopwatch = BrowserStopwatch {}
+with Stopwatch = BrowserStopwatch {}, Copier = BrowserCopier {}
 
 view Page() {
   <main on.keydown={keys.press(event)}>
@@ -69,7 +70,7 @@ view Page() {
       if game.choice is not :level(_) {
         <div class="row">
           if game.choice is :own(_) { <ShapePicker/> }
-          <ShareButton/>
+          <ShareButton key={game.choice.fragment()}/>
         </div>
       }
       <Goals/>

@@ -2,29 +2,53 @@
 import browser
 import icons { Icon }
 import widgets/toasts
+import ./copier { Copier }
 import ./game
 import ./rules/blanket { Shape }
 import ./rules/link
 
-live fragment = link.fragment_for(game.choice, game.laid)
+// The link shows here and not in a dialog, since copying mustn't stop the clock.
+pub view ShareButton() {
+  var page = Text(window.location.href.cut('#').0)
+  var is_refused = false
+  live address = "{@page}#{link.fragment_for(game.choice, game.laid)}"
 
-fn page_address() -> Text { window.location.href.cut('#').0 }
+  action copy_link() {
+    skip if running
 
-action copy_link() {
-  skip if running
+    is_copied = await Copier.write(@address) is :copied
+    @is_refused = not is_copied
+    if is_copied {
+      toasts.show(
+        "Copied. The link opens this picnic, with its guests' names and your blankets.",
+        kind: :success,
+      )
+    } else {
+      await next_draw()
+      Window.focus("link")
+    }
+  }
 
-  if await Clipboard.write("{page_address()}#{@fragment}") {
-    toasts.show(
-      "Copied. The link opens this picnic, with its guests' names and your blankets.",
-      kind: :success,
-    )
-  } else {
-    toasts.show("This browser wouldn't copy it. Use the address bar instead.", kind: :error)
+  <button class="small" on.click={copy_link()}><Icon name={icons.link}/>"Copy link"</button>
+  if @is_refused {
+    <label>
+      "This browser wouldn't copy the link, so copy it from here."
+      // The shortcuts don't spare a field that's read-only, and selecting mustn't stretch a
+      // blanket.
+      <textarea
+        id="link"
+        readonly
+        rows="3"
+        value={@address}
+        on.focus={select_all()}
+        on.keydown={event.stop_propagation()}
+      ></textarea>
+    </label>
   }
 }
 
-pub view ShareButton() {
-  <button class="small" on.click={copy_link()}><Icon name={icons.link}/>"Copy link"</button>
+fn select_all() {
+  document.get_element_by_id("link")?.as<HTMLTextAreaElement>()?.select()
 }
 
 pub view ShapePicker() {

@@ -63,6 +63,37 @@ test "a friend plays on from an unfinished round, while the sender's clock runs 
   expect_friend_to_play_on(tab, address)
 }
 
+shared type Stubborn { is_willing: Bool = false }
+
+Stubborn is Copier {
+  fn write(self, _text: Str) -> Copier.write {
+    if @is_willing { :copied } else { :refused }
+  }
+}
+
+test "if the browser won't copy, the page shows the link" with Copier = Stubborn {} {
+  set_time_limit(120s)
+  tab = chess_moved_up_ten_seconds_ago()
+  tab.click("Copy link")
+  field = role(:field, "This browser wouldn't copy the link, so copy it from here.")
+  expect tab.is_focused(field) and not tab.is_visible(copied)
+
+  // The arrows belong to the field, though a blanket is in hand.
+  tab.press("left")
+  expect_friend_to_play_on(tab, address_in(tab.value(field)))
+
+  drag(tab, (260.0, 280.0), (260.0, 200.0))
+  expect hems(open_tab(address_in(tab.value(field)), browser: "other")) == hems(tab)
+  tab.visit("/#surprise-7")
+  expect tab.count(field) == 0
+
+  tab.click("Copy link")
+  expect tab.count(field) == 1
+  Copier.is_willing = true
+  tab.click("Copy link")
+  expect tab.count(field) == 0 and tab.is_visible(copied)
+}
+
 test "a winning layout waits for the friend to start the picnic" {
   set_time_limit(120s)
   tab = open_tab(link_to(short_list))
