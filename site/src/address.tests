@@ -98,6 +98,64 @@ test "a link never moves a kept round's blanket, refunds its Peek or brings back
   }
 }
 
+test "the player is asked before a link replaces a round, and can keep it" {
+  set_time_limit(120s)
+  tab = open_tab(link_to(short_list))
+  make_small_move(tab)
+  wait(10100ms)
+  tab.visit(chess_at(200))
+  tab.reload()
+  wait(1m)
+  expect tab.has_text(role(:dialog), "You have an unfinished round of this picnic.")
+  match each(0..3) {
+    0 => tab.click("Keep my round")
+    1 => tab.press("escape")
+    else => tab.back()
+  }
+
+  wait(5s)
+  expect tab.count(role(:dialog)) == 0 and tab.address() == link_to(short_list)
+  expect is_chess_at(tab, 328) and forecast(tab) == ["Rain in 2:45"]
+
+  // There's nothing to ask if the link has the round's own blankets.
+  tab.visit(chess_at(328))
+  expect tab.count(role(:dialog)) == 0 and tab.address() == link_to(short_list)
+}
+
+test "choosing a link's blankets begins a new round in every tab" {
+  set_time_limit(120s)
+  first = open_tab(link_to(short_list))
+  make_small_move(first)
+  wait(10100ms)
+  second = open_tab(chess_at(200))
+  second.click("Use the link's")
+  wait(5s)
+  expect second.count(role(:dialog)) == 0 and second.is_disabled("Undo")
+  second.reload()
+  for tab in [first, second] {
+    expect is_chess_at(tab, 200) and forecast(tab) == ["Rain in 3:00"]
+    expect tab.count(role(:dialog)) == 0
+  }
+}
+
+test "a link doesn't replace a round that this tab missed, or that couldn't be saved" {
+  set_time_limit(120s)
+  elsewhere = open_tab(link_to(short_list), browser: "other")
+  make_small_move(elsewhere)
+
+  tab = open_tab(link_to(short_list))
+  if each(false, true) {
+    tab.set_storage_full(true)
+    make_small_move(tab)
+  } else {
+    key = kept_keys(elsewhere)[0]
+    tab.store(:local, key, elsewhere.stored(:local, key), is_heard: false)
+  }
+
+  tab.visit(chess_at(200))
+  expect is_chess_at(tab, 328) and tab.is_visible("Keep my round")
+}
+
 test "tabs share a link's round once either of them plays" {
   set_time_limit(120s)
   (plain, linked) = (open_tab(link_to(short_list)), open_tab(chess_at(200)))

@@ -6,6 +6,7 @@ import widgets/toasts
 import widgets/tooltips
 import ./address
 import ./board { Board }
+import ./clash { Clash }
 import ./copier { BrowserCopier, Copier }
 import ./editor { Editor }
 import ./extras { ShapePicker, ShareButton }
@@ -81,6 +82,7 @@ view Page() {
       some(:picker) => <Picker on.close={sheets.close()}/>
       some(:editor) => <Editor on.close={sheets.close()}/>
       some(:offer) => <Offer/>
+      some(:clash) => <Clash/>
       none => {}
     }
     <toasts.ToastList/>

@@ -320,6 +320,7 @@ pub fn lay_out(list: GuestList) {
 task follow_the_address {
   restart on address.link
 
+  if sheets.current == :clash { sheets.close() }  // It was about the link that has gone.
   if address.choice != @choice { open(address.choice) } else if @is_as_linked { start_over() }
   @linked = none
   if @sent is some(blankets) { open_sent(blankets) }
@@ -332,15 +333,28 @@ pub live is_link_spoiled =
   address.choice == @choice and address.link.blankets is not none and @sent is none
 
 // Coming back to an unfinished round never moves a blanket, refunds a Peek or brings back dry
-// weather, and that goes for coming back by a link too.
+// weather, and that goes for coming back by a link too. Only the player can give the round up.
 fn open_sent(blankets: Layout) {
   _ = catch_up()
   if @unfinished is none {
     set_out(blankets, Round(@picnic.seconds))
     @linked = blankets
-  } else {
+  } else if blankets == @laid {
     address.drop_blankets()
+  } else {
+    sheets.open(:clash)
   }
+}
+
+// These blankets were chosen, and not just looked at, so they're kept in the old round's place.
+pub fn use_link() {
+  if @sent is some(blankets) { set_out(blankets, Round(@picnic.seconds)) }
+  put_link_away()
+}
+
+pub fn put_link_away() {
+  sheets.close()
+  address.drop_blankets()
 }
 
 // Once there has been play, a reload or Back has to find the round, and not the link's blankets.

@@ -1,6 +1,6 @@
 // Which dialog is open, if any. The rain waits while one is.
 
-pub type Sheet = help | picker | editor | offer
+pub type Sheet = help | picker | editor | offer | clash
 
 pub var current: Sheet? = none
 
