@@ -38,7 +38,7 @@ pub view ShareButton() {
       <textarea
         id="link"
         readonly
-        rows="3"
+        rows="4"
         value={@address}
         on.focus={select_all()}
         on.keydown={event.stop_propagation()}
