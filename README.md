@@ -157,13 +157,16 @@ or refuses each one. These are proved for any blankets and any guests.
 7. **A stored round is used just as it was read, or not at all.** One that's used hasn't been won,
    and has its picnic's time allowed and number of blankets. A clock, its weather and any help read
    back as they were written (kept.stet). Rules 1 to 4 hold for any blankets, so they hold for stored
-   ones, and for any answer.
+   ones, for a link's, and for any answer.
 8. **An answer's figures are those of its own layout,** by the same survey that the player's layout
    gets. It has a blanket for each club, and each has passed the check that it's wholly on the lawn
    (answer.stet). A search stays with its picnic, and never trades its answer for one that seats
    fewer (search.stet).
 9. **Help picks the selected blanket if it's out of place, and otherwise the first that is.** It
    picks none just when all are in place (picnic.stet). What counts as in place is only tested.
+10. **A layout that's taken from a link has a blanket for each club, and each has passed the check
+    that it's wholly on the lawn.** In a surprise, each has that surprise's shape. None is ever taken
+    for one of the eight picnics (link.stet).
 
 ### Where the proofs stop
 
@@ -174,6 +177,8 @@ or refuses each one. These are proved for any blankets and any guests.
   round the layout that's on the screen, are only tested. Starting over or editing a list makes a new
   round, and one that comes back from storage goes on from the time that was stored.
 - Rule 7 doesn't say that a round is saved, or that a sound one is accepted. Those are only tested.
+- Rule 10 doesn't say that a sound link is accepted, or that its layout is the one that was copied.
+  Those are only tested too.
 - Telling a round that it was helped, and carrying that through an edit or to another tab, are only
   tested. So are putting an answer's figures into words, and the check that a blanket is on the lawn.
 - They say nothing of a call that panics or never ends, though the search for a gap is proved to
@@ -213,6 +218,11 @@ second to an hour.
   that's full or damaged (rounds.tests). Each stored blanket is checked to be wholly on the lawn as
   it's read, and that check is tested on generated numbers (kept.tests). It's proved that the list
   of rounds to keep has at most 20, with the one just played, but which others it has is tested.
+- **That a link gives exactly the layout that was copied, in at most 600 characters,** on generated
+  runs of moves and on the longest numbers, and that one that's damaged or cut short is refused
+  (link.tests). The friend's page is compared with the sender's (extras.tests). Links meet kept
+  rounds, reloads and other tabs in address.tests. A browser that won't copy is faked in the tests,
+  and was tried by hand.
 - **That turning a blanket or changing its shape never loses its size,** on generated runs of moves
   (grip.tests).
 - **That an edit keeps the blankets.** It's proved that a club which is found in the earlier list
@@ -222,17 +232,17 @@ second to an hour.
   four or five blankets is lightened (cloth.tests). How light it looks was judged from pictures.
 - **That names fit their tags,** in eight alphabets (lettering.tests). The page measures each name,
   so all of its tests need Chromium. It hasn't been seen with a Chinese font installed.
-- **The rest of the page:** the gestures, undo, saving, links, and reading a typed guest list.
+- **The rest of the page:** the gestures, undo, saving, plain links, and reading a typed guest list.
 
 ## The code
 
 | In site/src | What it has |
 |-|-|
-| rules/ | The geometry, the seating, the round, the picnics and the search, with no vars or views |
+| rules/ | The geometry, the seating, the round, the picnics, the search and links, with no vars or views |
 | picture/ | The parts of the SVG, which draw what they're given |
 | game.stet, address.stet, progress.stet, rounds.stet, sheets.stet | The page's state |
 | finder.stet | Runs the search in a worker, or in short stages on the page if there's none |
-| stopwatch.stet | The real time, behind a port that tests can fake |
+| stopwatch.stet, copier.stet | The real time and the clipboard, behind ports that tests can fake |
 | The rest | The views and their handlers, starting from app.stet |
 
 The page uses Stet's look, icons, dialogs, tooltips, toasts, shortcuts and extra/undo. It leaves out
@@ -240,8 +250,9 @@ a few parts that might have fitted.
 
 - **MultiSelect,** for a guest's clubs. A guest list is one piece of text, so that a whole one can be
   pasted from a message.
-- **dialog.confirm,** for the question before help. That's a Dialog like the page's others, so that
-  it stops the clock as they do, and goes if another tab changes the round.
+- **dialog.confirm,** for the questions before help and before a link replaces a round. Each is a
+  Dialog like the page's others, so that it stops the clock as they do, and goes if what it asks
+  about does.
 - **extra/data_table,** for the list beside the lawn. That's the picture's key, which orders itself
   as the blankets move, and has nothing to sort, search or page through.
 - **extra/gestures and extra/zoomable,** which pan and zoom a whole picture. Here a pointer holds one
