@@ -1,5 +1,5 @@
-// The clipboard. A test's browser never refuses to copy, so this is a port, through which a test can
-// play one that does.
+// The clipboard. A test's browser never refuses to copy, so this is a port, through which a test
+// can play one that does.
 
 pub port Copier {
   write(text: Str) within forever -> copied | refused
