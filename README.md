@@ -128,9 +128,9 @@ weather, stars or help. The blankets add at most 600 characters.
 
 ## The rules, and what's proved
 
-A guest is a disc, and a blanket is the ground inside its straight hems. Seats and hems are in whole
-numbers, so the test of a seat is exact. A search proposes seats, and a small proved check accepts
-or refuses each one. These are proved for any blankets and any guests.
+A guest is a disc, and a blanket is the ground inside its straight edges, or hems. Seats and hems are
+in whole numbers, so the test of a seat is exact. Rules 1 to 4 are proved for any blankets and any
+guests, so they also hold for a stored round, a link and an answer.
 
 1. **A guest sits only where the blankets underneath are exactly those of their clubs.** That holds
    at every whole-numbered point under the guest, and not just at their middle, and all of those
@@ -138,51 +138,51 @@ or refuses each one. These are proved for any blankets and any guests.
 2. **Every guest has one place, in a seat or in the queue,** and no two have the same place. The
    queue has no holes, and the numbers who sit and wait add up to the guest list (seating.stet).
 3. **A region is called roomy only when each of its guests has a seat,** and no two seated guests
-   overlap. Every guest's set of clubs gets one verdict, and so does every region that was found,
-   apart from empty grass. "Crowded" and "No patch" mean that someone is waiting, and "Nobody's"
-   that no guest has those clubs (survey.stet). Two sets of clubs count as the same just when they
-   have the same members, and only the empty set has none (clubs.stet).
+   overlap. "Crowded" and "No patch" mean that someone is waiting, and "Nobody's" that no guest has
+   exactly those clubs. Each guest's set of clubs, and each region that was found, gets just one of
+   these labels. Grass that nobody needs gets none (survey.stet, clubs.stet).
 4. **Nobody waits while there's a gap for them.** A gap is a whole-numbered spot on the lawn where
    they'd be inside every hem of their own blankets, outside some hem of each other blanket, and on
    top of nobody who's seated (gaps.stet, survey.stet).
-5. **A round is won only with everyone seated.** That's worth one star. Without help, there's one
-   more just when none of the regions that were found is nobody's, and one more just when the player
-   never carried on in the rain. **A round that has been told of help earns exactly one star,**
-   whatever else happens in it. Nothing in a round changes a score once it's given (round.stet,
-   diary.stet).
+5. **A round is won only with everyone seated,** which earns one star. The other two stars are for
+   leaving no region marked "Nobody's", and for never carrying on in the rain.
+   **A round that's marked as helped stays so, and earns exactly one star.** A round's score never
+   changes once it's given (round.stet, diary.stet).
 6. **The rain comes when the time is up, and not before.** The clock shows the time allowed, less
-   all that the round was told had passed between its start and its win, down to zero. If someone is
-   waiting at zero, nothing counts until the player carries on, and no move brings back the dry
-   weather. That holds for any events in any order (round.stet, diary.stet).
+   the time counted between the round's start and its win, down to zero. If someone is waiting at
+   zero, the round can't be won until you carry on, and no move brings back the dry weather
+   (round.stet, diary.stet).
 7. **A stored round is used just as it was read, or not at all.** One that's used hasn't been won,
-   and has its picnic's time allowed and number of blankets. A clock, its weather and any help read
-   back as they were written (kept.stet). Rules 1 to 4 hold for any blankets, so they hold for stored
-   ones, for a link's, and for any answer.
-8. **An answer's figures are those of its own layout,** by the same survey that the player's layout
-   gets. It has a blanket for each club, and each has passed the check that it's wholly on the lawn
-   (answer.stet). A search stays with its picnic, and never trades its answer for one that seats
-   fewer (search.stet).
-9. **Help picks the selected blanket if it's out of place, and otherwise the first that is.** It
-   picks none just when all are in place (picnic.stet). What counts as in place is only tested.
-10. **A layout that's taken from a link has a blanket for each club, and each has passed the check
-    that it's wholly on the lawn.** In a surprise, each has that surprise's shape. None is ever taken
-    for one of the eight picnics (link.stet).
+   and has its picnic's time allowed and number of blankets. Its clock, weather and help read back
+   as they were written (kept.stet). That its blankets do is only tested.
+8. **An answer seats as many guests, and wastes as many patches, as its layout would for a player.**
+   It has a blanket for each club (answer.stet). A search stays with its picnic, and never trades its
+   answer for one that seats fewer (search.stet).
+9. **"Lay one for me" picks the selected blanket if it's out of place, and otherwise the first that
+   is.** It picks none only when all are in place (picnic.stet). What counts as in place is only
+   tested.
+10. **A layout that's taken from a link has a blanket for each club.** In a surprise, each blanket
+    has its usual shape. A link never lays out one of the eight picnics (link.stet). That the layout
+    is the one that was copied is only tested.
 
 ### Where the proofs stop
 
-- They start from hems and from the regions that were found, and end before anything is drawn.
+- Reading a typed list, turning shapes into hems and finding the regions come before the proofs.
+  Drawing, dragging and putting figures into words come after. All of those are only tested.
 - Rule 4 doesn't move anyone who's seated. So "Crowded" means that there's no room beside those
   guests, and not that no cleverer packing could fit everyone.
-- Rules 5 and 6 are about one round. Measuring how much time has really passed, and showing the
-  round the layout that's on the screen, are only tested. Starting over or editing a list makes a new
-  round, and one that comes back from storage goes on from the time that was stored.
-- Rule 7 doesn't say that a round is saved, or that a sound one is accepted. Those are only tested.
-- Rule 10 doesn't say that a sound link is accepted, or that its layout is the one that was copied.
-  Those are only tested too.
-- Telling a round that it was helped, and carrying that through an edit or to another tab, are only
-  tested. So are putting an answer's figures into words, and the check that a blanket is on the lawn.
-- They say nothing of a call that panics or never ends, though the search for a gap is proved to
-  end. `stet prove` lists it as assumed that `Blanket.outline`, `Blanket.is_well_laid` and
+- Rules 5 and 6 are about one round. Starting over, editing a list or opening a link's blankets
+  begins a new one, with a full clock. A link carries no help, so a helped layout can earn three
+  stars through its own link, though those aren't saved.
+- A round relies on the page to count the time, charge for Peeks and give it the layout that's on the
+  screen. The page also marks it as helped, and carries that through an edit or to another tab. All
+  of that is only tested.
+- It's proved that each blanket of an answer or a link has passed the check that it's wholly on the
+  lawn. The check itself is only tested.
+- Rules 7 and 10 would hold even if every stored round and link were refused. That rounds are saved,
+  and that sound rounds and links are accepted, is only tested.
+- The proofs say nothing of a call that panics or never ends, though the search for a gap is proved
+  to end. `stet prove` lists it as assumed that `Blanket.outline`, `Blanket.is_well_laid` and
   `Picnic.survey` return.
 
 Two limits are checked at run time: a layout has at most five blankets, and a round lasts from a
@@ -219,10 +219,11 @@ second to an hour.
   it's read, and that check is tested on generated numbers (kept.tests). It's proved that the list
   of rounds to keep has at most 20, with the one just played, but which others it has is tested.
 - **That a link gives exactly the layout that was copied, in at most 600 characters,** on generated
-  runs of moves and on the longest numbers, and that one that's damaged or cut short is refused
-  (link.tests). The friend's page is compared with the sender's (extras.tests). Links meet kept
-  rounds, reloads and other tabs in address.tests. A browser that won't copy is faked in the tests,
-  and was tried by hand.
+  runs of moves and on the longest numbers, and that blankets which are unreadable, cut short or off
+  the lawn are refused (link.tests). Other damage can go unnoticed: a link that's cut short in its
+  names may open a different list, with no warning. The friend's page is compared with the sender's
+  (extras.tests). Links meet kept rounds, reloads and other tabs in address.tests. A browser that
+  won't copy is faked in the tests, and was tried by hand.
 - **That turning a blanket or changing its shape never loses its size,** on generated runs of moves
   (grip.tests).
 - **That an edit keeps the blankets.** It's proved that a club which is found in the earlier list
