@@ -6,6 +6,7 @@ import ./rounds
 pub const chess_at_first = (140, 100, 380, 280)
 
 pub const short_list = "Ada: Chess\nBo: Choir\nCy: Chess, Choir"
+pub const pair_list = "Ada: Chess\nCy: Chess, Choir"
 
 pub fn link_to(list: Str) -> Text { "/#guests-{list.percent_encode()}" }
 
@@ -61,6 +62,12 @@ pub fn spans(tab: BrowserTab, club: Int, box: (Int, Int, Int, Int)) -> Bool {
   [(xs.min(), box.0), (ys.min(), box.1), (xs.max(), box.2), (ys.max(), box.3)].all(
     ((found, wanted)) => { found is some(edge) and edge.is_near(F64(wanted), 2.5) }
   )
+}
+
+// Whether the middle of the blanket that's in hand is within a unit of this position.
+pub fn is_in_hand_at(tab: BrowserTab, at: (F64, F64)) -> Bool {
+  middle = place_of(tab, ".bounds")
+  middle.0.is_near(at.0, 1.0) and middle.1.is_near(at.1, 1.0)
 }
 
 // The width and height of the frame round the blanket that's in hand.

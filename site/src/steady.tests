@@ -1,0 +1,63 @@
+// The lawn stays still on the screen while a blanket is held.
+import test_tabs { BoundingBox, BrowserTab, css, open_blank_tab, wait }
+import ./helpers { drag, is_in_hand_at, link_to, pair_list, seated }
+
+with test_tabs
+
+fn open_touch_screen(width: Int, height: Int, address: Str) -> BrowserTab {
+  tab = open_blank_tab()
+  tab.add_touch_screen()
+  tab.resize(width, height)
+  tab.visit(address)
+  tab
+}
+
+fn lawn(tab: BrowserTab) -> BoundingBox { tab.bounding_box(css("#lawn")) }
+
+fn scroll_to_bottom(tab: BrowserTab) {
+  tab.scroll_by(css("#lawn"), 0.0, 5000.0)
+  wait(1s)
+}
+
+// Slides a finger so many pixels to the right across the screen, whatever the lawn does under it.
+fn slide_finger(tab: BrowserTab, from: (F64, F64), pixels: F64) {
+  before = lawn(tab)
+  scale = 900.0 / before.width
+  tab.finger_down(css("#lawn"), from.0, from.1)
+  for share in [0.25, 0.5, 0.75, 1.0] {
+    jump = lawn(tab).y - before.y
+    tab.finger_move(css("#lawn"), from.0 + share * pixels * scale, from.1 - jump * scale)
+  }
+
+  tab.finger_up()
+}
+
+test "on a phone that's scrolled down, a small drag under the card is a small move" {
+  set_time_limit(120s)
+  tab = open_touch_screen(390, 844, link_to(pair_list))
+  drag(tab, (640.0, 320.0), (400.0, 320.0))
+  scroll_to_bottom(tab)
+  slide_finger(tab, (450.0, 320.0), -20.0)
+  expect is_in_hand_at(tab, (352.0, 320.0)) and seated(tab) == 2
+}
+
+test "on a tablet that's scrolled down, a small drag is a small move" {
+  set_time_limit(120s)
+  tab = open_touch_screen(820, 1100, "/#level-1")
+  drag(tab, (260.0, 190.0), (476.0, 190.0))
+  drag(tab, (450.0, 450.0), (660.0, 270.0))
+  scroll_to_bottom(tab)
+  slide_finger(tab, (660.0, 270.0), 20.0)
+  expect is_in_hand_at(tab, (682.0, 270.0)) and seated(tab) == 13
+}
+
+test "on a phone that's scrolled down, a drag that shortens the list of patches goes straight" {
+  set_time_limit(120s)
+  tab = open_touch_screen(390, 844, link_to("Ada: Chess\nBo: Choir\nCy: Chess, Swim, Choir"))
+  drag(tab, (640.0, 190.0), (520.0, 400.0))
+  drag(tab, (380.0, 500.0), (680.0, 200.0))
+  drag(tab, (260.0, 190.0), (300.0, 400.0))
+  scroll_to_bottom(tab)
+  slide_finger(tab, (300.0, 400.0), -40.0)
+  expect is_in_hand_at(tab, (204.0, 400.0))
+}
