@@ -1,6 +1,8 @@
 // The lawn stays still on the screen while a blanket is held.
-import test_tabs { BoundingBox, BrowserTab, css, open_blank_tab, wait }
-import ./helpers { drag, is_in_hand_at, link_to, pair_list, seated }
+import random
+import test_tabs { BoundingBox, BrowserTab, css, open_blank_tab, open_tab, wait }
+import ./helpers { drag, is_in_hand_at, link_to, pair_list, place_of, point, seated }
+import ./rules/samples { list_of }
 
 with test_tabs
 
@@ -60,4 +62,44 @@ test "on a phone that's scrolled down, a drag that shortens the list of patches 
   scroll_to_bottom(tab)
   slide_finger(tab, (300.0, 400.0), -40.0)
   expect is_in_hand_at(tab, (204.0, 400.0))
+}
+
+// Blankets in a heap. They seat the one guest, so a drag has a card and many patches to take away.
+fn heap(clubs: Str) -> Text {
+  blankets = List.filled_by(clubs.size, club => "450,320,500,160,{36 * club},rectangle")
+  "{link_to(list_of([(clubs, 1)]))}::blankets={blankets.join(";")}"
+}
+
+const windows = [(390, 844), (820, 1100), (844, 390), (1000, 420), (1280, 530), (1280, 800)]
+
+// The blanket's middle, one of its dots, and its arrow.
+const grips = [".bounds", "g:has(> .stretcher):nth-child(2)", "g:has(> .knob)"]
+
+test "in any window, however it's scrolled, the lawn is still from a press to its release" {
+  set_time_limit(240s)
+  (number, clubs) = (each(0..windows.size), each("ABC", "ABCDE"))
+  var rng = random.new(10 * number + clubs.size)
+  tab = open_tab(heap(clubs))
+  tab.resize(windows[number].0, windows[number].1)
+  for scroll in [5000.0, -300.0 * rng.float()] {
+    for grip in grips {
+      tab.press("{1 + rng.below(clubs.size)}")
+      tab.scroll_by(css("#lawn"), 0.0, scroll)
+      wait(1s)
+      point(tab, place_of(tab, grip))
+      before = lawn(tab)
+      tab.pointer_down()
+      for _ in 0..3 {
+        expect lawn(tab) == before
+        point(tab, (900.0 * rng.float(), 640.0 * rng.float()))
+      }
+
+      expect lawn(tab) == before
+      tab.scroll_by(css("#lawn"), 0.0, 400.0 * rng.float() - 200.0)
+      wait(1s)
+      expect lawn(tab) == before
+      tab.pointer_up()
+      tab.press("ctrl+z")
+    }
+  }
 }
