@@ -25,6 +25,8 @@ The browser saves your stars, your guest list and your unfinished rounds.
   shares no club and no guest with the one on the lawn, which shows its own kept round or its start.
 - "Use the list that's on the lawn" sets your own list aside. "Bring back an earlier list" goes
   through those that were set aside, oldest first. To drop one, empty the box before moving on.
+- The lawn stays still on the screen from the press to the release of a drag, a stretch or a turn,
+  however the page is scrolled.
 - A name's tag is as wide as the name, and is drawn smaller if it wouldn't fit in the picture.
 - Tags keep clear of pins wherever there's room, and ground under four or five blankets stays light.
 - A blanket remembers the size that you gave it, and is smaller only while its angle or shape leaves
@@ -229,6 +231,8 @@ second to an hour.
 - **That an edit keeps the blankets.** It's proved that a club which is found in the earlier list
   gets its own blanket. Matching the names, renames, new clubs and what counts as an edit are only
   tested.
+- **That the lawn is still during a drag,** in six windows, at the bottom of the page and above it, and
+  with the wheel turning (steady.tests). Touch is emulated.
 - **That tags keep clear of pins,** in generated tangles (tags.tests), and that just the ground under
   four or five blankets is lightened (cloth.tests). How light it looks was judged from pictures.
 - **That names fit their tags,** in eight alphabets (lettering.tests). The page measures each name,
@@ -242,6 +246,7 @@ second to an hour.
 | rules/ | The geometry, the seating, the round, the picnics, the search and links, with no vars or views |
 | picture/ | The parts of the SVG, which draw what they're given |
 | game.stet, address.stet, progress.stet, rounds.stet, sheets.stet | The page's state |
+| steady.stet | Measures where the lawn is at a press, so that app.css can hold it there |
 | finder.stet | Runs the search in a worker, or in short stages on the page if there's none |
 | stopwatch.stet, copier.stet | The real time and the clipboard, behind ports that tests can fake |
 | The rest | The views and their handlers, starting from app.stet |

@@ -26,8 +26,14 @@ nav { display: flex; flex-wrap: wrap; gap: 0.375rem; margin-block: 0.125rem 0.5r
 .stage { position: relative }
 .frame { overflow: hidden; border-radius: 1rem; box-shadow: 0 6px 24px #2f3d1a38 }
 
+/* During a drag the lawn is fixed to the screen. The page keeps its height and its scroll too, so
+   that the rest doesn't slide about behind the lawn as the card and the patches come and go. */
+.held { min-height: calc(1px * var(--page-height)); overflow-anchor: none }
+.held .play { position: fixed; z-index: 1; left: calc(1px * var(--play-left)); top: calc(1px * var(--play-top)); width: calc(1px * var(--play-width)) }
+
 @media (width < 56rem) {
   main { grid-template: "header" auto "play" auto "notes" 1fr / minmax(0, 1fr); padding: 0.75rem 0.5rem }
+  .held { grid-template-rows: auto calc(1px * var(--play-height)) 1fr }
   header { padding-inline: 0.25rem }
   h1 { font-size: 1.3rem }
 

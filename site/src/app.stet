@@ -20,6 +20,7 @@ import ./outcome { Outcome }
 import ./picker { Picker }
 import ./sheets
 import ./stars { Goals }
+import ./steady
 import ./stopwatch { BrowserStopwatch, Stopwatch }
 import ./toolbar { Toolbar }
 
@@ -28,7 +29,15 @@ const config = site.Config { base: "./" }
 with Stopwatch = BrowserStopwatch {}, Copier = BrowserCopier {}
 
 view Page() {
-  <main on.keydown={keys.press(event)}>
+  <main
+    class.held={steady.hold is not none}
+    style.--page-height={steady.hold?.page_height}
+    style.--play-left={steady.hold?.play.x}
+    style.--play-top={steady.hold?.play.y}
+    style.--play-width={steady.hold?.play.width}
+    style.--play-height={steady.hold?.play.height}
+    on.keydown={keys.press(event)}
+  >
     <header>
       <h1>"Blankets at the Picnic"</h1>
       <nav>

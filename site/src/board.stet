@@ -12,6 +12,7 @@ import ./rules/clubs { Club, max_clubs }
 import ./rules/grip
 import ./rules/lawn
 import ./rules/vector { Vector }
+import ./steady
 
 // The guest that the pointer is resting on.
 var pointed_at: Size? = none
@@ -47,6 +48,7 @@ fn press(event: PointerEvent) {
   tag = @pressed_tag.take()
   if event.button != 0 { return }
 
+  steady.note_press()
   at = position(event)
   reach = scale(event) * if event.touch { 24.0 } else { 16.0 }
   if tag is some(club) {

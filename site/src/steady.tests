@@ -22,13 +22,13 @@ fn scroll_to_bottom(tab: BrowserTab) {
 }
 
 // Slides a finger so many pixels to the right across the screen, whatever the lawn does under it.
+// It aims at the whole page, since aiming at the lawn would first scroll all of that into view.
 fn slide_finger(tab: BrowserTab, from: (F64, F64), pixels: F64) {
-  before = lawn(tab)
-  scale = 900.0 / before.width
-  tab.finger_down(css("#lawn"), from.0, from.1)
+  (page, box) = (css("main"), lawn(tab))
+  (x, y) = (box.x + from.0 * box.width / 900.0, box.y + from.1 * box.width / 900.0)
+  tab.finger_down(page, x, y - tab.bounding_box(page).y)
   for share in [0.25, 0.5, 0.75, 1.0] {
-    jump = lawn(tab).y - before.y
-    tab.finger_move(css("#lawn"), from.0 + share * pixels * scale, from.1 - jump * scale)
+    tab.finger_move(page, x + share * pixels, y - tab.bounding_box(page).y)
   }
 
   tab.finger_up()
