@@ -1,8 +1,8 @@
 import random { Rng }
-import test_tabs { BrowserTab, css, open_tab, wait }
+import test_tabs { BrowserTab, css, open_tab, role, wait }
 import ./helpers {
-  corners, drag, forecast, link_to, outcome, press, short_list, spans, stars, title, type_in,
-  verdicts,
+  corners, drag, forecast, found, link_to, outcome, perfect, press, short_list, spans, stars, title,
+  type_in, verdicts,
 }
 
 with test_tabs
@@ -270,4 +270,63 @@ test "a picnic that needs no moves can be started at once" {
   type_in(tab, "Ada: chess")
   tab.click("Start the picnic")
   expect outcome(tab) == ["A perfect picnic!"]
+}
+
+const friends_link = "{link_to("Eve: Chess\nFlo: Judo, Darts")}::blankets="
+  + "260,400,240,180,0,rectangle;640,190,240,180,0,oval;450,450,240,180,0,triangle"
+
+const use_others = "Use the other list's blankets"
+
+// Plays the short list, looks at a friend's picnic that shares a club with it, and goes back.
+fn back_from_a_friends() -> BrowserTab {
+  tab = open_tab("/")
+  type_in(tab, short_list)
+  drag(tab, (260.0, 320.0), (260.0, 280.0))
+  expect found(tab) == perfect
+  tab.click("Peek")
+  tab.visit(friends_link)
+  for button in ["Your own clubs", "Lay out the blankets"] { tab.click(button) }
+  tab
+}
+
+test "laying out a list brings back its round, and stops the clock to ask about an edit" {
+  set_time_limit(120s)
+  tab = back_from_a_friends()
+  wait(1m)
+  expect spans(tab, 0, (140, 190, 380, 370)) and forecast(tab) == ["Rain in 2:45"]
+  expect tab.is_visible(use_others) and tab.is_focused("Keep my round")
+  match each(0..4) {
+    0 => tab.click("Keep my round")
+    1 => tab.press("escape")
+    2 => tab.reload()
+    else => {
+      tab.back()
+      expect tab.count(role(:dialog)) == 0 and spans(tab, 0, (140, 310, 380, 490))
+      tab.forward()
+    }
+  }
+
+  wait(5100ms)
+  expect tab.count(role(:dialog)) == 0 and tab.address() == link_to(short_list)
+  expect spans(tab, 0, (140, 190, 380, 370)) and forecast(tab) == ["Rain in 2:40"]
+}
+
+test "choosing the other list's blankets begins a new round with them" {
+  set_time_limit(120s)
+  tab = back_from_a_friends()
+  tab.click(use_others)
+  for _ in 0..2 {
+    wait(5s)
+    expect spans(tab, 0, (140, 310, 380, 490)) and spans(tab, 1, (520, 230, 760, 410))
+    expect forecast(tab) == ["Rain in 3:00"] and tab.count(role(:dialog)) == 0
+    tab.reload()
+  }
+}
+
+test "an edit to a list with no unfinished round asks nothing" {
+  tab = open_tab(friends_link)
+  type_in(tab, "Eve: Chess\nFlo: Judo, Darts\nGus: Chess")
+  wait(5s)
+  expect tab.count(role(:dialog)) == 0 and tab.count(css(".guest")) == 3
+  expect spans(tab, 0, (140, 310, 380, 490)) and forecast(tab) == ["Rain in 2:30"]
 }
