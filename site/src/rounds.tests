@@ -1,9 +1,9 @@
 import random
 import test_tabs { BrowserTab, css, open_tab, wait }
 import ./helpers {
-  Snapshot, chess_at_first, forecast, hold, kept_keys, link_to, make_small_move, outcome, press,
-  seat_chess_singers, seat_swimming_singers, short_list, snapshot, spans, stars, title, type_in,
-  win_first_level,
+  Snapshot, chess_at_first, forecast, hems, hold, kept_keys, link_to, make_small_move, outcome,
+  press, seat_chess_singers, seat_swimming_singers, short_list, snapshot, spans, stars, title,
+  type_in, win_first_level,
 }
 
 with test_tabs
@@ -254,4 +254,48 @@ test "whatever was played, and however the player leaves and comes back, it's as
 
     expect snapshot(tab) == before
   }
+}
+
+// Each of these could be an edit of another, by a club or by a guest.
+const related: List<Text> = [
+  short_list,
+  "Eve: Chess\nFlo: Chess, Judo",
+  "Bo: Darts, Yoga\nGus: Yoga",
+]
+
+test "no list or link replaces a round that was played, unless the player agrees" {
+  set_time_limit(240s)
+  var rng = random.new(each(0..5)), played = Map<Text, Snapshot>(), asked = 0
+  tab = open_tab("/")
+  for turn in 0..14 {
+    list = related[rng.below(related.size)]
+    if rng.below(3) > 0 {
+      type_in(tab, list)
+    } else {
+      tab.visit("{link_to(list)}::blankets=260,{200 + turn},240,180,0,oval;640,320,240,180,0,oval")
+    }
+
+    if played.get(list) is some(left) { expect snapshot(tab) == left }
+    if tab.is_visible("Keep my round") {
+      asked += 1
+      before = snapshot(tab)
+      match rng.below(3) {
+        0 => tab.click("Keep my round")
+        1 => tab.press("escape")
+        else => {
+          tab.click(css("dialog .primary"))
+          expect hems(tab) != before.0
+          played.swap_remove(list)
+        }
+      }
+    }
+
+    if rng.below(4) > 0 {
+      take_step(tab, :move, 1 + rng.below(2))
+      wait(2100ms)
+      played[list] = snapshot(tab)
+    }
+  }
+
+  expect asked > 0
 }
