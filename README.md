@@ -20,9 +20,13 @@ The browser saves your stars, your guest list and your unfinished rounds.
 - An edited list is a new round, with a full clock. When "Lay out the blankets" replaces one typed
   picnic with another, each club that's in both keeps its blanket, though the colors follow the
   order of the list. If exactly one club goes and one comes, that's a rename, and keeps the blanket
-  too. Any other new club gets its usual starting blanket. These blankets replace any round that
-  was kept for the new list. Opening a link, or Back, is not an edit. Nor is laying out a list that
-  shares no club and no guest with the one on the lawn, which shows its own kept round or its start.
+  too. Any other new club gets its usual starting blanket. Opening a link, or Back, is not an edit.
+  Nor is laying out a list that shares no club and no guest with the one on the lawn, which shows
+  its own kept round or its start.
+- **Laying out a list never replaces its unfinished round by itself.** That round comes back as
+  usual. If an edit would have brought different blankets, the page asks whether to keep the round or
+  use the other list's blankets, which begins the edit's round, with any help. The clock stops
+  meanwhile. Escape, a reload or leaving keeps the round.
 - "Use the list that's on the lawn" sets your own list aside. "Bring back an earlier list" goes
   through those that were set aside, oldest first. To drop one, empty the box before moving on.
 - The lawn stays still on the screen from the press to the release of a drag, a stretch or a turn,
@@ -90,9 +94,9 @@ selected blanket if it's out of place, and otherwise the first in the clubs' ord
 The browser keeps each picnic's unfinished round, whether it's one of the eight, a surprise or a
 typed list.
 
-- Coming back by a reload, Back, Forward, a link or the picnics dialog restores the blankets as last
-  put down, the time left, with Peeks paid for, and the weather. Time away doesn't count, and a
-  clock that was running runs on at once. Undo history isn't kept.
+- Coming back by a reload, Back, Forward, a link, the picnics dialog or laying out its list restores
+  the blankets as last put down, the time left, with Peeks paid for, and the weather. Time away
+  doesn't count, and a clock that was running runs on at once. Undo history isn't kept.
 - A round that stopped for rain still offers "Try again" and "Carry on in the rain". Choosing that
   picnic again, or laying out its unchanged list, leaves it so.
 - Winning, "Start over" and "Try again" drop the round, with no Undo.
@@ -220,6 +224,8 @@ second to an hour.
   that's full or damaged (rounds.tests). Each stored blanket is checked to be wholly on the lawn as
   it's read, and that check is tested on generated numbers (kept.tests). It's proved that the list
   of rounds to keep has at most 20, with the one just played, but which others it has is tested.
+- **That no list or link replaces a round unasked,** on random walks among related lists
+  (rounds.tests).
 - **That a link gives exactly the layout that was copied, in at most 600 characters,** on generated
   runs of moves and on the longest numbers, and that blankets which are unreadable, cut short or off
   the lawn are refused (link.tests). Other damage can go unnoticed: a link that's cut short in its
@@ -256,9 +262,9 @@ a few parts that might have fitted.
 
 - **MultiSelect,** for a guest's clubs. A guest list is one piece of text, so that a whole one can be
   pasted from a message.
-- **dialog.confirm,** for the questions before help and before a link replaces a round. Each is a
-  Dialog like the page's others, so that it stops the clock as they do, and goes if what it asks
-  about does.
+- **dialog.confirm,** for the questions before help and before a link or an edit replaces a round.
+  Each is a Dialog like the page's others, so that it stops the clock as they do, and goes if what it
+  asks about does.
 - **extra/data_table,** for the list beside the lawn. That's the picture's key, which orders itself
   as the blankets move, and has nothing to sort, search or page through.
 - **extra/gestures and extra/zoomable,** which pan and zoom a whole picture. Here a pointer holds one

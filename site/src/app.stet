@@ -6,7 +6,7 @@ import widgets/toasts
 import widgets/tooltips
 import ./address
 import ./board { Board }
-import ./clash { Clash }
+import ./clash { EditClash, LinkClash }
 import ./copier { BrowserCopier, Copier }
 import ./editor { Editor }
 import ./extras { ShapePicker, ShareButton }
@@ -91,7 +91,8 @@ view Page() {
       some(:picker) => <Picker on.close={sheets.close()}/>
       some(:editor) => <Editor on.close={sheets.close()}/>
       some(:offer) => <Offer/>
-      some(:clash) => <Clash/>
+      some(:link_clash) => <LinkClash/>
+      some(:edit_clash(edited)) => <EditClash edited={edited}/>
       none => {}
     }
     <toasts.ToastList/>

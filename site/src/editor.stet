@@ -48,8 +48,8 @@ pub view Editor(on.close) {
 
   fn submit() {
     :fine(list) = @reading else return
-    game.lay_out(list)
     on.close()
+    game.lay_out(list)  // This may open a question in the editor's place.
   }
 
   <dialog.Dialog class="editor" aria-label="Your own clubs" on.close={on.close()}>

@@ -12,6 +12,7 @@ const friends = "Jo-Ann, Zoë: R&B #1, 100% vegan\nLi: r&b #1\nMo: 100% Vegan\nG
 
 const use_lawns_list = "Use the list that's on the lawn"
 const bring_back = "Bring back an earlier list"
+const use_others = "Use the other list's blankets"
 
 test "a typed list becomes a picnic that can be won, and earns no level's stars" {
   tab = open_tab("/")
@@ -158,7 +159,7 @@ test "blankets stay as a club is added, renamed and removed, but not for a link"
   expect spans(tab, 0, (140, 230, 380, 410)) and spans(tab, 1, (520, 230, 760, 410))
 }
 
-test "Back shows a list's own round, and an edit replaces the round that was kept" {
+test "Back shows a list's own round, and an edit replaces that only if the player agrees" {
   set_time_limit(120s)
   longer = " {short_list}\nDi: Chess \n"
   tab = open_tab(link_to(short_list))
@@ -172,6 +173,8 @@ test "Back shows a list's own round, and an edit replaces the round that was kep
 
   tab.back()
   type_in(tab, longer)
+  expect spans(tab, 0, (140, 238, 380, 418)) and forecast(tab) == ["Rain in 2:55"]
+  tab.click(use_others)
   tab.reload()
   expect spans(tab, 0, (140, 230, 380, 410)) and forecast(tab) == ["Rain in 3:00"]
 }
@@ -275,8 +278,6 @@ test "a picnic that needs no moves can be started at once" {
 const friends_link = "{link_to("Eve: Chess\nFlo: Judo, Darts")}::blankets="
   + "260,400,240,180,0,rectangle;640,190,240,180,0,oval;450,450,240,180,0,triangle"
 
-const use_others = "Use the other list's blankets"
-
 // Plays the short list, looks at a friend's picnic that shares a club with it, and goes back.
 fn back_from_a_friends() -> BrowserTab {
   tab = open_tab("/")
@@ -329,4 +330,15 @@ test "an edit to a list with no unfinished round asks nothing" {
   wait(5s)
   expect tab.count(role(:dialog)) == 0 and tab.count(css(".guest")) == 3
   expect spans(tab, 0, (140, 310, 380, 490)) and forecast(tab) == ["Rain in 2:30"]
+}
+
+test "there's nothing to ask if an edit would bring the round's own blankets" {
+  set_time_limit(120s)
+  tab = open_tab(link_to(short_list))
+  drag(tab, (260.0, 320.0), (260.0, 280.0))
+  wait(10100ms)
+  for list in ["{short_list}\nDi: Chess", short_list] { type_in(tab, list) }
+  wait(5s)
+  expect tab.count(role(:dialog)) == 0 and forecast(tab) == ["Rain in 2:45"]
+  expect spans(tab, 0, (140, 190, 380, 370))
 }

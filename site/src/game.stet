@@ -249,6 +249,7 @@ fn resumed() -> Kept {
 }
 
 fn open(take wanted: Choice) {
+  if sheets.current is some(:edit_clash(_)) { sheets.close() }  // It was about another picnic.
   (@picnic, @stored) = (wanted.picnic(), rounds.find(wanted))
   (@choice, @linked) = (wanted, none)
   kept = resumed()
@@ -306,21 +307,31 @@ pub fn play(wanted: Choice) {
 }
 
 // Editing your own picnic shouldn't undo your work, though it does begin a new round. Any help
-// goes along with the blankets.
+// goes along with the blankets. If the list has an unfinished round, only the player can give it up.
 pub fn lay_out(list: GuestList) {
   if @choice is :own(earlier) and list.is_edit_of(earlier) {
     (blankets, is_helped) = (list.carry_over(earlier, @laid), @round.is_helped)
     open(:own(list))
-    set_out(blankets, Round(@picnic.seconds, is_helped: is_helped))
+    edited = Kept { blankets, round: Round(@picnic.seconds, is_helped: is_helped) }
+    if @unfinished is none {
+      set_out(edited.blankets, edited.round)
+    } else if edited.blankets != @laid {
+      sheets.open(:edit_clash(edited))
+    }
   }
 
   play(:own(list))
 }
 
+pub fn use_edit(edited: Kept) {
+  set_out(edited.blankets, edited.round)
+  sheets.close()
+}
+
 task follow_the_address {
   restart on address.link
 
-  if sheets.current == :clash { sheets.close() }  // It was about the link that has gone.
+  if sheets.current == :link_clash { sheets.close() }  // It was about the link that has gone.
   if address.choice != @choice { open(address.choice) } else if @is_as_linked { start_over() }
   @linked = none
   if @sent is some(blankets) { open_sent(blankets) }
@@ -342,7 +353,7 @@ fn open_sent(blankets: Layout) {
   } else if blankets == @laid {
     address.drop_blankets()
   } else {
-    sheets.open(:clash)
+    sheets.open(:link_clash)
   }
 }
 

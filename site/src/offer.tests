@@ -250,3 +250,17 @@ test "a tab that missed another's help can't win more stars, or save over it" {
     expect is_helped(tab)
   }
 }
+
+test "an edit's help reaches an unfinished round only with the other list's blankets" {
+  set_time_limit(120s)
+  tab = open_tab(link_to(short_list))
+  drag(tab, (260.0, 320.0), (260.0, 280.0))
+  type_in(tab, "{short_list}\nDi: Swim")
+  expect found(tab) == perfect
+  agree_to_help(tab)
+  type_in(tab, short_list)
+  agrees = each(false, true)
+  tab.click(if agrees { "Use the other list's blankets" } else { "Keep my round" })
+  tab.reload()
+  expect is_helped(tab) == agrees and spans(tab, 0, (140, 190, 380, 370)) == not agrees
+}

@@ -1,6 +1,8 @@
 // Which dialog is open, if any. The rain waits while one is.
+import ./rules/kept { Kept }
 
-pub type Sheet = help | picker | editor | offer | clash
+// An edit's question has the round that the edit would begin.
+pub type Sheet = help | picker | editor | offer | link_clash | edit_clash(Kept)
 
 pub var current: Sheet? = none
 
