@@ -1,7 +1,7 @@
-import test_tabs { css, open_tab, wait }
+import test_tabs { BoundingBox, css, open_tab, wait }
 import ./helpers {
-  chess_at_first, drag, forecast, goals_met, hold, outcome, point, seat_chess_singers,
-  seat_swimming_singers, spans, stars, waiting,
+  chess_at_first, drag, forecast, goals_met, hold, link_to, outcome, pair_list, point,
+  seat_chess_singers, seat_swimming_singers, spans, stars, waiting,
 }
 
 with test_tabs
@@ -91,4 +91,26 @@ test "a blanket that's being dragged when the rain comes is put down where it is
 
   tab.click("Try again")
   expect spans(tab, 0, chess_at_first) and tab.count(css(".rain")) == 0
+}
+
+fn is_in_window(box: BoundingBox, width: Int, height: Int) -> Bool {
+  0.0 <= box.x <= F64(width) - box.width and 0.0 <= box.y <= F64(height) - box.height
+}
+
+test "in a short window, the card leaves the patch in view, and its dot can be pulled" {
+  set_time_limit(120s)
+  height = each(530, 585)
+  tab = open_tab(link_to(pair_list))
+  tab.resize(1280, height)
+  drag(tab, (260.0, 320.0), (450.0, 540.0))
+  drag(tab, (640.0, 320.0), (450.0, 550.0))
+  wait(1s)
+  expect tab.has_text(css(".outcome"), "Tidy up") and tab.count(css(".stretcher")) == 8
+  expect is_in_window(tab.bounding_box("Start the picnic"), 1280, height)
+  for box in tab.bounding_boxes(css(".grass, .pin, .stretcher")) {
+    expect is_in_window(box, 1280, height) and not box.overlaps(tab.bounding_box(css(".outcome")))
+  }
+
+  drag(tab, (450.0, 630.0), (450.0, 590.0))
+  expect stars(tab) == "3 of 3 stars"
 }
