@@ -1,3 +1,4 @@
+import random
 import test_tabs { BoundingBox, css, open_tab, wait }
 import ./helpers {
   chess_at_first, drag, forecast, goals_met, hold, link_to, outcome, pair_list, point,
@@ -113,4 +114,27 @@ test "in a short window, the card leaves the patch in view, and its dot can be p
 
   drag(tab, (450.0, 630.0), (450.0, 590.0))
   expect stars(tab) == "3 of 3 stars"
+}
+
+// Pins and handles reach furthest past the lawn when blankets lie along its bottom edge.
+const along_the_bottom = "450,540,240,180,0,rectangle;450,550,240,180,0,oval"
+
+test "while blankets can be moved, no card covers the lawn, a pin or a handle, in any window" {
+  set_time_limit(240s)
+  var rng = random.new(each(0..4))
+  tab = open_tab("{link_to(pair_list)}::blankets={along_the_bottom}")
+  tab.press("2")
+  wait(1s)
+  for _ in 0..25 {
+    // Small windows are the likelier.
+    (across, down) = (rng.float(), rng.float())
+    tab.resize(
+      320 + (3500.0 * across * across).to_int_clamped(),
+      250 + (1900.0 * down * down).to_int_clamped(),
+    )
+    card = tab.bounding_box(css(".outcome"))
+    expect not tab.bounding_boxes(css(".grass, .pin, .stretcher, .knob"))
+      .any(box => box.overlaps(card))
+    expect tab.count(css(".pin")) == 1 and not tab.overflows_horizontally(css("html"))
+  }
 }
