@@ -25,6 +25,29 @@ b { display: block; font: 700 1.25rem var(--font-heading) }
 
 @keyframes rise { from { translate: 0 1rem; opacity: 0 } }
 
+/* While blankets can be moved, the card has just the bottom 88 units of the path, since a pin can
+   overhang the other 24. If it needs more room, it grows down past the picture. */
+@media (width >= 64rem) {
+  .below-lawn {
+    --room: calc(100cqw * 88 / 900);
+
+    display: grid;
+    align-items: end;
+    min-height: var(--room);
+    margin-top: calc(-1 * var(--room));
+    padding: 0 0.5rem clamp(0rem, var(--room) - 4rem, 0.9rem);
+  }
+
+  .below-lawn .outcome { position: relative; inset: auto; flex-wrap: nowrap }
+  .below-lawn button { flex: none }
+
+  @container (width < 46rem) {
+    .below-lawn { align-items: center }
+    .below-lawn .outcome { padding: 0.2rem 0.5rem 0.2rem 0.75rem; font-size: 0.8rem; line-height: 1.3 }
+    .below-lawn b { font-size: 1rem }
+  }
+}
+
 @media (width < 64rem) {
   .outcome { position: static; width: auto; margin-top: 0.6rem; box-shadow: 0 1px 6px #0003 }
 }

@@ -41,15 +41,17 @@ pub view Outcome() {
         </div>
       </div>
       else => if @waiting == 0 and not game.is_dragging {
-        <div class="outcome">
-          <p>
-            <b>"Everyone has a seat"</b>
-            if @spare > 0 {
-              "{@spare.with_noun("patch belongs", "patches belong")} to nobody."
-              if not game.round.is_helped { " Tidy up for another star." }
-            }
-          </p>
-          <button on.click={game.finish()}>"Start the picnic"</button>
+        <div class="below-lawn">
+          <div class="outcome">
+            <p>
+              <b>"Everyone has a seat"</b>
+              if @spare > 0 {
+                "{@spare.with_noun("patch belongs", "patches belong")} to nobody."
+                if not game.round.is_helped { " Tidy up for another star." }
+              }
+            </p>
+            <button on.click={game.finish()}>"Start the picnic"</button>
+          </div>
         </div>
       }
     }
