@@ -1,5 +1,5 @@
 import test_tabs { css, open_blank_tab, open_tab }
-import ./helpers { chess_at_first, drag, hold, point, seated, spans, waiting }
+import ./helpers { chess_at_first, drag, hold, is_in_hand_at, point, seated, spans, waiting }
 
 with test_tabs
 
@@ -74,4 +74,15 @@ test "only the main button picks up a blanket" {
   expect tab.count(css(".stretcher")) == 0
   drag(tab, (200.0, 130.0), (200.0, 130.0))
   expect tab.count(css(".stretcher")) == 8
+}
+
+test "on a large monitor, the rim of the arrow turns its blanket, and not the one beneath" {
+  set_time_limit(120s)
+  (width, height) = each((2560, 1310), (3840, 2030))
+  tab = open_tab("/#level-1")
+  tab.resize(width, height)
+  drag(tab, (450.0, 450.0), (640.0, 400.0))
+  drag(tab, (640.0, 254.0), (730.0, 254.0))
+  expect spans(tab, 1, (520, 100, 760, 280)) and is_in_hand_at(tab, (640.0, 400.0))
+  expect tab.count(css(".bounds[transform$='rotate(32)']")) == 1
 }
