@@ -1,5 +1,10 @@
-import test_tabs { css, open_blank_tab, open_tab }
-import ./helpers { chess_at_first, drag, hold, is_in_hand_at, point, seated, spans, waiting }
+import random
+import test_tabs { BrowserTab, css, open_blank_tab, open_tab }
+import ./helpers {
+  chess_at_first, drag, hold, is_in_hand_at, link_to, number, pair_list, point, seated,
+  size_in_hand, spans, waiting,
+}
+import ./rules/blanket { Blanket }
 
 with test_tabs
 
@@ -85,4 +90,51 @@ test "on a large monitor, the rim of the arrow turns its blanket, and not the on
   drag(tab, (640.0, 254.0), (730.0, 254.0))
   expect spans(tab, 1, (520, 100, 760, 280)) and is_in_hand_at(tab, (640.0, 400.0))
   expect tab.count(css(".bounds[transform$='rotate(32)']")) == 1
+}
+
+// The middle and the radius of each handle, as it shows on the screen, from the bottom one up.
+fn drawn_handles(tab: BrowserTab) -> List<(Vector, F64)> {
+  grass = tab.bounding_box(css(".grass"))
+  scale = 900.0 / grass.width
+  List.filled_by(9, i => {
+    disc = css(":nth-child({i + 1} of g:has(> .stretcher, > .knob)) circle")
+    box = tab.bounding_box(disc)
+    middle = Vector { x: box.x + box.width / 2.0 - grass.x, y: box.y + box.height / 2.0 - grass.y }
+
+    // The box leaves out the outer half of the rim, which is three units wide.
+    radius = number(tab.attribute(disc, "r") else panic("a handle has a radius"))
+    (middle * scale, box.width / 2.0 * scale * (radius + 1.5) / radius)
+  })
+}
+
+test "in any window, a press just inside a handle's rim does what that handle does" {
+  set_time_limit(240s)
+  (width, height) = each((390, 844), (560, 1000), (1280, 500), (1280, 800), (3840, 2030))
+  var rng = random.new(width + height)
+  degrees = F64(rng.below(360))
+  blanket = Blanket(:rectangle, (450.0, 320.0), (80.0, 200.0), degrees: degrees)
+  tab = open_tab(
+    "{link_to(pair_list)}::blankets=450,320,80,200,{degrees},rectangle;450,320,600,500,0,oval"
+  )
+
+  tab.resize(width, height)
+  tab.press("1")
+  drawn = drawn_handles(tab)
+  for i, (middle, radius) in drawn {
+    // The arrow's nearest neighbor is toward the blanket's middle.
+    inward = (blanket.center - middle).degrees()
+    for angle in [inward, 360.0 * rng.float()] {
+      from = middle + Vector.toward(angle) * (radius - 0.5)
+      if drawn[i + 1..].any(((above, reach)) => (above - from).length() < reach + 0.5) { continue }
+
+      to = from + (middle - blanket.center).turned(40.0) * 0.5
+      wanted = grip.pull(blanket, grip.handles(blanket)[i].grip, from, to)
+      hold(tab, (from.x, from.y), (to.x, to.y))
+      (across, down) = size_in_hand(tab)
+      expect is_in_hand_at(tab, (wanted.center.x, wanted.center.y))
+      expect across.is_near(wanted.width, 1.0) and down.is_near(wanted.height, 1.0)
+      tab.press("escape")
+      tab.pointer_up()
+    }
+  }
 }
