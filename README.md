@@ -32,6 +32,9 @@ The browser saves your stars, your guest list and your unfinished rounds.
 - The lawn stays still on the screen from the press to the release of a drag, a stretch or a turn,
   however the page is scrolled.
 - While blankets can be moved, no card covers the lawn, a pin or a handle, in a window of any size.
+- A press anywhere on a dot or the arrow, as it's drawn, takes that handle, or the top one if two
+  overlap. One that misses takes the nearest within 16 pixels, or 24 for a finger, unless it's on a
+  tag or nearer to the blanket's middle.
 - A name's tag is as wide as the name, and is drawn smaller if it wouldn't fit in the picture.
 - Tags keep clear of pins wherever there's room, and ground under four or five blankets stays light.
 - A blanket remembers the size that you gave it, and is smaller only while its angle or shape leaves
@@ -241,6 +244,8 @@ second to an hour.
 - **That the lawn is still during a drag,** in six windows, at the bottom of the page and above it, and
   with the wheel turning (steady.tests). Touch is emulated.
 - **That the card keeps off the lawn,** in a hundred windows of random sizes (outcome.tests).
+- **That a press on a handle's rim takes it,** in five windows from a phone's to a large monitor's
+  (board.tests), and that each handle that shows can be taken, on generated blankets (grip.tests).
 - **That tags keep clear of pins,** in generated tangles (tags.tests), and that just the ground under
   four or five blankets is lightened (cloth.tests). How light it looks was judged from pictures.
 - **That names fit their tags,** in eight alphabets (lettering.tests). The page measures each name,

@@ -51,10 +51,13 @@ fn press(event: PointerEvent) {
   steady.note_press()
   at = position(event)
   reach = scale(event) * if event.touch { 24.0 } else { 16.0 }
-  if tag is some(club) {
+  if game.selected is some(club)
+      and grip.handle_under(game.layout[club], at, @zoom) is some(handle) {
+    game.grab(event.id, club, handle, at)
+  } else if tag is some(club) {
     game.grab(event.id, club, :slide, at)
   } else if game.selected is some(club)
-      and grip.handle_at(game.layout[club], at, reach) is some(handle) {
+      and grip.handle_near(game.layout[club], at, reach) is some(handle) {
     game.grab(event.id, club, handle, at)
   } else if grip.blanket_at(game.layout, game.selected, at) is some(club) {
     game.grab(event.id, club, :slide, at)

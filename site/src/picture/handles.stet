@@ -15,14 +15,14 @@ pub view Frame(blanket: Blanket) {
 }
 
 pub view Handles(blanket: Blanket, club: Int) {
-  <g class="club-{club}" aria-hidden="true">
+  <g class="club-{club}" stroke-width={grip.rim_width} aria-hidden="true">
     for i, handle in grip.handles(blanket) key i {
       <g transform="translate({pair(handle.at)})">
         if handle.grip is :stretch(side) {
-          <circle class="stretcher cursor-{cursor_for(side.degrees() + blanket.degrees)}" r="8"/>
+          <circle class="stretcher cursor-{cursor_for(side.degrees() + blanket.degrees)}" r={grip.dot_radius}/>
         } else {
           <g class="knob">
-            <circle r="15"/>
+            <circle r={grip.knob_radius}/>
             <path d="M7 1a7 7 0 1 1-2.5-6.4M6-9v5h-5"/>
           </g>
         }

@@ -15,6 +15,11 @@ const sides = [
   (1.0, -1.0),
 ]
 
+// Handles are drawn at these sizes, times the picture's zoom. A rim lies half outside its radius.
+pub const dot_radius = 8.0
+pub const knob_radius = 15.0
+pub const rim_width = 3.0
+
 const knob_distance = 44.0
 const handle_margin = 10.0
 
@@ -42,9 +47,19 @@ fn knob(blanket: Blanket) -> Vector {
   blanket.on_lawn(Vector { y: knob_distance - blanket.height / 2.0 })
 }
 
-// The handle that's within `reach` of a press. The middle of a blanket is always left for sliding,
-// however small the blanket is and however large the finger.
-pub fn handle_at(blanket: Blanket, press: Vector, reach: F64) -> Grip? {
+// How far a handle's drawing reaches from its middle.
+pub fn Handle.extent(self, zoom: F64) -> F64 {
+  (rim_width / 2.0 + if @grip == :turn { knob_radius } else { dot_radius }) * zoom
+}
+
+// The handle that's drawn at a press. Where two overlap, the later one is on top.
+pub fn handle_under(blanket: Blanket, press: Vector, zoom: F64) -> Grip? {
+  handles(blanket).last_where(handle => (handle.at - press).length() <= handle.extent(zoom))?.grip
+}
+
+// The handle that's within `reach` of a press that missed them all. The middle of a blanket is
+// always left for sliding, however small the blanket is and however large the finger.
+pub fn handle_near(blanket: Blanket, press: Vector, reach: F64) -> Grip? {
   nearest = try handles(blanket).min_by(handle => (handle.at - press).length())
   if (nearest.at - press).length() > min(reach, (blanket.center - press).length()) { return none }
   nearest.grip

@@ -44,10 +44,10 @@ test "a blanket turns with the pointer, and settles when it's nearly square" {
 }
 
 test "a press takes the nearest handle, but never from the middle" {
-  expect handle_at(rug, at(505.0, 302.0), 12.0) == Grip.stretch(at(1.0, 0.0))
-  expect handle_at(rug, at(400.0, 206.0), 12.0) == Grip.turn
-  expect handle_at(rug, at(520.0, 300.0), 12.0) is none
-  expect handle_at(rug, at(400.0, 310.0), 60.0) is none
+  expect handle_near(rug, at(505.0, 302.0), 12.0) == Grip.stretch(at(1.0, 0.0))
+  expect handle_near(rug, at(400.0, 206.0), 12.0) == Grip.turn
+  expect handle_near(rug, at(520.0, 300.0), 12.0) is none
+  expect handle_near(rug, at(400.0, 310.0), 60.0) is none
 }
 
 test "a press takes the selected blanket, unless a much smaller one is there too" {
@@ -136,4 +136,23 @@ test "a blanket's size depends only on its last stretch, its angle and its shape
 
   turned_back = nudged(blanket, :turn(given.degrees - blanket.degrees))
   expect size_of(nudged(turned_back, :reshape(given.shape))) == size_of(given)
+}
+
+// In a corner of the lawn, one dot can lie over another, and hide some or all of it.
+test "some part of each handle that shows takes it" (sample: Sample) {
+  blanket = sample.loose().kept_on_lawn()
+  drawn = handles(blanket)
+  for zoom in [1.0, 1.7] {
+    for i, handle in drawn {
+      if drawn[i + 1..].any(above => (above.at - handle.at).length() < 1.0) { continue }
+      rim = List.filled_by(24, n => Vector.toward(15.0 * F64(n)) * (handle.extent(zoom) - 0.1))
+      expect rim.any(offset => handle_under(blanket, handle.at + offset, zoom) == handle.grip)
+    }
+  }
+}
+
+test "a dot that's drawn over the middle of its blanket is still taken" {
+  cornered = Blanket(:triangle, (0.0, 0.0), (80.0, 201.0), degrees: 189.0).kept_on_lawn()
+  expect handle_under(cornered, cornered.center, 1.7) == Grip.stretch(at(1.0, 0.0))
+  expect handle_under(cornered, cornered.center, 1.0) is none
 }
