@@ -112,6 +112,9 @@ test "in a short window, the card leaves the patch in view, and its dot can be p
     expect is_in_window(box, 1280, height) and not box.overlaps(tab.bounding_box(css(".outcome")))
   }
 
+  pin = tab.bounding_box(css(".pin"))
+  expect not tab.bounding_boxes(css(".stretcher")).any(dot => dot.overlaps(pin))
+
   drag(tab, (450.0, 630.0), (450.0, 590.0))
   expect stars(tab) == "3 of 3 stars"
 }
