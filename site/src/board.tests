@@ -1,7 +1,7 @@
 import random
 import test_tabs { BrowserTab, css, open_blank_tab, open_tab }
 import ./helpers {
-  chess_at_first, drag, hold, is_in_hand_at, link_to, number, pair_list, point, seated,
+  chess_at_first, drag, hold, is_in_hand_at, link_to, number, pair_list, place_of, point, seated,
   size_in_hand, spans, waiting,
 }
 import ./rules/blanket { Blanket }
@@ -135,6 +135,26 @@ test "in any window, a press just inside a handle's rim does what that handle do
       expect across.is_near(wanted.width, 1.0) and down.is_near(wanted.height, 1.0)
       tab.press("escape")
       tab.pointer_up()
+    }
+  }
+}
+
+test "the mark on a thin patch shows beside the dots, whichever way the patch lies" {
+  set_time_limit(120s)
+  var rng = random.new(each(0..3))
+  tab = open_tab("/")
+  for side in 0..4 {
+    // The oval sticks out of the rectangle by a few units, on one side.
+    degrees = F64(rng.below(90))
+    shift = Vector.toward(degrees + 90.0 * F64(side)) * (8.0 + 8.0 * rng.float())
+    oval = "{450.0 + shift.x},{320.0 + shift.y},240,180,{degrees},oval"
+    tab.visit("{link_to(pair_list)}::blankets=450,320,240,180,{degrees},rectangle;{oval}")
+    for key in ["1", "2"] {
+      tab.press(key)
+      (x, y) = place_of(tab, "g:has(> .pin-nobodys)")
+      for (middle, radius) in drawn_handles(tab) {
+        expect (middle - Vector { x, y }).length() > radius + 5.0
+      }
     }
   }
 }
