@@ -35,6 +35,7 @@ The browser saves your stars, your guest list and your unfinished rounds.
 - A press anywhere on a dot or the arrow, as it's drawn, takes that handle, or the top one if two
   overlap. One that misses takes the nearest within 16 pixels, or 24 for a finger, unless it's on a
   tag or nearer to the blanket's middle.
+- A pin moves out from under the handles of the blanket in hand, as far as its patch allows.
 - A name's tag is as wide as the name, and is drawn smaller if it wouldn't fit in the picture.
 - Tags keep clear of pins wherever there's room, and ground under four or five blankets stays light.
 - A blanket remembers the size that you gave it, and is smaller only while its angle or shape leaves
@@ -246,6 +247,7 @@ second to an hour.
 - **That the card keeps off the lawn,** in a hundred windows of random sizes (outcome.tests).
 - **That a press on a handle's rim takes it,** in five windows from a phone's to a large monitor's
   (board.tests), and that each handle that shows can be taken, on generated blankets (grip.tests).
+  That pins get out from under handles is tried on a dozen thin patches (board.tests).
 - **That tags keep clear of pins,** in generated tangles (tags.tests), and that just the ground under
   four or five blankets is lightened (cloth.tests). How light it looks was judged from pictures.
 - **That names fit their tags,** in eight alphabets (lettering.tests). The page measures each name,

@@ -37,7 +37,9 @@ task follow_the_window {
 live in_hand = game.selected.map(club => game.layout[club])
 live waiting = game.survey.seating.waiting_count()
 live places = game.survey.seating.places()
-live pins = marks.pins_for(game.survey)
+
+live pins =
+  marks.pins_for(game.survey, @in_hand.map(blanket => grip.handles(blanket)) else [], @zoom)
 
 // How many of the lawn's units there are to a pixel.
 fn scale(event: PointerEvent) -> F64 { F64(lawn.width) / max(event.width, 1.0) }

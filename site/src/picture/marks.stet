@@ -1,5 +1,6 @@
 // Marks on the regions that are crowded, or that belong to nobody.
 import ../rules/clubs { Clubs }
+import ../rules/grip { Handle }
 import ../rules/survey { Patch, Survey }
 import ../rules/vector { Vector }
 import ./cloth { is_bleached }
@@ -51,11 +52,23 @@ pub const pin_radius = 13.0
 pub data Pin { patch: Patch, at: Vector }
 
 // Each region that's crowded or nobody's has a pin, which shows up even one that's too thin to see.
-pub fn pins_for(survey: Survey) -> List<Pin> {
+pub fn pins_for(survey: Survey, handles: [Handle], zoom: F64) -> List<Pin> {
   crowd = crowd_of(survey.seating)
   survey.patches.filter(patch => patch.verdict is :crowded | :nobodys).filter_map(patch => {
-    Pin { patch, at: (try survey.region_of(patch.clubs)).open_spot(survey.seating.blankets, crowd) }
+    region = try survey.region_of(patch.clubs)
+    at = region.open_spot(survey.seating.blankets, crowd, spot => depth_under(handles, spot, zoom))
+    Pin { patch, at }
   })
+}
+
+// How far a pin here would reach under a handle, since those are drawn on top of it.
+fn depth_under(handles: [Handle], spot: Vector, zoom: F64) -> F64 {
+  var deepest = 0.0
+  for handle in handles {
+    deepest = max(deepest, pin_radius * zoom + handle.extent(zoom) - (handle.at - spot).length())
+  }
+
+  deepest
 }
 
 // The pins go over the guests.

@@ -38,7 +38,7 @@ test "in a tangle that's full of pins, each tag is by its hem, and clear of the 
   })
 
   survey = typed([("ABCDE", 3), ("A", 5), ("BD", 5)]).survey(Layout(layout))
-  pins = pins_for(survey)
+  pins = pins_for(survey, [], zoom)
   half = Vector { x: 49.0, y: 12.0 } * zoom
   found = positions(List.filled(5, 80.0), layout, survey.seating, pins, zoom)
   expect pins.size >= 10

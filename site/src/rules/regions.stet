@@ -60,10 +60,17 @@ fn offcuts(piece: Polygon, outline: Outline) -> List<Polygon> {
 }
 
 // A place in the region for a marker, which keeps clear of the blankets' edges and of `crowd`.
-pub fn Region.open_spot(self, outlines: [Outline], crowd: [Vector]) -> Vector {
+// Before all that, it's where the least of it would be `hidden`.
+pub fn Region.open_spot(
+  self,
+  outlines: [Outline],
+  crowd: [Vector],
+  hidden: fn(Vector) -> F64,
+) -> Vector {
   largest = @pieces.sorted_by(piece => -piece.area())
   spots = largest[..min(largest.size, 8)].flat_map(piece => spots_in(piece))
-  spots.max_by(spot => clearance(spot, outlines, crowd)) else panic("a region has some ground")
+  spots.max_by(spot => (-hidden(spot), clearance(spot, outlines, crowd)))
+    else panic("a region has some ground")
 }
 
 fn spots_in(piece: Polygon) -> List<Vector> {

@@ -81,7 +81,7 @@ fn total_area(regions: [Region]) -> F64 {
 test "a marker goes in its own region" (samples: List<Sample>) {
   outlines = outlines_of(samples)
   for region in find(outlines) {
-    spot = region.open_spot(outlines, [])
+    spot = region.open_spot(outlines, [], _ => 0.0)
     expect region.pieces.any(piece => piece.has(spot))
   }
 }
