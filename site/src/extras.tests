@@ -1,8 +1,9 @@
 // "Copy link", from the sender's lawn to the friend's.
 import test_tabs { BrowserTab, css, open_tab, role, wait }
 import ./helpers {
-  agree_to_help, drag, forecast, hems, hold, kept_keys, link_to, make_small_move, outcome, press,
-  short_list, size_in_hand, snapshot, spans, spot_of, stars, title, type_in, verdicts,
+  agree_to_help, drag, forecast, hems, hold, is_helped, kept_keys, link_to, make_small_move,
+  outcome, press, short_list, size_in_hand, snapshot, spans, spot_of, stars, title, type_in,
+  verdicts,
 }
 import ./rules/samples { list_of, one_of_each }
 
@@ -236,6 +237,48 @@ test "a link carries no help, and doesn't take the sender's away" {
   tab.visit(copy_from(tab))
   expect hems(friend) == hems(tab)
   expect tab.count(css(".helped")) == 1 and friend.count(css(".helped")) == 0
+}
+
+fn won_by_help_alone() -> BrowserTab {
+  tab = open_tab("/#surprise-7")
+  agree_to_help(tab)
+  press(tab, "l", times: 3)
+  expect stars(tab) == "1 of 3 stars"
+  tab
+}
+
+test "a helped win earns one star through its link, and through that link's link" {
+  set_time_limit(120s)
+  sender = won_by_help_alone()
+  (won, address) = (hems(sender), copy_from(sender))
+  sender.visit(address)
+  friend = open_tab(address, browser: "friend")
+  for tab in [sender, friend, open_tab(copy_from(friend), browser: "third")] {
+    wait(2s)
+    tab.reload()
+    expect hems(tab) == won and forecast(tab) == ["Rain in 5:30"] and kept_keys(tab) == []
+    expect is_helped(tab)
+    tab.click("Start the picnic")
+    expect stars(tab) == "1 of 3 stars" and copy_from(tab) == address
+  }
+
+  friend.click("Play again")
+  expect not is_helped(friend) and not is_helped(open_tab(copy_from(friend), browser: "fourth"))
+}
+
+test "a link's help reaches an unfinished round only with the link's blankets" {
+  set_time_limit(120s)
+  address = copy_from(won_by_help_alone())
+  tab = open_tab("/#surprise-7", browser: "friend")
+  make_small_move(tab)
+  for (answer, is_help_taken) in [("Keep my round", false), ("Use the link's", true)] {
+    tab.visit(address)
+    expect not is_helped(tab)
+    tab.click(answer)
+    expect is_helped(tab) == is_help_taken
+    tab.reload()
+    expect is_helped(tab) == is_help_taken
+  }
 }
 
 test "Help says what a link carries" {

@@ -149,6 +149,8 @@ pub fn agree_to_help(tab: BrowserTab) {
   for button in [lay_one, "Yes, lay one"] { tab.click(button) }
 }
 
+pub fn is_helped(tab: BrowserTab) -> Bool { tab.count(css(".helped")) == 1 }
+
 // The edge of each club's blanket.
 pub fn hems(tab: BrowserTab) -> List<Text?> {
   List.filled_by(tab.count(css(".hem")), club => tab.attribute(css(".club-{club} > .hem"), "d"))

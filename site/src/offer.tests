@@ -1,6 +1,6 @@
 import test_tabs { BrowserTab, css, open_tab, role, wait }
 import ./helpers {
-  agree_to_help, chess_at_first, drag, finding, forecast, found, goals_met, hems, hold, lay_one,
+  agree_to_help, chess_at_first, drag, finding, forecast, found, goals_met, hems, hold, is_helped, lay_one,
   link_to, looking, outcome, perfect, place_of, press, saved_stars, seat_chess_singers, short_list,
   size_in_hand, spans, stars, type_in, win_first_level,
 }
@@ -141,8 +141,6 @@ test "every level, and a surprise, can be won by help alone" {
   for _ in 1..hems(tab).size { tab.press("l") }
   expect stars(tab) == "1 of 3 stars"
 }
-
-fn is_helped(tab: BrowserTab) -> Bool { tab.count(css(".helped")) == 1 }
 
 fn take_help_and_undo(tab: BrowserTab) {
   agree_to_help(tab)
