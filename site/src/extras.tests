@@ -1,9 +1,10 @@
 // "Copy link", from the sender's lawn to the friend's.
+import random
 import test_tabs { BrowserTab, css, open_tab, role, wait }
 import ./helpers {
-  agree_to_help, drag, forecast, hems, hold, is_helped, kept_keys, link_to, make_small_move,
-  outcome, press, short_list, size_in_hand, snapshot, spans, spot_of, stars, title, type_in,
-  verdicts,
+  agree_to_help, drag, forecast, found, hems, hold, is_helped, kept_keys, lay_one, link_to,
+  make_small_move, outcome, press, short_list, size_in_hand, snapshot, spans, spot_of, stars, title,
+  type_in, verdicts,
 }
 import ./rules/samples { list_of, one_of_each }
 
@@ -278,6 +279,47 @@ test "a link's help reaches an unfinished round only with the link's blankets" {
     expect is_helped(tab) == is_help_taken
     tab.reload()
     expect is_helped(tab) == is_help_taken
+  }
+}
+
+type Step = help | move | undo | reload | edit_list | send | start_over
+
+test "blankets are helped from the first help until a fresh start, wherever they're taken" {
+  set_time_limit(240s)
+  var rng = random.new(each(0..5)), has_had_help = false
+  var list = "{short_list}\nDi: Swim, Choir\nEd: Swim, Judo"
+  var tab = open_tab(link_to(list))
+  for lap in 0..2 {
+    // Each lap has every step, and sends the blankets on more than once.
+    var steps = List.filled(1, Step.send) + Step.all
+    rng.shuffle(edit steps)
+    for turn, step in steps {
+      match step {
+        :help => {
+          _ = found(tab)
+          if has_had_help { tab.click(lay_one) } else { agree_to_help(tab) }
+          has_had_help = true
+        }
+        :move => make_small_move(tab)
+        :undo => tab.press("ctrl+z")
+        :reload => tab.reload()
+        :edit_list => {
+          list.add("\nGuest {lap}: Chess")
+          type_in(tab, list)
+        }
+        :send => {
+          address = copy_from(tab)
+          tab.close()
+          tab = open_tab(address, browser: "friend {lap} {turn}")
+        }
+        :start_over => {
+          if tab.is_enabled("Start over") { tab.click("Start over") }
+          has_had_help = false
+        }
+      }
+
+      expect is_helped(tab) == has_had_help
+    }
   }
 }
 
