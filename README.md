@@ -91,8 +91,8 @@ selected blanket if it's out of place, and otherwise the first in the clubs' ord
 - A helped round earns exactly one star. Saved stars never fall, and Peek doesn't count as help.
 - The first use in a round asks first. The clock stops meanwhile, and cancelling changes nothing.
 - The round stays helped through Undo, leaving and coming back, and in another tab. An edit of the
-  list carries that over, even after a win. "Start over", "Try again" and "Play again" begin an
-  unhelped round. A round that was kept before there was help opens unhelped.
+  list carries that over, even after a win, and so does a link. "Start over", "Try again" and "Play
+  again" begin an unhelped round. A round that was kept before there was help opens unhelped.
 
 ## Unfinished rounds
 
@@ -118,15 +118,21 @@ typed list.
 ## Links
 
 A link carries the picnic, with a typed list's names, and each blanket's shape, place, size and angle
-as last put down. That includes the size that a blanket remembers. It doesn't carry the clock, the
-weather, stars or help. The blankets add at most 600 characters.
+as last put down. That includes the size that a blanket remembers. It also says whether the round was
+helped. It doesn't carry the clock, the weather or stars. The blankets and the help add at most 600
+characters.
 
 - "Copy link" works in an unfinished round, in one that's stopped for rain and after a win. It changes
   nothing in the round. If the browser won't copy, the link shows below the button, where it follows
   the blankets, and the clock runs on.
-- A link opens with exactly the blankets that were copied, in a new, unhelped round whose clock waits
-  for the first move. It never wins by itself. "Start over", "Try again" and "Play again" go to the
-  picnic's usual starting blankets.
+- A link opens with exactly the blankets that were copied, in a new round whose clock waits for the
+  first move. It never wins by itself. "Start over", "Try again" and "Play again" go to the picnic's
+  usual starting blankets, unhelped.
+- **Help goes with the blankets.** A link that's copied from a helped round, won or not, opens helped,
+  shows that it is, and earns one star. Copying it again passes that on. Its help reaches an unfinished
+  round only by "Use the link's", so a round that has the same blankets stays as it was. Cutting a link
+  short can't take off just its help, though rewriting it by hand can. A link from before links
+  carried help opens unhelped.
 - Until it's played, a link's layout was only looked at, so it isn't kept, and other tabs don't show
   it. After that it's a round like any other, and the address drops the blankets, so that a reload or
   Back can't undo the play.
@@ -173,8 +179,9 @@ guests, so they also hold for a stored round, a link and an answer.
    is.** It picks none only when all are in place (picnic.stet). What counts as in place is only
    tested.
 10. **A layout that's taken from a link has a blanket for each club.** In a surprise, each blanket
-    has its usual shape. A link never lays out one of the eight picnics (link.stet). That the layout
-    is the one that was copied is only tested.
+    has its usual shape. A link never lays out one of the eight picnics. Its round has a full clock
+    that waits, and is helped just if the link was read as helped (link.stet). That the layout and the
+    help are those that were copied is only tested.
 
 ### Where the proofs stop
 
@@ -183,11 +190,10 @@ guests, so they also hold for a stored round, a link and an answer.
 - Rule 4 doesn't move anyone who's seated. So "Crowded" means that there's no room beside those
   guests, and not that no cleverer packing could fit everyone.
 - Rules 5 and 6 are about one round. Starting over, editing a list or opening a link's blankets
-  begins a new one, with a full clock. A link carries no help, so a helped layout can earn three
-  stars through its own link, though those aren't saved.
+  begins a new one, with a full clock.
 - A round relies on the page to count the time, charge for Peeks and give it the layout that's on the
-  screen. The page also marks it as helped, and carries that through an edit or to another tab. All
-  of that is only tested.
+  screen. The page also marks it as helped, and carries that through an edit, into a link or to
+  another tab. All of that is only tested.
 - It's proved that each blanket of an answer or a link has passed the check that it's wholly on the
   lawn. The check itself is only tested.
 - Rules 7 and 10 would hold even if every stored round and link were refused. That rounds are saved,
@@ -237,6 +243,8 @@ second to an hour.
   names may open a different list, with no warning. The friend's page is compared with the sender's
   (extras.tests). Links meet kept rounds, reloads and other tabs in address.tests. A browser that
   won't copy is faked in the tests, and was tried by hand.
+- **That help goes wherever the blankets go,** on shuffled runs of help, edits, reloads and links
+  (extras.tests), and that a helped link opens no blankets once it's cut short (link.tests).
 - **That turning a blanket or changing its shape never loses its size,** on generated runs of moves
   (grip.tests).
 - **That an edit keeps the blankets.** It's proved that a club which is found in the earlier list

@@ -1,8 +1,8 @@
 // Opening a link that has blankets. Copying one is in extras.tests.
 import test_tabs { BrowserTab, css, open_tab, role, wait }
 import ./helpers {
-  forecast, hems, hold, kept_keys, link_to, make_small_move, outcome, short_list, snapshot, spans,
-  stars, title, type_in,
+  forecast, hems, hold, is_helped, kept_keys, link_to, make_small_move, outcome, short_list,
+  snapshot, spans, stars, title, type_in,
 }
 
 with test_tabs
@@ -186,4 +186,20 @@ test "blankets that can't be used are left out, and the page says so" {
   tab.visit("/#level-99::blankets={blankets}")
   expect title(tab) == ["1. Room for two clubs"] and tab.is_disabled("Start over")
   expect tab.texts(role(:alert)) == ["That link doesn't lead to a picnic, so here's another."]
+}
+
+test "a link's help goes when its blankets do, and never reaches a round that has the same ones" {
+  set_time_limit(120s)
+  helped = chess_at(328).replace("=", "=helped;")
+  tab = open_tab("/")
+  for address in [chess_at(328), link_to(short_list), helped.replace("328", "0")] {
+    tab.visit(helped)
+    expect is_helped(tab) and is_chess_at(tab, 328) and kept_keys(tab) == []
+    tab.visit(address)
+    expect not is_helped(tab)
+  }
+
+  make_small_move(tab)
+  tab.visit(helped)
+  expect not is_helped(tab) and is_chess_at(tab, 328) and tab.count(role(:dialog)) == 0
 }

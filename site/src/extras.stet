@@ -11,7 +11,7 @@ import ./rules/link
 pub view ShareButton() {
   var page = Text(window.location.href.cut('#').0)
   var is_refused = false
-  live address = "{@page}#{link.fragment_for(game.choice, game.laid)}"
+  live address = "{@page}#{link.fragment_for(game.choice, game.laid, game.round.is_helped)}"
 
   action copy_link() {
     skip if running

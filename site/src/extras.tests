@@ -230,14 +230,19 @@ test "a link has no blanket that's in the air, starts no clock, and can be passe
   expect address != untouched and copy_from(open_tab(address, browser: "friend")) == address
 }
 
-test "a link carries no help, and doesn't take the sender's away" {
+test "a link carries an unfinished round's help, and doesn't take the sender's away" {
   set_time_limit(120s)
   tab = open_tab("/#surprise-7")
   agree_to_help(tab)
   friend = friend_of(tab)
   tab.visit(copy_from(tab))
   expect hems(friend) == hems(tab)
-  expect tab.count(css(".helped")) == 1 and friend.count(css(".helped")) == 0
+  expect is_helped(tab) and is_helped(friend)
+
+  // The friend has only looked at it, and can still begin afresh.
+  friend.click("Start over")
+  friend.reload()
+  expect not is_helped(friend) and kept_keys(friend) == []
 }
 
 fn won_by_help_alone() -> BrowserTab {
@@ -327,4 +332,5 @@ test "Help says what a link carries" {
   tab = open_tab("/")
   tab.click("Help")
   expect tab.has_text(role(:dialog), "It carries the picnic, its guests' names and your blankets")
+  expect tab.has_text(role(:dialog), "If you've had help, it carries that too")
 }

@@ -35,7 +35,7 @@ var stored = rounds.find(@choice)
 pub var round = resumed().round
 pub var selected: Club? = none
 pub var laid: Layout = resumed().blankets
-var linked: Layout? = none  // What a link laid out, for as long as the address has it.
+var linked: Kept? = none  // What a link began with, for as long as the address has it.
 var drag: Drag? = none
 var history = History<Layout>.new()
 
@@ -47,9 +47,8 @@ pub live layout = if @drag is some(drag) {
 
 pub live survey = @picnic.survey(@layout)
 pub live is_dragging = @drag is not none
-live is_unplayed = @round.phase == :ready and not @round.is_helped
-pub live is_untouched = @is_unplayed and @laid == @picnic.start
-live is_as_linked = @is_unplayed and @linked == @laid
+pub live is_untouched = @round.phase == :ready and not @round.is_helped and @laid == @picnic.start
+live is_as_linked = @linked == Kept { blankets: @laid, round: @round }
 pub live can_undo = @round.is_open() and @history.can_undo()
 pub live can_redo = @round.is_open() and @history.can_redo()
 
@@ -334,23 +333,23 @@ task follow_the_address {
   if sheets.current == :link_clash { sheets.close() }  // It was about the link that has gone.
   if address.choice != @choice { open(address.choice) } else if @is_as_linked { start_over() }
   @linked = none
-  if @sent is some(blankets) { open_sent(blankets) }
+  if @sent is some(sent) { open_sent(sent) }
 }
 
-// The blankets in the address, if they can be used here.
-live sent = if address.choice == @choice { address.link.layout(@picnic) } else { none }
+// The round that the address would begin, if its blankets can be used here.
+live sent = if address.choice == @choice { address.link.opening(@picnic) } else { none }
 
 pub live is_link_spoiled =
   address.choice == @choice and address.link.blankets is not none and @sent is none
 
 // Coming back to an unfinished round never moves a blanket, refunds a Peek or brings back dry
 // weather, and that goes for coming back by a link too. Only the player can give the round up.
-fn open_sent(blankets: Layout) {
+fn open_sent(opening: Kept) {
   _ = catch_up()
   if @unfinished is none {
-    set_out(blankets, Round(@picnic.seconds))
-    @linked = blankets
-  } else if blankets == @laid {
+    set_out(opening.blankets, opening.round)
+    @linked = opening
+  } else if opening.blankets == @laid {
     address.drop_blankets()
   } else {
     sheets.open(:link_clash)
@@ -359,7 +358,7 @@ fn open_sent(blankets: Layout) {
 
 // These blankets were chosen, and not just looked at, so they're kept in the old round's place.
 pub fn use_link() {
-  if @sent is some(blankets) { set_out(blankets, Round(@picnic.seconds)) }
+  if @sent is some(sent) { set_out(sent.blankets, sent.round) }
   put_link_away()
 }
 

@@ -39,7 +39,8 @@ pub view Help(on.close) {
     </p>
     <p>
       "On a surprise or your own picnic, “Copy link” gives you a link for a friend. It carries the picnic, "
-      "its guests' names and your blankets as they lie. It doesn't carry your clock, your stars or any help."
+      "its guests' names and your blankets as they lie. If you've had help, it carries that too, and its "
+      "round earns one star. It doesn't carry your clock or your stars."
     </p>
     <details>
       <summary>"Playing with the keyboard"</summary>

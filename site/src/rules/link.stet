@@ -4,22 +4,32 @@
 import ./blanket { Blanket, Shape }
 import ./choice { Choice }
 import ./clubs { max_clubs }
+import ./kept { Kept }
 import ./picnic { Layout, Picnic }
+import ./round { Round }
 
 // A guest list can't have two colons on a line, so no picnic's own part has this in it.
 const marker = "::blankets="
 
+// This comes before the blankets, so that a link that's cut short can't keep them and lose it.
+const help_mark = "helped;"
+
 // The blankets are still as they were written, since it takes the picnic to judge them.
-pub data Link { choice: Choice, blankets: Text? }
+pub data Link { choice: Choice, blankets: Text?, is_helped: Bool = false }
 
 pub fn Link.read(fragment: Str) -> Link? {
   (named, blankets) = fragment.cut_text(marker)
-  Link { choice: try Choice.read(named), blankets: blankets.map(written => Text(written)) }
+  Link {
+    choice: try Choice.read(named),
+    blankets: blankets.map(written => Text(written.strip_prefix(help_mark) else written)),
+    is_helped: blankets is some(written) and written.starts_with(help_mark),
+  }
 }
 
 // The fragment for a picnic with these blankets, ready to go in an address.
-pub fn fragment_for(choice: Choice, layout: Layout) -> Text {
-  choice.fragment().percent_encode() + marker + layout.map(text_of).join(";")
+pub fn fragment_for(choice: Choice, layout: Layout, is_helped: Bool) -> Text {
+  help = if is_helped { help_mark } else { "" }
+  choice.fragment().percent_encode() + marker + help + layout.map(text_of).join(";")
 }
 
 // The numbers have all their digits, since a hair's breadth can unseat a guest. The shape comes
@@ -36,8 +46,20 @@ fn read_blanket(text: Str) -> Blanket? {
   Blanket(try Shape.from_name(shape), at, size, degrees: try degrees.to_float()).drawn_in_place()
 }
 
+// The round that a link begins. Its blankets are only to be had this way, with any help.
+pub fn Link.opening(self, picnic: Picnic) -> Kept? {
+  claim if result is some(kept) {
+    identical(some(kept.blankets), @layout(picnic))
+      and kept.round.is_helped == @is_helped
+      and kept.round.phase == :ready
+      and kept.round.left_ms == picnic.seconds * 1000
+  }
+
+  Kept { blankets: try @layout(picnic), round: Round(picnic.seconds, is_helped: @is_helped) }
+}
+
 // The link's layout for its picnic, unless it has none, or one that can't be read or doesn't suit.
-pub fn Link.layout(self, picnic: Picnic) -> Layout? {
+fn Link.layout(self, picnic: Picnic) -> Layout? {
   claim if result is some(layout) {
     layout.size == picnic.start.size and every blanket in layout { blanket.is_well_laid() }
   }

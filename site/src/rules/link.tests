@@ -25,19 +25,24 @@ test "a link has each blanket's place, given size, angle and shape" {
     + "::blankets=450,320,900,180,90,rectangle;640.25,320,240,180.5,-8,half_moon"
 
   expect layout[0].width < 640.0
-  expect fragment_for(choice, layout) == fragment and layout_in(fragment) == layout
+  expect fragment_for(choice, layout, false) == fragment and layout_in(fragment) == layout
+
+  helped = fragment.replace("=", "=helped;")
+  expect fragment_for(choice, layout, true) == helped and layout_in(helped) == layout
+  expect opened(helped).is_helped and not opened(fragment).is_helped
 }
 
 test "any layout that can be played comes back exactly, in at most 600 characters" (
   samples: [Sample; 5],
   moves: List<Move>,
+  is_helped: Bool,
 ) {
   choice = own(list_of(one_of_each("ABCDE")))
   var blankets = samples.map(sample => sample.loose().kept_on_lawn())
   for turn, move in moves {
     blankets[turn % 5] = moved(blankets[turn % 5], move)
-    fragment = fragment_for(choice, Layout(blankets))
-    expect layout_in(fragment) == Layout(blankets)
+    fragment = fragment_for(choice, Layout(blankets), is_helped)
+    expect layout_in(fragment) == Layout(blankets) and opened(fragment).is_helped == is_helped
     expect fragment.size - choice.fragment().percent_encode().size <= 600
   }
 }
@@ -50,7 +55,7 @@ test "even the longest numbers fit in 600 characters" {
 
   choice = own("Ada: A, B, C, D, E")
   layout = Layout(List.filled(5, Blanket(:rectangle, (long, long), (long, long), degrees: tiny)))
-  fragment = fragment_for(choice, layout)
+  fragment = fragment_for(choice, layout, each(false, true))
   expect layout_in(fragment) == layout
   expect fragment.size - choice.fragment().percent_encode().size <= 600
 }
@@ -58,7 +63,7 @@ test "even the longest numbers fit in 600 characters" {
 test "a surprise's answer comes back exactly, and a level takes no blankets" {
   for choice in [Choice.surprise(7), :level(1)] {
     answer = choice.picnic().answer else panic("it has an answer")
-    expect layout_in(fragment_for(choice, answer))
+    expect layout_in(fragment_for(choice, answer, false))
       == if choice is :level(_) { none } else { answer }
   }
 }
@@ -69,11 +74,12 @@ test "no guest list is mistaken for blankets, with them or without" {
     "Ada: Chess\nGran:",
     "Ada:blankets=1,2,3,4,oval",
     "Ada:blankets=\nblankets=:\n",
+    "helped;: helped;",
   ] {
     (choice, start) = (own(list), own(list).picnic().start)
     expect Link.read(choice.fragment()) == Link { choice, blankets: none }
-    expect opened(fragment_for(choice, start)).choice == choice
-    expect layout_in(fragment_for(choice, start)) == start
+    expect opened(fragment_for(choice, start, false)).choice == choice
+    expect layout_in(fragment_for(choice, start, false)) == start
   }
 }
 
@@ -120,5 +126,17 @@ test "whatever numbers a link has, a blanket that it gives has them, and is whol
     (center, size) = (layout[0].center, layout[0].given_size())
     expect numbers == [center.x, center.y, size.0, size.1, layout[0].degrees]
     expect is_on_the_lawn(layout[0])
+  }
+}
+
+test "however much is cut from a helped link's end, it opens no blankets unhelped" {
+  for choice in [Choice.surprise(7), own("Ada: Chess")] {
+    picnic = choice.picnic()
+    fragment = fragment_for(choice, picnic.answer else picnic.start, true)
+    expect opened(fragment).opening(picnic)?.round.is_helped == true
+    for size in 0..fragment.size {
+      link = Link.read(fragment.first_bytes(size).percent_decode() else continue) else continue
+      expect link.opening(link.choice.picnic()) is none
+    }
   }
 }

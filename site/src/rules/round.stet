@@ -63,7 +63,7 @@ spec fn may_follow(before: Phase, after: Phase) -> Bool {
   }
 }
 
-// An edited list's round is helped from the start if the one that it came from was.
+// An edit's round, or a link's, is helped from the start if the one that it came from was.
 pub fn Round.new(seconds: Int, is_helped: Bool = false) -> Round {
   require 0 < seconds <= 3600
   claim result.phase == :ready and result.left_ms == seconds * 1000
