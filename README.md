@@ -143,6 +143,19 @@ characters.
   does, and the page says so. Blankets never suit the eight picnics, which have no "Copy link", and
   whose stars are saved. Whatever a link says, every blanket is wholly on the lawn.
 
+## Limits
+
+- Names are matched simply. The flags of England, Scotland and Wales count as the same. Straight and
+  curly apostrophes don't, and nor do the Turkish "İ" and "i", or "Book club" and "Bookclub".
+- A comma separates names even in brackets. An accent that's typed separately counts as one of a
+  name's 24 letters. Names always run left to right.
+- Coming back to the tab can pick up the blanket whose tag has the focus.
+- Each edit of a list can take one of the 20 places for rounds.
+- Playing one link replaces another to the same picnic that's open in a second tab.
+- With storage full, a list that's set aside can be lost.
+- A link that's cut short in its names goes unnoticed, and may open a different list.
+- A slightly larger blanket can seat fewer.
+
 ## The rules, and what's proved
 
 A guest is a disc, and a blanket is the ground inside its straight edges, or hems. Seats and hems are
