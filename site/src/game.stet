@@ -306,7 +306,8 @@ pub fn play(wanted: Choice) {
 }
 
 // Editing your own picnic shouldn't undo your work, though it does begin a new round. Any help
-// goes along with the blankets. If the list has an unfinished round, only the player can give it up.
+// goes along with the blankets. If the list has an unfinished round, only the player can give it
+// up.
 pub fn lay_out(list: GuestList) {
   if @choice is :own(earlier) and list.is_edit_of(earlier) {
     (blankets, is_helped) = (list.carry_over(earlier, @laid), @round.is_helped)

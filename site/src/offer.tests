@@ -1,8 +1,8 @@
 import test_tabs { BrowserTab, css, open_tab, role, wait }
 import ./helpers {
-  agree_to_help, chess_at_first, drag, finding, forecast, found, goals_met, hems, hold, is_helped, lay_one,
-  link_to, looking, outcome, perfect, place_of, press, saved_stars, seat_chess_singers, short_list,
-  size_in_hand, spans, stars, type_in, win_first_level,
+  agree_to_help, chess_at_first, drag, finding, forecast, found, goals_met, hems, hold, is_helped,
+  lay_one, link_to, looking, outcome, perfect, place_of, press, saved_stars, seat_chess_singers,
+  short_list, size_in_hand, spans, stars, type_in, win_first_level,
 }
 import ./rounds
 

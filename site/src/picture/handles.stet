@@ -19,7 +19,10 @@ pub view Handles(blanket: Blanket, club: Int) {
     for i, handle in grip.handles(blanket) key i {
       <g transform="translate({pair(handle.at)})">
         if handle.grip is :stretch(side) {
-          <circle class="stretcher cursor-{cursor_for(side.degrees() + blanket.degrees)}" r={grip.dot_radius}/>
+          <circle
+            class="stretcher cursor-{cursor_for(side.degrees() + blanket.degrees)}"
+            r={grip.dot_radius}
+          />
         } else {
           <g class="knob">
             <circle r={grip.knob_radius}/>
