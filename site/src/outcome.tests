@@ -141,3 +141,15 @@ test "while blankets can be moved, no card covers the lawn, a pin or a handle, i
     expect tab.count(css(".pin")) == 1 and not tab.overflows_horizontally(css("html"))
   }
 }
+
+test "the notice that a link was copied doesn't come up over the lawn" {
+  set_time_limit(120s)
+  tab = open_tab(link_to(pair_list))
+  for (width, height) in [(1280, 450), (900, 400), (1280, 800), (844, 390), (390, 600)] {
+    tab.resize(width, height)
+    tab.click("Copy link")
+    wait(1s)
+    expect not tab.bounding_box(css(".toast")).overlaps(tab.bounding_box(css(".grass")))
+    tab.click("Dismiss")
+  }
+}
