@@ -32,6 +32,7 @@ The browser saves your stars, your guest list and your unfinished rounds.
 - The lawn stays still on the screen from the press to the release of a drag, a stretch or a turn,
   however the page is scrolled.
 - While blankets can be moved, no card covers the lawn, a pin or a handle, in a window of any size.
+  The notice after "Copy link" comes up clear of the lawn, though on a phone you can scroll under it.
 - A press anywhere on a dot or the arrow, as it's drawn, takes that handle, or the top one if two
   overlap. One that misses takes the nearest within 16 pixels, or 24 for a finger, unless it's on a
   tag or nearer to the blanket's middle.

@@ -31,6 +31,11 @@ nav { display: flex; flex-wrap: wrap; gap: 0.375rem; margin-block: 0.125rem 0.5r
 .held { min-height: calc(1px * var(--page-height)); overflow-anchor: none }
 .held .play { position: fixed; z-index: 1; left: calc(1px * var(--play-left)); top: calc(1px * var(--play-top)); width: calc(1px * var(--play-width)) }
 
+/* A toast's usual corner is the lawn's, so it comes up over the notes instead. */
+@media (width >= 56rem) {
+  main :global(.toasts) { --toasts-inset: auto auto 1rem 1rem }
+}
+
 @media (width < 56rem) {
   main { grid-template: "header" auto "play" auto "notes" 1fr / minmax(0, 1fr); padding: 0.75rem 0.5rem }
   .held { grid-template-rows: auto calc(1px * var(--play-height)) 1fr }
