@@ -129,11 +129,11 @@ characters.
 - A link opens with exactly the blankets that were copied, in a new round whose clock waits for the
   first move. It never wins by itself. "Start over", "Try again" and "Play again" go to the picnic's
   usual starting blankets, unhelped.
-- **Help goes with the blankets.** A link that's copied from a helped round, won or not, opens helped,
-  shows that it is, and earns one star. Copying it again passes that on. Its help reaches an unfinished
-  round only by "Use the link's", so a round that has the same blankets stays as it was. Cutting a link
-  short can't take off just its help, though rewriting it by hand can. A link from before links
-  carried help opens unhelped.
+- **Help goes with the blankets.** A link that's copied from a helped round, won or not, opens
+  helped, shows that it is, and earns one star. Copying it again passes that on. Its help reaches an
+  unfinished round only by "Use the link's", so a round that has the same blankets stays as it was.
+  Cutting a link short can't take off just its help, though rewriting it by hand can. A link that
+  says nothing of help, as older ones don't, opens unhelped.
 - Until it's played, a link's layout was only looked at, so it isn't kept, and other tabs don't show
   it. After that it's a round like any other, and the address drops the blankets, so that a reload or
   Back can't undo the play.
@@ -213,8 +213,8 @@ guests, so they also hold for a stored round, a link and an answer.
 - Rules 7 and 10 would hold even if every stored round and link were refused. That rounds are saved,
   and that sound rounds and links are accepted, is only tested.
 - The proofs say nothing of a call that panics or never ends, though the search for a gap is proved
-  to end. `stet prove` lists it as assumed that `Blanket.outline`, `Blanket.is_well_laid` and
-  `Picnic.survey` return.
+  to end. `stet prove` lists it as assumed that `Blanket.outline`, `Blanket.is_well_laid`,
+  `Link.layout` and `Picnic.survey` return.
 
 Two limits are checked at run time: a layout has at most five blankets, and a round lasts from a
 second to an hour.
@@ -264,8 +264,8 @@ second to an hour.
 - **That an edit keeps the blankets.** It's proved that a club which is found in the earlier list
   gets its own blanket. Matching the names, renames, new clubs and what counts as an edit are only
   tested.
-- **That the lawn is still during a drag,** in six windows, at the bottom of the page and above it, and
-  with the wheel turning (steady.tests). Touch is emulated.
+- **That the lawn is still during a drag,** in six windows, at the bottom of the page and above it,
+  and with the wheel turning (steady.tests). Touch is emulated.
 - **That the card keeps off the lawn,** in a hundred windows of random sizes (outcome.tests).
 - **That a press on a handle's rim takes it,** in five windows from a phone's to a large monitor's
   (board.tests), and that each handle that shows can be taken, on generated blankets (grip.tests).

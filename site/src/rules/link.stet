@@ -1,5 +1,6 @@
 // What follows the # in a link: a picnic, and perhaps a layout for it, as in
 // "surprise-7::blankets=260,190,240,180,0,oval;640,190.5,300,180,45,triangle;…".
+// A helped round's has "helped;" before its first blanket.
 // Anyone can write a link, so its blankets are checked before they're played.
 import ./blanket { Blanket, Shape }
 import ./choice { Choice }
