@@ -1,8 +1,8 @@
 import random { Rng }
 import test_tabs { BrowserTab, css, open_tab, role, wait }
 import ./helpers {
-  corners, drag, forecast, found, link_to, outcome, perfect, press, short_list, spans, stars, title,
-  type_in, verdicts,
+  corners, drag, forecast, found, link_to, make_small_move, outcome, perfect, press, short_list,
+  spans, stars, title, type_in, verdicts,
 }
 
 with test_tabs
@@ -123,7 +123,7 @@ test "only typing over a list can lose it, whatever else is pressed" {
 test "adding a guest or a club keeps the blankets" {
   tab = open_tab("/")
   type_in(tab, friends)
-  for key in ["1", "down"] { tab.press(key) }
+  make_small_move(tab)
   type_in(tab, "{friends}\nAl: 100% vegan")
   expect spans(tab, 0, (140, 238, 380, 418)) and tab.texts(css(".count")) == ["4 of 6 seated"]
   expect tab.count(css(".prompt")) == 0
@@ -164,7 +164,7 @@ test "Back shows a list's own round, and an edit replaces that only if the playe
   longer = " {short_list}\nDi: Chess \n"
   tab = open_tab(link_to(short_list))
   type_in(tab, longer)
-  for key in ["1", "down"] { tab.press(key) }
+  make_small_move(tab)
   wait(5100ms)
   tab.back()
   expect spans(tab, 0, (140, 230, 380, 410)) and forecast(tab) == ["Rain in 3:00"]
@@ -205,7 +205,7 @@ test "an edit keeps the blankets even if storage is full" {
   tab.type("Guest list", "{short_list}\nDi: Swim")
   tab.click("Close")
   tab.set_storage_full(true)
-  for key in ["1", "down"] { tab.press(key) }
+  make_small_move(tab)
   for button in ["Your own clubs", "Lay out the blankets"] { tab.click(button) }
   expect spans(tab, 0, (140, 238, 380, 418)) and tab.count(css(".tag")) == 3
 }
@@ -213,7 +213,7 @@ test "an edit keeps the blankets even if storage is full" {
 test "adding a guest at the top of the list keeps each club's blanket" {
   tab = open_tab("/")
   type_in(tab, friends)
-  for key in ["1", "down"] { tab.press(key) }
+  make_small_move(tab)
   type_in(tab, "Al: 100% vegan\n{friends}")
   expect tab.texts(css(".tag")) == ["100% vegan", "R&B #1"]
   expect spans(tab, 1, (140, 238, 380, 418)) and spans(tab, 0, (520, 230, 760, 410))

@@ -3,8 +3,7 @@ import random
 import test_tabs { BrowserTab, css, open_tab, role, wait }
 import ./helpers {
   agree_to_help, drag, forecast, found, hems, hold, is_helped, kept_keys, lay_one, link_to,
-  make_small_move, outcome, press, short_list, size_in_hand, snapshot, spans, spot_of, stars, title,
-  type_in, verdicts,
+  make_small_move, outcome, press, short_list, size_in_hand, snapshot, spans, stars, title, type_in,
 }
 import ./rules/samples { list_of, one_of_each }
 

@@ -1,23 +1,22 @@
-// Steps and questions that the page's tests share.
+// What the page's tests share: picnics to open, then steps, and then questions.
 import test_tabs { BrowserTab, becomes_true, css }
 import ./rounds
 
-// The chess club's rectangle, as the first picnic begins.
-pub const chess_at_first = (140, 100, 380, 280)
+// ---- Picnics to open, and words that the page uses ----
 
 pub const short_list = "Ada: Chess\nBo: Choir\nCy: Chess, Choir"
 pub const pair_list = "Ada: Chess\nCy: Chess, Choir"
 
+// The chess club's rectangle, as the first picnic begins.
+pub const chess_at_first = (140, 100, 380, 280)
+
+pub const lay_one = "Lay one for me"
+pub const looking = "Looking for a layout…"
+pub const perfect = "This picnic has a perfect layout."
+
 pub fn link_to(list: Str) -> Text { "/#guests-{list.percent_encode()}" }
 
-pub fn type_in(tab: BrowserTab, list: Str) {
-  tab.click("Your own clubs")
-  tab.type("Guest list", list)
-  tab.click("Lay out the blankets")
-}
-
-pub fn seated(tab: BrowserTab) -> Int { tab.count(css(".guest.seated")) }
-pub fn waiting(tab: BrowserTab) -> Int { tab.count(css(".guest:not(.seated)")) }
+// ---- Steps that a player takes ----
 
 pub fn point(tab: BrowserTab, at: (F64, F64)) { tab.point_at(css("#lawn"), at.0, at.1) }
 
@@ -32,6 +31,61 @@ pub fn drag(tab: BrowserTab, from: (F64, F64), to: (F64, F64)) {
   hold(tab, from, to)
   tab.pointer_up()
 }
+
+pub fn press(tab: BrowserTab, key: Str, times: Int = 1) {
+  for _ in 0..times { tab.press(key) }
+}
+
+// Moves the first blanket 8 units down.
+pub fn make_small_move(tab: BrowserTab) {
+  for key in ["1", "down"] { tab.press(key) }
+}
+
+pub fn pick_level(tab: BrowserTab, level: Int) {
+  tab.click("Picnics")
+  tab.click(css(".level:nth-child({level})"))
+}
+
+pub fn type_in(tab: BrowserTab, list: Str) {
+  tab.click("Your own clubs")
+  tab.type("Guest list", list)
+  tab.click("Lay out the blankets")
+}
+
+// Takes the first help of a round, which has to be agreed to.
+pub fn agree_to_help(tab: BrowserTab) {
+  for button in [lay_one, "Yes, lay one"] { tab.click(button) }
+}
+
+// The first picnic takes two moves. This one brings the chess blanket over the choir's.
+pub fn seat_chess_singers(tab: BrowserTab) {
+  tab.press("1")
+  press(tab, "right", times: 27)
+}
+
+// This one brings the swimmers' blanket up from below the choir's, until the round is won.
+pub fn seat_swimming_singers(tab: BrowserTab) {
+  tab.press("3")
+  press(tab, "right", times: 34)
+  press(tab, "up", times: 25)
+}
+
+pub fn win_first_level(tab: BrowserTab) {
+  seat_chess_singers(tab)
+  seat_swimming_singers(tab)
+}
+
+// Leaves the swimmers' blanket in hand, so many presses of the up arrow short of a win.
+pub fn nearly_win_first_level(tab: BrowserTab, presses_short: Int) {
+  seat_chess_singers(tab)
+  tab.press("3")
+  press(tab, "right", times: 34)
+  press(tab, "up", times: 20 - presses_short)
+}
+
+// ---- Questions about the picture ----
+
+pub fn number(text: Str) -> F64 { text.to_float() else panic("{text} isn't a number") }
 
 // The corners of each piece of a path that's made of straight lines.
 pub fn pieces(tab: BrowserTab, selector: Str) -> List<List<(F64, F64)>> {
@@ -53,8 +107,6 @@ pub fn place_of(tab: BrowserTab, selector: Str) -> (F64, F64) {
   (number(words[0]), number(words[1]))
 }
 
-pub fn number(text: Str) -> F64 { text.to_float() else panic("{text} isn't a number") }
-
 // Whether a club's blanket is drawn with about this left, top, right and bottom.
 pub fn spans(tab: BrowserTab, club: Int, box: (Int, Int, Int, Int)) -> Bool {
   drawn = corners(tab, ".club-{club} > .hem")
@@ -62,6 +114,11 @@ pub fn spans(tab: BrowserTab, club: Int, box: (Int, Int, Int, Int)) -> Bool {
   [(xs.min(), box.0), (ys.min(), box.1), (xs.max(), box.2), (ys.max(), box.3)].all(
     ((found, wanted)) => { found is some(edge) and edge.is_near(F64(wanted), 2.5) }
   )
+}
+
+// The edge of each club's blanket.
+pub fn hems(tab: BrowserTab) -> List<Text?> {
+  List.filled_by(tab.count(css(".hem")), club => tab.attribute(css(".club-{club} > .hem"), "d"))
 }
 
 // Whether the middle of the blanket that's in hand is within a unit of this position.
@@ -79,47 +136,6 @@ pub fn size_in_hand(tab: BrowserTab) -> (F64, F64) {
   (sides[0], sides[1])
 }
 
-// Each line of the list beside the lawn, as in "Chess + Choir: Crowded".
-pub fn verdicts(tab: BrowserTab) -> List<Text> {
-  (clubs, said) = (tab.texts(css(".ledger b")), tab.texts(css(".ledger .verdict")))
-  List.filled_by(clubs.size, i => "{clubs[i]}: {said[i]}")
-}
-
-pub fn press(tab: BrowserTab, key: Str, times: Int = 1) {
-  for _ in 0..times { tab.press(key) }
-}
-
-// The first picnic takes two moves. This one brings the chess blanket over the choir's.
-pub fn seat_chess_singers(tab: BrowserTab) {
-  tab.press("1")
-  press(tab, "right", times: 27)
-}
-
-// This one brings the swimmers' blanket up from below the choir's, until the round is won.
-pub fn seat_swimming_singers(tab: BrowserTab) {
-  tab.press("3")
-  press(tab, "right", times: 34)
-  press(tab, "up", times: 25)
-}
-
-pub fn outcome(tab: BrowserTab) -> List<Text> { tab.texts(css(".outcome b")) }
-pub fn stars(tab: BrowserTab) -> Text? { tab.attribute(css(".award .stars"), "aria-label") }
-pub fn forecast(tab: BrowserTab) -> List<Text> { tab.texts(css("[role=timer]")) }
-
-pub fn title(tab: BrowserTab) -> List<Text> { tab.texts(css("header > h2")) }
-
-pub fn win_first_level(tab: BrowserTab) {
-  seat_chess_singers(tab)
-  seat_swimming_singers(tab)
-}
-
-pub fn saved_stars(tab: BrowserTab, level: Int) -> Int {
-  tab.click("Picnics")
-  count = tab.count(css(".level:nth-child({level}) .lit"))
-  tab.click("Close")
-  count
-}
-
 // Where a guest is drawn.
 pub fn spot_of(tab: BrowserTab, name: Str) -> (F64, F64) {
   style = tab.attribute(css("[data-name='{name}']"), "style") else panic("{name} has no style")
@@ -127,10 +143,28 @@ pub fn spot_of(tab: BrowserTab, name: Str) -> (F64, F64) {
   (number(words[1]), number(words[2]))
 }
 
-pub fn finding(tab: BrowserTab) -> Text { tab.texts(css(".finding")).join("") }
+pub fn seated(tab: BrowserTab) -> Int { tab.count(css(".guest.seated")) }
+pub fn waiting(tab: BrowserTab) -> Int { tab.count(css(".guest:not(.seated)")) }
 
-pub const looking = "Looking for a layout…"
-pub const perfect = "This picnic has a perfect layout."
+// ---- Questions about the rest of the page ----
+
+pub fn title(tab: BrowserTab) -> List<Text> { tab.texts(css("header > h2")) }
+pub fn forecast(tab: BrowserTab) -> List<Text> { tab.texts(css("[role=timer]")) }
+pub fn outcome(tab: BrowserTab) -> List<Text> { tab.texts(css(".outcome b")) }
+pub fn stars(tab: BrowserTab) -> Text? { tab.attribute(css(".award .stars"), "aria-label") }
+pub fn is_helped(tab: BrowserTab) -> Bool { tab.count(css(".helped")) == 1 }
+
+pub fn goals_met(tab: BrowserTab) -> List<Text> {
+  tab.texts(css(".goals .met")).map(goal => goal.replace(" (met)", ""))
+}
+
+// Each line of the list beside the lawn, as in "Chess + Choir: Crowded".
+pub fn verdicts(tab: BrowserTab) -> List<Text> {
+  (clubs, said) = (tab.texts(css(".ledger b")), tab.texts(css(".ledger .verdict")))
+  List.filled_by(clubs.size, i => "{clubs[i]}: {said[i]}")
+}
+
+pub fn finding(tab: BrowserTab) -> Text { tab.texts(css(".finding")).join("") }
 
 // Waits for the search to end, and returns what the page then says.
 pub fn found(tab: BrowserTab) -> Text {
@@ -138,31 +172,18 @@ pub fn found(tab: BrowserTab) -> Text {
   finding(tab)
 }
 
-pub fn goals_met(tab: BrowserTab) -> List<Text> {
-  tab.texts(css(".goals .met")).map(goal => goal.replace(" (met)", ""))
-}
-
-pub const lay_one = "Lay one for me"
-
-// Takes the first help of a round, which has to be agreed to.
-pub fn agree_to_help(tab: BrowserTab) {
-  for button in [lay_one, "Yes, lay one"] { tab.click(button) }
-}
-
-pub fn is_helped(tab: BrowserTab) -> Bool { tab.count(css(".helped")) == 1 }
-
-// The edge of each club's blanket.
-pub fn hems(tab: BrowserTab) -> List<Text?> {
-  List.filled_by(tab.count(css(".hem")), club => tab.attribute(css(".club-{club} > .hem"), "d"))
-}
-
 // All that a player would miss: the hems, the clock and the card.
 pub type Snapshot = (List<Text?>, List<Text>, List<Text>)
 
 pub fn snapshot(tab: BrowserTab) -> Snapshot { (hems(tab), forecast(tab), outcome(tab)) }
 
-pub fn make_small_move(tab: BrowserTab) {
-  for key in ["1", "down"] { tab.press(key) }
+// ---- Questions about what the browser has saved ----
+
+pub fn saved_stars(tab: BrowserTab, level: Int) -> Int {
+  tab.click("Picnics")
+  count = tab.count(css(".level:nth-child({level}) .lit"))
+  tab.click("Close")
+  count
 }
 
 pub fn kept_keys(tab: BrowserTab) -> List<Text> {

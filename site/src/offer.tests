@@ -1,8 +1,8 @@
 import test_tabs { BrowserTab, css, open_tab, role, wait }
 import ./helpers {
   agree_to_help, chess_at_first, drag, finding, forecast, found, goals_met, hems, hold, is_helped,
-  lay_one, link_to, looking, outcome, perfect, place_of, press, saved_stars, seat_chess_singers,
-  short_list, size_in_hand, spans, stars, type_in, win_first_level,
+  lay_one, link_to, looking, make_small_move, nearly_win_first_level, outcome, perfect, pick_level,
+  place_of, saved_stars, short_list, size_in_hand, spans, stars, type_in, win_first_level,
 }
 import ./rounds
 
@@ -104,7 +104,7 @@ test "asking leaves the same blanket in hand, whichever tag had the focus" {
 test "help waits while the rain has stopped play, and works in the rain" {
   set_time_limit(120s)
   tab = open_tab("/#level-1")
-  for key in ["1", "down"] { tab.press(key) }
+  make_small_move(tab)
   wait(121s)
   tab.press("l")
   expect tab.is_disabled(lay_one) and tab.count(role(:dialog)) == 0
@@ -126,8 +126,7 @@ test "Help explains the search and the button, and lists its key" {
 
 test "the question goes if its picnic does" {
   tab = open_tab("/#level-2")
-  tab.click("Picnics")
-  tab.click(css(".level:nth-child(1)"))
+  pick_level(tab, 1)
   tab.click(lay_one)
   tab.back()
   expect tab.count(role(:dialog)) == 0 and tab.is_disabled("Start over")
@@ -231,12 +230,7 @@ test "a tab that missed another's help can't win more stars, or save over it" {
 
   tab = open_tab("/#level-1")
   wins = each(false, true)
-  if wins {
-    seat_chess_singers(tab)
-    tab.press("3")
-    press(tab, "right", times: 34)
-    press(tab, "up", times: 19)
-  }
+  if wins { nearly_win_first_level(tab, 1) }
 
   tab.store(:local, key, elsewhere.stored(:local, key), is_heard: false)
   if wins {

@@ -2,18 +2,13 @@ import random
 import test_tabs { BrowserTab, css, open_tab, wait }
 import ./helpers {
   Snapshot, chess_at_first, forecast, hems, hold, kept_keys, link_to, make_small_move, outcome,
-  press, seat_chess_singers, seat_swimming_singers, short_list, snapshot, spans, stars, title,
-  type_in, win_first_level,
+  pick_level, press, seat_chess_singers, seat_swimming_singers, short_list, snapshot, spans, stars,
+  title, type_in, win_first_level,
 }
 
 with test_tabs
 
 const chess_moved_down = (140, 108, 380, 288)
-
-fn pick_level(tab: BrowserTab, level: Int) {
-  tab.click("Picnics")
-  tab.click(css(".level:nth-child({level})"))
-}
 
 test "a round comes back with its blankets, and its clock runs on from where it was" {
   set_time_limit(120s)

@@ -1,7 +1,7 @@
 // Plays the first picnic, and keeps the clock and the score by hand beside it.
 import random
 import test_tabs { BrowserTab, open_tab, wait }
-import ./helpers { forecast, outcome, press, saved_stars, seat_chess_singers, stars }
+import ./helpers { forecast, nearly_win_first_level, outcome, saved_stars, stars }
 
 with test_tabs
 
@@ -79,10 +79,7 @@ fn Tally.expect_shown(self, tab: BrowserTab) {
 // Takes the steps from two moves short of a win, then wins, and returns the stars that it earned.
 fn play(steps: [Step]) -> Int {
   tab = open_tab("/#level-1")
-  seat_chess_singers(tab)
-  tab.press("3")
-  press(tab, "right", times: 34)
-  press(tab, "up", times: 18)
+  nearly_win_first_level(tab, 2)
 
   var tally = Tally {}
   for step in steps + [Step.carry_on] {
