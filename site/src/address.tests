@@ -1,8 +1,8 @@
 // Opening a link that has blankets. Copying one is in extras.tests.
 import test_tabs { BrowserTab, css, open_tab, role, wait }
 import ./helpers {
-  forecast, hems, hold, is_helped, kept_keys, link_to, make_small_move, outcome, short_list,
-  snapshot, spans, stars, title, type_in,
+  chess_after_small_move, chess_start, forecast, hems, hold, is_chess_at, is_helped, kept_keys,
+  link_to, make_small_move, outcome, short_list, snapshot, stars, title, type_in,
 }
 
 with test_tabs
@@ -14,8 +14,6 @@ fn chess_at(y: Int) -> Text {
   "{link_to(short_list)}::blankets=260,{y},240,180,0,rectangle;640,320,240,180,0,oval"
 }
 
-fn is_chess_at(tab: BrowserTab, y: Int) -> Bool { spans(tab, 0, (140, y - 90, 380, y + 90)) }
-
 test "a link that was only looked at isn't kept, and gives way to the next" {
   set_time_limit(120s)
   tab = open_tab(chess_at(200))
@@ -23,17 +21,19 @@ test "a link that was only looked at isn't kept, and gives way to the next" {
   wait(5s)
   tab.reload()
   type_in(tab, short_list)
-  expect is_chess_at(tab, 200) and forecast(tab) == ["Rain in 3:00"] and kept_keys(tab) == []
+  expect is_chess_at(tab, (260.0, 200.0))
+    and forecast(tab) == ["Rain in 3:00"]
+    and kept_keys(tab) == []
   expect tab.is_disabled("Undo") and tab.count(role(:alert)) == 0
 
   for (address, y) in [(chess_at(400), 400), (link_to(short_list), 320), (chess_at(250), 250)] {
     tab.visit(address)
-    expect is_chess_at(tab, y)
+    expect is_chess_at(tab, (260.0, F64(y)))
   }
 
   tab.visit("/#level-2")
   tab.back()
-  expect is_chess_at(tab, 250) and kept_keys(tab) == []
+  expect is_chess_at(tab, (260.0, 250.0)) and kept_keys(tab) == []
 }
 
 test "once a link is played, a reload or Back finds the round" {
@@ -41,17 +41,17 @@ test "once a link is played, a reload or Back finds the round" {
   tab = open_tab(chess_at(200))
   hold(tab, (260.0, 200.0), (260.0, 220.0))
   wait(5100ms)
-  expect tab.address() == link_to(short_list) and is_chess_at(tab, 220)
+  expect tab.address() == link_to(short_list) and is_chess_at(tab, (260.0, 220.0))
   tab.pointer_up()
   tab.click("Undo")
-  expect is_chess_at(tab, 200)
+  expect is_chess_at(tab, (260.0, 200.0))
 
   make_small_move(tab)
   tab.reload()
-  expect is_chess_at(tab, 208) and forecast(tab) == ["Rain in 2:55"]
+  expect is_chess_at(tab, (260.0, 208.0)) and forecast(tab) == ["Rain in 2:55"]
   tab.visit("/#level-2")
   tab.back()
-  expect is_chess_at(tab, 208) and forecast(tab) == ["Rain in 2:55"]
+  expect is_chess_at(tab, (260.0, 208.0)) and forecast(tab) == ["Rain in 2:55"]
 }
 
 test "starting over leaves a link behind, and an edit takes its blankets along" {
@@ -59,12 +59,12 @@ test "starting over leaves a link behind, and an edit takes its blankets along" 
   tab = open_tab(chess_at(200))
   tab.click("Start over")
   tab.reload()
-  expect is_chess_at(tab, 320) and kept_keys(tab) == []
+  expect is_chess_at(tab, chess_start) and kept_keys(tab) == []
 
   tab.visit(chess_at(200))
   type_in(tab, "{short_list}\nDi: Chess")
   tab.reload()
-  expect is_chess_at(tab, 200) and tab.texts(css(".count")) == ["3 of 4 seated"]
+  expect is_chess_at(tab, (260.0, 200.0)) and tab.texts(css(".count")) == ["3 of 4 seated"]
 }
 
 test "a link opens over a round that has been won" {
@@ -72,7 +72,9 @@ test "a link opens over a round that has been won" {
   tab.click("Start the picnic")
   expect stars(tab) == "3 of 3 stars"
   tab.visit(chess_at(200))
-  expect is_chess_at(tab, 200) and outcome(tab) == [] and forecast(tab) == ["Rain in 3:00"]
+  expect is_chess_at(tab, (260.0, 200.0))
+    and outcome(tab) == []
+    and forecast(tab) == ["Rain in 3:00"]
 }
 
 test "a link never moves a kept round's blanket, refunds its Peek or brings back dry weather" {
@@ -115,7 +117,7 @@ test "the player is asked before a link replaces a round, and can keep it" {
 
   wait(5s)
   expect tab.count(role(:dialog)) == 0 and tab.address() == link_to(short_list)
-  expect is_chess_at(tab, 328) and forecast(tab) == ["Rain in 2:45"]
+  expect is_chess_at(tab, chess_after_small_move) and forecast(tab) == ["Rain in 2:45"]
 
   // There's nothing to ask if the link has the round's own blankets.
   tab.visit(chess_at(328))
@@ -133,7 +135,7 @@ test "choosing a link's blankets begins a new round in every tab" {
   expect second.count(role(:dialog)) == 0 and second.is_disabled("Undo")
   second.reload()
   for tab in [first, second] {
-    expect is_chess_at(tab, 200) and forecast(tab) == ["Rain in 3:00"]
+    expect is_chess_at(tab, (260.0, 200.0)) and forecast(tab) == ["Rain in 3:00"]
     expect tab.count(role(:dialog)) == 0
   }
 }
@@ -153,20 +155,21 @@ test "a link doesn't replace a round that this tab missed, or that couldn't be s
   }
 
   tab.visit(chess_at(200))
-  expect is_chess_at(tab, 328) and tab.is_visible("Keep my round")
+  expect is_chess_at(tab, chess_after_small_move) and tab.is_visible("Keep my round")
 }
 
 test "tabs share a link's round once either of them plays" {
   set_time_limit(120s)
   (plain, linked) = (open_tab(link_to(short_list)), open_tab(chess_at(200)))
   wait(1s)
-  expect is_chess_at(plain, 320) and is_chess_at(linked, 200)
+  expect is_chess_at(plain, chess_start) and is_chess_at(linked, (260.0, 200.0))
 
   is_link_played = each(false, true)
   make_small_move(if is_link_played { linked } else { plain })
   wait(1s)
   linked.reload()
-  expect is_chess_at(plain, if is_link_played { 208 } else { 328 }) and hems(linked) == hems(plain)
+  expect is_chess_at(plain, (260.0, if is_link_played { 208.0 } else { 328.0 }))
+  expect hems(linked) == hems(plain)
 }
 
 test "blankets that can't be used are left out, and the page says so" {
@@ -174,9 +177,9 @@ test "blankets that can't be used are left out, and the page says so" {
   tab = open_tab(chess_at(200))
   for address in [chess_at(0), chess_at(200).replace("260", "%zz"), chess_at(200) + "%E2"] {
     tab.visit(address)
-    expect is_chess_at(tab, 320) and tab.texts(role(:alert)) == [spoiled]
+    expect is_chess_at(tab, chess_start) and tab.texts(role(:alert)) == [spoiled]
     tab.visit(chess_at(200))
-    expect is_chess_at(tab, 200) and tab.count(role(:alert)) == 0
+    expect is_chess_at(tab, (260.0, 200.0)) and tab.count(role(:alert)) == 0
   }
 
   // These are the first level's own blankets, but for one that's a little lower.
@@ -194,12 +197,14 @@ test "a link's help goes when its blankets do, and never reaches a round that ha
   tab = open_tab("/")
   for address in [chess_at(328), link_to(short_list), helped.replace("328", "0")] {
     tab.visit(helped)
-    expect is_helped(tab) and is_chess_at(tab, 328) and kept_keys(tab) == []
+    expect is_helped(tab) and is_chess_at(tab, chess_after_small_move) and kept_keys(tab) == []
     tab.visit(address)
     expect not is_helped(tab)
   }
 
   make_small_move(tab)
   tab.visit(helped)
-  expect not is_helped(tab) and is_chess_at(tab, 328) and tab.count(role(:dialog)) == 0
+  expect not is_helped(tab)
+    and is_chess_at(tab, chess_after_small_move)
+    and tab.count(role(:dialog)) == 0
 }

@@ -1,8 +1,8 @@
 import random
 import test_tabs { BrowserTab, css, open_blank_tab, open_tab }
 import ./helpers {
-  chess_at_first, drag, hold, is_in_hand_at, link_to, number, pair_list, place_of, point, seated,
-  size_in_hand, spans, waiting,
+  chess_at_first, choir_at_first, drag, hold, is_chess_at, is_choir_at, is_in_hand_at, link_to,
+  number, pair_list, place_of, point, seated, size_in_hand, spans, waiting,
 }
 import ./rules/blanket { Blanket }
 
@@ -10,14 +10,14 @@ with test_tabs
 
 test "guests sit down while a blanket is still being dragged" {
   tab = open_tab("/")
-  expect spans(tab, 0, chess_at_first)
+  expect is_chess_at(tab, chess_at_first)
   hold(tab, (200.0, 130.0), (460.0, 130.0))
-  expect spans(tab, 0, (400, 100, 640, 280))
+  expect is_chess_at(tab, (520.0, 190.0))
   expect seated(tab) == 10 and waiting(tab) == 3
 
   tab.pointer_up()
   point(tab, (100.0, 400.0))
-  expect spans(tab, 0, (400, 100, 640, 280))
+  expect is_chess_at(tab, (520.0, 190.0))
 }
 
 test "a selected blanket is stretched by its handles, and turned by its knob" {
@@ -34,13 +34,13 @@ test "a press on the grass puts the handles away" {
   drag(tab, (200.0, 130.0), (200.0, 130.0))
   expect tab.count(css(".stretcher")) == 8
   drag(tab, (60.0, 500.0), (200.0, 500.0))
-  expect tab.count(css(".stretcher")) == 0 and spans(tab, 0, chess_at_first)
+  expect tab.count(css(".stretcher")) == 0 and is_chess_at(tab, chess_at_first)
 }
 
 test "a blanket can't be dragged off the lawn" {
   tab = open_tab("/")
   drag(tab, (360.0, 120.0), (5.0, 740.0))
-  expect spans(tab, 0, (0, 460, 240, 640))
+  expect is_chess_at(tab, (120.0, 550.0))
 }
 
 test "a second finger is ignored, and a touch that's interrupted puts the blanket back" {
@@ -52,10 +52,10 @@ test "a second finger is ignored, and a touch that's interrupted puts the blanke
   tab.finger_down(css("#lawn"), 640.0, 130.0, finger: 2)
   tab.finger_move(css("#lawn"), 200.0, 130.0, finger: 2)
   tab.finger_up(finger: 2)
-  expect spans(tab, 0, (140, 400, 380, 580)) and spans(tab, 1, (520, 100, 760, 280))
+  expect is_chess_at(tab, (260.0, 490.0)) and is_choir_at(tab, choir_at_first)
 
   tab.cancel_touch()
-  expect spans(tab, 0, chess_at_first)
+  expect is_chess_at(tab, chess_at_first)
 }
 
 test "a blanket can be picked up by its name tag" {
@@ -69,7 +69,7 @@ test "a blanket can be picked up by its name tag" {
   tab.pointer_down()
   point(tab, (5.0, 700.0))
   tab.pointer_up()
-  expect spans(tab, 0, (0, 460, 240, 640))
+  expect is_chess_at(tab, (120.0, 550.0))
 }
 
 test "only the main button picks up a blanket" {
@@ -88,7 +88,7 @@ test "on a large monitor, the rim of the arrow turns its blanket, and not the on
   tab.resize(width, height)
   drag(tab, (450.0, 450.0), (640.0, 400.0))
   drag(tab, (640.0, 254.0), (730.0, 254.0))
-  expect spans(tab, 1, (520, 100, 760, 280)) and is_in_hand_at(tab, (640.0, 400.0))
+  expect is_choir_at(tab, choir_at_first) and is_in_hand_at(tab, (640.0, 400.0))
   expect tab.count(css(".bounds[transform$='rotate(32)']")) == 1
 }
 

@@ -1,8 +1,9 @@
 import random { Rng }
 import test_tabs { BrowserTab, css, open_tab, role, wait }
 import ./helpers {
-  corners, drag, forecast, found, link_to, make_small_move, outcome, perfect, press, short_list,
-  spans, stars, title, type_in, verdicts,
+  chess_after_small_move, chess_raised, chess_start, choir_start, corners, drag, forecast, found,
+  is_chess_at, is_choir_at, lies_at, link_to, make_small_move, outcome, perfect, press, short_list,
+  stars, title, type_in, verdicts,
 }
 
 with test_tabs
@@ -125,15 +126,15 @@ test "adding a guest or a club keeps the blankets" {
   type_in(tab, friends)
   make_small_move(tab)
   type_in(tab, "{friends}\nAl: 100% vegan")
-  expect spans(tab, 0, (140, 238, 380, 418)) and tab.texts(css(".count")) == ["4 of 6 seated"]
+  expect lies_at(tab, 0, (260.0, 328.0)) and tab.texts(css(".count")) == ["4 of 6 seated"]
   expect tab.count(css(".prompt")) == 0
   type_in(tab, "{friends}\nAl: Judo")
   expect tab.count(css(".prompt")) == 0
-  expect spans(tab, 0, (140, 238, 380, 418))
+  expect lies_at(tab, 0, (260.0, 328.0))
 }
 
 fn have_short_lists_blankets_stayed(tab: BrowserTab) -> Bool {
-  spans(tab, 0, (140, 190, 380, 370)) and spans(tab, 1, (520, 270, 760, 450))
+  is_chess_at(tab, chess_raised) and is_choir_at(tab, (640.0, 360.0))
 }
 
 test "blankets stay as a club is added, renamed and removed, but not for a link" {
@@ -144,19 +145,19 @@ test "blankets stay as a club is added, renamed and removed, but not for a link"
   type_in(tab, "{short_list}\nDi: Swim")
   for _ in 0..2 {
     wait(5s)
-    expect have_short_lists_blankets_stayed(tab) and spans(tab, 2, (330, 360, 570, 540))
+    expect have_short_lists_blankets_stayed(tab) and lies_at(tab, 2, (450.0, 450.0))
     expect forecast(tab) == ["Rain in 3:30"]
     tab.reload()
   }
 
   renamed = short_list.replace("Choir", "Singers")
   type_in(tab, "{renamed}\nDi: Swim")
-  expect have_short_lists_blankets_stayed(tab) and spans(tab, 2, (330, 360, 570, 540))
+  expect have_short_lists_blankets_stayed(tab) and lies_at(tab, 2, (450.0, 450.0))
   type_in(tab, renamed)
   expect have_short_lists_blankets_stayed(tab) and tab.texts(css(".tag")) == ["Chess", "Singers"]
 
   tab.visit(link_to("Eve: Chess\nFlo: Chess, Singers"))
-  expect spans(tab, 0, (140, 230, 380, 410)) and spans(tab, 1, (520, 230, 760, 410))
+  expect is_chess_at(tab, chess_start) and is_choir_at(tab, choir_start)
 }
 
 test "Back shows a list's own round, and an edit replaces that only if the player agrees" {
@@ -167,16 +168,16 @@ test "Back shows a list's own round, and an edit replaces that only if the playe
   make_small_move(tab)
   wait(5100ms)
   tab.back()
-  expect spans(tab, 0, (140, 230, 380, 410)) and forecast(tab) == ["Rain in 3:00"]
+  expect is_chess_at(tab, chess_start) and forecast(tab) == ["Rain in 3:00"]
   tab.forward()
-  expect spans(tab, 0, (140, 238, 380, 418)) and forecast(tab) == ["Rain in 2:55"]
+  expect is_chess_at(tab, chess_after_small_move) and forecast(tab) == ["Rain in 2:55"]
 
   tab.back()
   type_in(tab, longer)
-  expect spans(tab, 0, (140, 238, 380, 418)) and forecast(tab) == ["Rain in 2:55"]
+  expect is_chess_at(tab, chess_after_small_move) and forecast(tab) == ["Rain in 2:55"]
   tab.click(use_others)
   tab.reload()
-  expect spans(tab, 0, (140, 230, 380, 410)) and forecast(tab) == ["Rain in 3:00"]
+  expect is_chess_at(tab, chess_start) and forecast(tab) == ["Rain in 3:00"]
 }
 
 test "a list that shares no club and no guest isn't an edit, and has its own round" {
@@ -186,7 +187,7 @@ test "a list that shares no club and no guest isn't an edit, and has its own rou
   wait(10100ms)
   tab.visit(link_to("Eve: Judo"))
   type_in(tab, short_list)
-  expect spans(tab, 0, (140, 190, 380, 370)) and forecast(tab) == ["Rain in 2:50"]
+  expect is_chess_at(tab, chess_raised) and forecast(tab) == ["Rain in 2:50"]
   wait(2100ms)
   expect forecast(tab) == ["Rain in 2:48"]
 
@@ -194,9 +195,9 @@ test "a list that shares no club and no guest isn't an edit, and has its own rou
   drag(tab, (450.0, 320.0), (450.0, 280.0))
   expect stars(tab) == "3 of 3 stars"
   type_in(tab, "Eve: Karate")
-  expect spans(tab, 0, (330, 190, 570, 370)) and tab.texts(css(".tag")) == ["Karate"]
+  expect lies_at(tab, 0, (450.0, 280.0)) and tab.texts(css(".tag")) == ["Karate"]
   type_in(tab, "Flo: Yoga")
-  expect spans(tab, 0, (330, 230, 570, 410))
+  expect lies_at(tab, 0, (450.0, 320.0))
 }
 
 test "an edit keeps the blankets even if storage is full" {
@@ -207,7 +208,7 @@ test "an edit keeps the blankets even if storage is full" {
   tab.set_storage_full(true)
   make_small_move(tab)
   for button in ["Your own clubs", "Lay out the blankets"] { tab.click(button) }
-  expect spans(tab, 0, (140, 238, 380, 418)) and tab.count(css(".tag")) == 3
+  expect is_chess_at(tab, chess_after_small_move) and tab.count(css(".tag")) == 3
 }
 
 test "adding a guest at the top of the list keeps each club's blanket" {
@@ -216,7 +217,7 @@ test "adding a guest at the top of the list keeps each club's blanket" {
   make_small_move(tab)
   type_in(tab, "Al: 100% vegan\n{friends}")
   expect tab.texts(css(".tag")) == ["100% vegan", "R&B #1"]
-  expect spans(tab, 1, (140, 238, 380, 418)) and spans(tab, 0, (520, 230, 760, 410))
+  expect lies_at(tab, 1, (260.0, 328.0)) and lies_at(tab, 0, (640.0, 320.0))
 }
 
 // Any guests, in any order, who between them belong to all of these clubs.
@@ -282,7 +283,7 @@ const friends_link = "{link_to("Eve: Chess\nFlo: Judo, Darts")}::blankets="
 fn back_from_a_friends() -> BrowserTab {
   tab = open_tab("/")
   type_in(tab, short_list)
-  drag(tab, (260.0, 320.0), (260.0, 280.0))
+  drag(tab, chess_start, chess_raised)
   expect found(tab) == perfect
   tab.click("Peek")
   tab.visit(friends_link)
@@ -294,7 +295,7 @@ test "laying out a list brings back its round, and stops the clock to ask about 
   set_time_limit(120s)
   tab = back_from_a_friends()
   wait(1m)
-  expect spans(tab, 0, (140, 190, 380, 370)) and forecast(tab) == ["Rain in 2:45"]
+  expect is_chess_at(tab, chess_raised) and forecast(tab) == ["Rain in 2:45"]
   expect tab.is_visible(use_others) and tab.is_focused("Keep my round")
   match each(0..4) {
     0 => tab.click("Keep my round")
@@ -302,14 +303,14 @@ test "laying out a list brings back its round, and stops the clock to ask about 
     2 => tab.reload()
     else => {
       tab.back()
-      expect tab.count(role(:dialog)) == 0 and spans(tab, 0, (140, 310, 380, 490))
+      expect tab.count(role(:dialog)) == 0 and is_chess_at(tab, (260.0, 400.0))
       tab.forward()
     }
   }
 
   wait(5100ms)
   expect tab.count(role(:dialog)) == 0 and tab.address() == link_to(short_list)
-  expect spans(tab, 0, (140, 190, 380, 370)) and forecast(tab) == ["Rain in 2:40"]
+  expect is_chess_at(tab, chess_raised) and forecast(tab) == ["Rain in 2:40"]
 }
 
 test "choosing the other list's blankets begins a new round with them" {
@@ -318,7 +319,7 @@ test "choosing the other list's blankets begins a new round with them" {
   tab.click(use_others)
   for _ in 0..2 {
     wait(5s)
-    expect spans(tab, 0, (140, 310, 380, 490)) and spans(tab, 1, (520, 230, 760, 410))
+    expect is_chess_at(tab, (260.0, 400.0)) and is_choir_at(tab, choir_start)
     expect forecast(tab) == ["Rain in 3:00"] and tab.count(role(:dialog)) == 0
     tab.reload()
   }
@@ -329,16 +330,16 @@ test "an edit to a list with no unfinished round asks nothing" {
   type_in(tab, "Eve: Chess\nFlo: Judo, Darts\nGus: Chess")
   wait(5s)
   expect tab.count(role(:dialog)) == 0 and tab.count(css(".guest")) == 3
-  expect spans(tab, 0, (140, 310, 380, 490)) and forecast(tab) == ["Rain in 2:30"]
+  expect is_chess_at(tab, (260.0, 400.0)) and forecast(tab) == ["Rain in 2:30"]
 }
 
 test "there's nothing to ask if an edit would bring the round's own blankets" {
   set_time_limit(120s)
   tab = open_tab(link_to(short_list))
-  drag(tab, (260.0, 320.0), (260.0, 280.0))
+  drag(tab, chess_start, chess_raised)
   wait(10100ms)
   for list in ["{short_list}\nDi: Chess", short_list] { type_in(tab, list) }
   wait(5s)
   expect tab.count(role(:dialog)) == 0 and forecast(tab) == ["Rain in 2:45"]
-  expect spans(tab, 0, (140, 190, 380, 370))
+  expect is_chess_at(tab, chess_raised)
 }

@@ -2,8 +2,9 @@
 import random
 import test_tabs { BrowserTab, css, open_tab, role, wait }
 import ./helpers {
-  agree_to_help, drag, forecast, found, hems, hold, is_helped, kept_keys, lay_one, link_to,
-  make_small_move, outcome, press, short_list, size_in_hand, snapshot, spans, stars, title, type_in,
+  agree_to_help, chess_raised, chess_start, choir_start, drag, forecast, found, hems, hold,
+  is_chess_at, is_choir_at, is_helped, kept_keys, lay_one, link_to, make_small_move, outcome, press,
+  short_list, size_in_hand, snapshot, stars, title, type_in,
 }
 import ./rules/samples { list_of, one_of_each }
 
@@ -39,7 +40,7 @@ fn scene(tab: BrowserTab) -> (List<Text?>, List<Text?>, List<Text>) {
 
 fn chess_moved_up_ten_seconds_ago() -> BrowserTab {
   tab = open_tab(link_to(short_list))
-  drag(tab, (260.0, 320.0), (260.0, 280.0))
+  drag(tab, chess_start, chess_raised)
   wait(10100ms)
   expect forecast(tab) == ["Rain in 2:50"]
   tab
@@ -49,9 +50,9 @@ fn expect_friend_to_play_on(sender: BrowserTab, address: Str) {
   friend = open_tab(address, browser: "friend")
   wait(5s)
   expect forecast(sender) == ["Rain in 2:45"] and sender.is_enabled("Undo")
-  expect spans(friend, 0, (140, 190, 380, 370)) and spans(friend, 1, (520, 230, 760, 410))
+  expect is_chess_at(friend, chess_raised) and is_choir_at(friend, choir_start)
   expect count(friend) == "2 of 3 seated" and forecast(friend) == ["Rain in 3:00"]
-  drag(friend, (640.0, 320.0), (400.0, 280.0))
+  drag(friend, choir_start, (400.0, 280.0))
   expect stars(friend) == "3 of 3 stars"
 }
 
@@ -83,7 +84,7 @@ test "if the browser won't copy, the page shows the link" with Copier = Stubborn
   tab.press("left")
   expect_friend_to_play_on(tab, address_in(tab.value(field)))
 
-  drag(tab, (260.0, 280.0), (260.0, 200.0))
+  drag(tab, chess_raised, (260.0, 200.0))
   expect hems(open_tab(address_in(tab.value(field)), browser: "other")) == hems(tab)
   tab.visit("/#surprise-7")
   expect tab.count(field) == 0
@@ -98,7 +99,7 @@ test "if the browser won't copy, the page shows the link" with Copier = Stubborn
 test "a winning layout waits for the friend to start the picnic" {
   set_time_limit(120s)
   tab = open_tab(link_to(short_list))
-  drag(tab, (640.0, 320.0), (400.0, 320.0))
+  drag(tab, choir_start, (400.0, 320.0))
   friend = friend_of(tab)
   wait(5s)
   expect stars(tab) == "3 of 3 stars" and scene(friend) == scene(tab)
@@ -108,13 +109,13 @@ test "a winning layout waits for the friend to start the picnic" {
   friend.click("Start the picnic")
   expect stars(friend) == "3 of 3 stars"
   friend.click("Play again")
-  expect spans(friend, 1, (520, 230, 760, 410))
+  expect is_choir_at(friend, choir_start)
 }
 
 test "a blanket that's drawn smaller is the same for the friend, and remembers its size" {
   set_time_limit(120s)
   tab = open_tab(link_to(short_list))
-  drag(tab, (640.0, 320.0), (890.0, 10.0))
+  drag(tab, choir_start, (890.0, 10.0))
   tab.press("1")
   press(tab, "shift+right", times: 42)
   expect size_in_hand(tab) == (900.0, 180.0)

@@ -1,7 +1,7 @@
 import test_tabs { BoundingBox, BrowserTab, css, open_tab, wait }
 import ./helpers {
-  agree_to_help, drag, finding, forecast, found, lay_one, link_to, looking, perfect, seated,
-  short_list, spans, stars, type_in, verdicts,
+  agree_to_help, chess_start, choir_start, drag, finding, forecast, found, is_chess_at, is_choir_at,
+  lay_one, lies_at, link_to, looking, perfect, seated, short_list, stars, type_in, verdicts,
 }
 import ./rules/samples { list_of, mixes_of, one_of_each }
 
@@ -20,7 +20,7 @@ test "a typed list gets an answer, which Peek shows at the usual price" {
   tab = open_tab(link_to(short_list))
   expect found(tab) == perfect
   wait(5s)
-  expect spans(tab, 0, (140, 230, 380, 410)) and spans(tab, 1, (520, 230, 760, 410))
+  expect is_chess_at(tab, chess_start) and is_choir_at(tab, choir_start)
   expect forecast(tab) == ["Rain in 3:00"] and tab.is_disabled("Start over")
   expect peek(tab).size == 2 and forecast(tab) == ["Rain in 2:45"]
   wait(2100ms)
@@ -47,11 +47,11 @@ test "play goes on during the search, and a reload finds the same answer" {
   set_time_limit(120s)
   tab = open_tab(link_to(hardest()))
   drag(tab, (160.0, 190.0), (160.0, 150.0))
-  expect spans(tab, 0, (40, 60, 280, 240))
+  expect lies_at(tab, 0, (160.0, 150.0))
   expect finding(tab) == looking and tab.is_disabled("Peek") and tab.is_disabled(lay_one)
 
   first = (found(tab), peek(tab))
-  expect spans(tab, 0, (40, 60, 280, 240)) and first.1.size == 5
+  expect lies_at(tab, 0, (160.0, 150.0)) and first.1.size == 5
   tab.reload()
   expect finding(tab) == looking
   expect (found(tab), peek(tab)) == first

@@ -7,8 +7,15 @@ import ./rounds
 pub const short_list = "Ada: Chess\nBo: Choir\nCy: Chess, Choir"
 pub const pair_list = "Ada: Chess\nCy: Chess, Choir"
 
-// The chess club's rectangle, as the first picnic begins.
-pub const chess_at_first = (140, 100, 380, 280)
+// The middles of blankets in either of those lists, or in any other that has two clubs.
+pub const chess_start = (260.0, 320.0)
+pub const chess_raised = (260.0, 280.0)
+pub const chess_after_small_move = (260.0, 328.0)
+pub const choir_start = (640.0, 320.0)
+
+// The middles of blankets as the first picnic begins.
+pub const chess_at_first = (260.0, 190.0)
+pub const choir_at_first = (640.0, 190.0)
 
 pub const lay_one = "Lay one for me"
 pub const looking = "Looking for a layout…"
@@ -120,6 +127,16 @@ pub fn spans(tab: BrowserTab, club: Int, box: (Int, Int, Int, Int)) -> Bool {
 pub fn hems(tab: BrowserTab) -> List<Text?> {
   List.filled_by(tab.count(css(".hem")), club => tab.attribute(css(".club-{club} > .hem"), "d"))
 }
+
+// Whether a club's blanket has its starting size and angle, and its middle at about this position.
+pub fn lies_at(tab: BrowserTab, club: Int, at: (F64, F64)) -> Bool {
+  (x, y) = (at.0.to_int_clamped(), at.1.to_int_clamped())
+  spans(tab, club, (x - 120, y - 90, x + 120, y + 90))
+}
+
+// Chess is the first club, and Choir the second, in the first picnic and in both lists above.
+pub fn is_chess_at(tab: BrowserTab, at: (F64, F64)) -> Bool { lies_at(tab, 0, at) }
+pub fn is_choir_at(tab: BrowserTab, at: (F64, F64)) -> Bool { lies_at(tab, 1, at) }
 
 // Whether the middle of the blanket that's in hand is within a unit of this position.
 pub fn is_in_hand_at(tab: BrowserTab, at: (F64, F64)) -> Bool {

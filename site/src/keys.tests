@@ -1,15 +1,18 @@
 import test_tabs { css, open_tab, role }
-import ./helpers { chess_at_first, drag, hold, link_to, point, short_list, size_in_hand, spans }
+import ./helpers {
+  chess_at_first, choir_at_first, drag, hold, is_chess_at, is_choir_at, link_to, point, short_list,
+  size_in_hand, spans,
+}
 
 with test_tabs
 
 test "the keys slide, stretch and turn the blanket that was picked up" {
   tab = open_tab("/")
   tab.press("right")
-  expect spans(tab, 0, chess_at_first)
+  expect is_chess_at(tab, chess_at_first)
 
   for key in ["1", "right", "right", "down"] { tab.press(key) }
-  expect spans(tab, 0, (156, 108, 396, 288))
+  expect is_chess_at(tab, (276.0, 198.0))
   for key in ["shift+right", "shift+down"] { tab.press(key) }
   expect spans(tab, 0, (148, 116, 404, 280))
   for _ in 0..30 { tab.press("e") }
@@ -55,7 +58,7 @@ test "tabbing to a name tag picks up its blanket" {
   tab = open_tab("/")
   tab.focus("Choir blanket")
   tab.press("up")
-  expect spans(tab, 1, (520, 92, 760, 272))
+  expect is_choir_at(tab, (640.0, 182.0))
 }
 
 test "a drag is one step to undo, and a press that moves nothing is none" {
@@ -67,9 +70,9 @@ test "a drag is one step to undo, and a press that moves nothing is none" {
   point(tab, (250.0, 160.0))
   tab.pointer_up()
   tab.click("Undo")
-  expect spans(tab, 0, chess_at_first) and tab.is_disabled("Undo")
+  expect is_chess_at(tab, chess_at_first) and tab.is_disabled("Undo")
   tab.press("ctrl+shift+z")
-  expect spans(tab, 0, (190, 130, 430, 310)) and tab.is_disabled("Redo")
+  expect is_chess_at(tab, (310.0, 220.0)) and tab.is_disabled("Redo")
 }
 
 test "a key that's held down is one step to undo" {
@@ -79,9 +82,9 @@ test "a key that's held down is one step to undo" {
   tab.key_down("right")
   for _ in 0..4 { tab.key_repeat("right") }
   tab.key_up("right")
-  expect spans(tab, 0, (180, 108, 420, 288))
+  expect is_chess_at(tab, (300.0, 198.0))
   tab.press("ctrl+z")
-  expect spans(tab, 0, (140, 108, 380, 288))
+  expect is_chess_at(tab, (260.0, 198.0))
 }
 
 test "Escape or Undo calls off a drag, and other keys wait for it" {
@@ -89,11 +92,11 @@ test "Escape or Undo calls off a drag, and other keys wait for it" {
   for key in ["escape", "ctrl+z"] {
     hold(tab, (200.0, 130.0), (200.0, 330.0))
     for other in ["2", "right"] { tab.press(other) }
-    expect spans(tab, 0, (140, 300, 380, 480)) and spans(tab, 1, (520, 100, 760, 280))
+    expect is_chess_at(tab, (260.0, 390.0)) and is_choir_at(tab, choir_at_first)
     tab.press(key)
     point(tab, (300.0, 330.0))
     tab.pointer_up()
-    expect spans(tab, 0, chess_at_first) and tab.is_disabled("Undo")
+    expect is_chess_at(tab, chess_at_first) and tab.is_disabled("Undo")
   }
 }
 
@@ -104,5 +107,5 @@ test "the keys leave the blankets alone while Help is open" {
   expect tab.is_visible(role(:dialog, "How to play"))
   tab.press("right")
   tab.click("Back to the lawn")
-  expect spans(tab, 0, chess_at_first) and tab.count(role(:dialog)) == 0
+  expect is_chess_at(tab, chess_at_first) and tab.count(role(:dialog)) == 0
 }

@@ -1,8 +1,9 @@
 import test_tabs { BrowserTab, css, open_tab, role, wait }
 import ./helpers {
-  agree_to_help, chess_at_first, drag, finding, forecast, found, goals_met, hems, hold, is_helped,
-  lay_one, link_to, looking, make_small_move, nearly_win_first_level, outcome, perfect, pick_level,
-  place_of, saved_stars, short_list, size_in_hand, spans, stars, type_in, win_first_level,
+  agree_to_help, chess_at_first, chess_raised, chess_start, drag, finding, forecast, found,
+  goals_met, hems, hold, is_chess_at, is_helped, lay_one, link_to, looking, make_small_move,
+  nearly_win_first_level, outcome, perfect, pick_level, place_of, saved_stars, short_list,
+  size_in_hand, stars, type_in, win_first_level,
 }
 import ./rounds
 
@@ -72,7 +73,7 @@ test "help is one move, which starts the clock and can be undone" {
   wait(5100ms)
   expect forecast(tab) == ["Rain in 1:55"]
   tab.click("Undo")
-  expect spans(tab, 0, chess_at_first) and tab.is_disabled("Undo")
+  expect is_chess_at(tab, chess_at_first) and tab.is_disabled("Undo")
 }
 
 test "the L key helps once for each press, and not during a drag" {
@@ -152,7 +153,7 @@ test "help outlasts Undo and a reload, but not starting over" {
   tab = open_tab("/#level-1")
   take_help_and_undo(tab)
   tab.reload()
-  expect spans(tab, 0, chess_at_first) and is_helped(tab)
+  expect is_chess_at(tab, chess_at_first) and is_helped(tab)
   if starts_over { tab.click("Start over") }
   win_first_level(tab)
   expect stars(tab) == if starts_over { "3 of 3 stars" } else { "1 of 3 stars" }
@@ -246,7 +247,7 @@ test "a tab that missed another's help can't win more stars, or save over it" {
 test "an edit's help reaches an unfinished round only with the other list's blankets" {
   set_time_limit(120s)
   tab = open_tab(link_to(short_list))
-  drag(tab, (260.0, 320.0), (260.0, 280.0))
+  drag(tab, chess_start, chess_raised)
   type_in(tab, "{short_list}\nDi: Swim")
   expect found(tab) == perfect
   agree_to_help(tab)
@@ -254,5 +255,5 @@ test "an edit's help reaches an unfinished round only with the other list's blan
   agrees = each(false, true)
   tab.click(if agrees { "Use the other list's blankets" } else { "Keep my round" })
   tab.reload()
-  expect is_helped(tab) == agrees and spans(tab, 0, (140, 190, 380, 370)) == not agrees
+  expect is_helped(tab) == agrees and is_chess_at(tab, chess_raised) == not agrees
 }

@@ -1,8 +1,8 @@
 import random
 import test_tabs { BoundingBox, css, open_tab, wait }
 import ./helpers {
-  chess_at_first, drag, forecast, goals_met, hold, link_to, outcome, pair_list, point,
-  seat_chess_singers, seat_swimming_singers, spans, stars, waiting,
+  chess_at_first, chess_start, choir_start, drag, forecast, goals_met, hold, is_chess_at, link_to,
+  outcome, pair_list, point, seat_chess_singers, seat_swimming_singers, stars, waiting,
 }
 
 with test_tabs
@@ -40,10 +40,10 @@ test "a perfect layout wins three stars, and then the blankets and the clock sta
 
   for key in ["1", "left", "ctrl+z"] { tab.press(key) }
   wait(5m)
-  expect spans(tab, 0, (356, 100, 596, 280)) and forecast(tab) == ["Rain in 1:40"]
+  expect is_chess_at(tab, (476.0, 190.0)) and forecast(tab) == ["Rain in 1:40"]
 
   tab.click("Play again")
-  expect spans(tab, 0, chess_at_first) and forecast(tab) == ["Rain in 2:00"]
+  expect is_chess_at(tab, chess_at_first) and forecast(tab) == ["Rain in 2:00"]
   expect outcome(tab) == [] and tab.is_disabled("Undo")
 }
 
@@ -60,7 +60,7 @@ test "with a patch that's nobody's, the picnic can still start, for two stars" {
 
   // The picnic has started, so the blankets stay put.
   drag(tab, (400.0, 130.0), (200.0, 130.0))
-  expect spans(tab, 0, (370, 100, 610, 280))
+  expect is_chess_at(tab, (490.0, 190.0))
 }
 
 test "the rain stops play, and carrying on in it costs a star" {
@@ -88,10 +88,10 @@ test "a blanket that's being dragged when the rain comes is put down where it is
   wait(121s)
   point(tab, (300.0, 330.0))
   tab.pointer_up()
-  expect spans(tab, 0, (140, 200, 380, 380)) and outcome(tab) == ["Here comes the rain!"]
+  expect is_chess_at(tab, (260.0, 290.0)) and outcome(tab) == ["Here comes the rain!"]
 
   tab.click("Try again")
-  expect spans(tab, 0, chess_at_first) and tab.count(css(".rain")) == 0
+  expect is_chess_at(tab, chess_at_first) and tab.count(css(".rain")) == 0
 }
 
 fn is_in_window(box: BoundingBox, width: Int, height: Int) -> Bool {
@@ -103,8 +103,8 @@ test "in a short window, the card leaves the patch in view, and its dot can be p
   height = each(530, 585)
   tab = open_tab(link_to(pair_list))
   tab.resize(1280, height)
-  drag(tab, (260.0, 320.0), (450.0, 540.0))
-  drag(tab, (640.0, 320.0), (450.0, 550.0))
+  drag(tab, chess_start, (450.0, 540.0))
+  drag(tab, choir_start, (450.0, 550.0))
   wait(1s)
   expect tab.has_text(css(".outcome"), "Tidy up") and tab.count(css(".stretcher")) == 8
   expect is_in_window(tab.bounding_box("Start the picnic"), 1280, height)

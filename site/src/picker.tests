@@ -1,7 +1,7 @@
 import test_tabs { css, open_tab, role, wait }
 import ./helpers {
-  corners, forecast, outcome, saved_stars, seat_chess_singers, seat_swimming_singers, spans, title,
-  win_first_level,
+  corners, forecast, is_chess_at, outcome, saved_stars, seat_chess_singers, seat_swimming_singers,
+  title, win_first_level,
 }
 
 with test_tabs
@@ -28,7 +28,7 @@ test "choosing the picnic that's under way keeps the blankets where they are" {
   seat_chess_singers(tab)
   tab.click("Picnics")
   tab.click(css(".level b", text: "1. Room for two clubs"))
-  expect spans(tab, 0, (356, 100, 596, 280))
+  expect is_chess_at(tab, (476.0, 190.0))
 }
 
 test "stars are saved, and the next visit begins at the first level that has none" {

@@ -1,14 +1,14 @@
 import random
 import test_tabs { BrowserTab, css, open_tab, wait }
 import ./helpers {
-  Snapshot, chess_at_first, forecast, hems, hold, kept_keys, link_to, make_small_move, outcome,
-  pick_level, press, seat_chess_singers, seat_swimming_singers, short_list, snapshot, spans, stars,
-  title, type_in, win_first_level,
+  Snapshot, chess_after_small_move, chess_at_first, chess_start, forecast, hems, hold, is_chess_at,
+  kept_keys, lies_at, link_to, make_small_move, outcome, pick_level, press, seat_chess_singers,
+  seat_swimming_singers, short_list, snapshot, stars, title, type_in, win_first_level,
 }
 
 with test_tabs
 
-const chess_moved_down = (140, 108, 380, 288)
+const chess_moved_down = (260.0, 198.0)
 
 test "a round comes back with its blankets, and its clock runs on from where it was" {
   set_time_limit(120s)
@@ -22,10 +22,10 @@ test "a round comes back with its blankets, and its clock runs on from where it 
   pick_level(tab, 1)
   wait(1m)
   tab.back()
-  expect spans(tab, 0, (40, 140, 280, 320)) and forecast(tab) == ["Rain in 6:35"]
+  expect lies_at(tab, 0, (160.0, 230.0)) and forecast(tab) == ["Rain in 6:35"]
   wait(2100ms)
   tab.reload()
-  expect spans(tab, 0, (40, 140, 280, 320)) and forecast(tab) == ["Rain in 6:33"]
+  expect lies_at(tab, 0, (160.0, 230.0)) and forecast(tab) == ["Rain in 6:33"]
   wait(2100ms)
   expect forecast(tab) == ["Rain in 6:31"]
 
@@ -33,7 +33,7 @@ test "a round comes back with its blankets, and its clock runs on from where it 
   expect tab.is_disabled("Undo") and kept_keys(tab) == []
   tab.reload()
   wait(5s)
-  expect spans(tab, 0, (40, 100, 280, 280)) and forecast(tab) == ["Rain in 7:00"]
+  expect lies_at(tab, 0, (160.0, 190.0)) and forecast(tab) == ["Rain in 7:00"]
 }
 
 test "the rain outlasts a reload, and a win drops the round" {
@@ -44,7 +44,7 @@ test "the rain outlasts a reload, and a win drops the round" {
   tab.reload()
   pick_level(tab, 1)
   make_small_move(tab)
-  expect outcome(tab) == ["Here comes the rain!"] and spans(tab, 0, chess_moved_down)
+  expect outcome(tab) == ["Here comes the rain!"] and is_chess_at(tab, chess_moved_down)
 
   tab.click("Carry on in the rain")
   tab.reload()
@@ -54,7 +54,9 @@ test "the rain outlasts a reload, and a win drops the round" {
   seat_swimming_singers(tab)
   expect stars(tab) == "2 of 3 stars" and kept_keys(tab) == []
   tab.reload()
-  expect spans(tab, 0, chess_at_first) and forecast(tab) == ["Rain in 2:00"] and outcome(tab) == []
+  expect is_chess_at(tab, chess_at_first)
+    and forecast(tab) == ["Rain in 2:00"]
+    and outcome(tab) == []
 }
 
 test "laying out an unchanged list leaves the rain, and only Try again drops it" {
@@ -66,11 +68,11 @@ test "laying out an unchanged list leaves the rain, and only Try again drops it"
   expect outcome(tab) == ["Here comes the rain!"]
   pick_level(tab, 1)
   type_in(tab, short_list)
-  expect outcome(tab) == ["Here comes the rain!"] and spans(tab, 0, (140, 238, 380, 418))
+  expect outcome(tab) == ["Here comes the rain!"] and is_chess_at(tab, chess_after_small_move)
 
   tab.click("Try again")
   tab.reload()
-  expect forecast(tab) == ["Rain in 3:00"] and spans(tab, 0, (140, 230, 380, 410))
+  expect forecast(tab) == ["Rain in 3:00"] and is_chess_at(tab, chess_start)
 }
 
 test "a level that's being played again comes back, though the first visit didn't name it" {
@@ -80,7 +82,7 @@ test "a level that's being played again comes back, though the first visit didn'
   tab.click("Play again")
   for key in ["1", "down", "down", "up"] { tab.press(key) }
   tab.reload()
-  expect title(tab) == ["1. Room for two clubs"] and spans(tab, 0, chess_moved_down)
+  expect title(tab) == ["1. Room for two clubs"] and is_chess_at(tab, chess_moved_down)
 }
 
 test "a blanket that's in the air comes back where it was last put down" {
@@ -89,7 +91,7 @@ test "a blanket that's in the air comes back where it was last put down" {
   hold(tab, (200.0, 150.0), (200.0, 350.0))
   wait(3100ms)
   tab.reload()
-  expect spans(tab, 0, chess_moved_down) and forecast(tab) == ["Rain in 1:57"]
+  expect is_chess_at(tab, chess_moved_down) and forecast(tab) == ["Rain in 1:57"]
 }
 
 test "the twenty rounds that were played last are kept, and a look takes no place" {
@@ -129,9 +131,9 @@ test "a round that's damaged, or is another picnic's, starts afresh, and the oth
   for damaged in [Text(""), "null", eighth.first_bytes(90), eighth] {
     tab.store(:local, "{prefix}level-1", damaged)
     tab.visit("/#level-1")
-    expect spans(tab, 0, chess_at_first) and forecast(tab) == ["Rain in 2:00"]
+    expect is_chess_at(tab, chess_at_first) and forecast(tab) == ["Rain in 2:00"]
     tab.visit("/#level-8")
-    expect spans(tab, 0, (40, 108, 280, 288))
+    expect lies_at(tab, 0, (160.0, 198.0))
   }
 }
 
@@ -143,13 +145,13 @@ test "if storage is full, play goes on, and a copy that's out of date doesn't co
   tab.click("Peek")
   tab.press("down")
   wait(2100ms)
-  expect spans(tab, 0, (140, 116, 380, 296)) and forecast(tab) == ["Rain in 1:43"]
+  expect is_chess_at(tab, (260.0, 206.0)) and forecast(tab) == ["Rain in 1:43"]
   expect kept_keys(tab) == []
 
   tab.set_storage_full(false)
   wait(1s)
   tab.reload()
-  expect spans(tab, 0, (140, 116, 380, 296)) and forecast(tab) == ["Rain in 1:42"]
+  expect is_chess_at(tab, (260.0, 206.0)) and forecast(tab) == ["Rain in 1:42"]
 }
 
 test "two tabs on one picnic share its round, and don't count the time twice" {
@@ -157,7 +159,7 @@ test "two tabs on one picnic share its round, and don't count the time twice" {
   (first, second) = (open_tab("/#level-1"), open_tab("/#level-1"))
   make_small_move(first)
   wait(5100ms)
-  expect spans(second, 0, chess_moved_down)
+  expect is_chess_at(second, chess_moved_down)
   second.click("Peek")
   wait(5s)
   expect forecast(first) == ["Rain in 1:35"] and snapshot(second) == snapshot(first)
@@ -165,10 +167,10 @@ test "two tabs on one picnic share its round, and don't count the time twice" {
 
   // Undo can't erase what was done in the other tab.
   make_small_move(second)
-  expect spans(first, 0, (140, 116, 380, 296)) and first.is_disabled("Undo")
+  expect is_chess_at(first, (260.0, 206.0)) and first.is_disabled("Undo")
   first.click("Start over")
   wait(5s)
-  expect spans(second, 0, chess_at_first) and kept_keys(second) == []
+  expect is_chess_at(second, chess_at_first) and kept_keys(second) == []
 }
 
 test "two tabs on different picnics each keep their own round" {
@@ -195,7 +197,7 @@ test "the clock of a tab that missed a save doesn't bring back its old round" {
   for key in ["1", "up"] { tab.press(key) }
   tab.store(:local, "{prefix}level-1", newer, is_heard: false)
   wait(2400ms)
-  expect spans(tab, 0, chess_moved_down) and forecast(tab) == ["Rain in 1:43"]
+  expect is_chess_at(tab, chess_moved_down) and forecast(tab) == ["Rain in 1:43"]
 }
 
 type Step = move | peek | pause | dawdle | carry_on | undo

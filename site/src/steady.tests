@@ -1,7 +1,7 @@
 // The lawn stays still on the screen while a blanket is held.
 import random
 import test_tabs { BoundingBox, BrowserTab, css, open_blank_tab, open_tab, wait }
-import ./helpers { drag, is_in_hand_at, link_to, pair_list, place_of, point, seated }
+import ./helpers { choir_start, drag, is_in_hand_at, link_to, pair_list, place_of, point, seated }
 import ./rules/samples { list_of }
 
 with test_tabs
@@ -37,7 +37,7 @@ fn slide_finger(tab: BrowserTab, from: (F64, F64), pixels: F64) {
 test "on a phone that's scrolled down, a small drag under the card is a small move" {
   set_time_limit(120s)
   tab = open_touch_screen(390, 844, link_to(pair_list))
-  drag(tab, (640.0, 320.0), (400.0, 320.0))
+  drag(tab, choir_start, (400.0, 320.0))
   scroll_to_bottom(tab)
   slide_finger(tab, (450.0, 320.0), -20.0)
   expect is_in_hand_at(tab, (352.0, 320.0)) and seated(tab) == 2

@@ -1,5 +1,5 @@
 import test_tabs { BrowserTab, css, open_tab, wait }
-import ./helpers { chess_at_first, corners, forecast, link_to, spans }
+import ./helpers { chess_at_first, corners, forecast, is_chess_at, link_to }
 
 with test_tabs
 
@@ -34,7 +34,7 @@ test "starting over puts back the blankets and the clock, and ends a peek" {
   tab.click("Peek")
   tab.click("Start over")
   wait(2s)
-  expect spans(tab, 0, chess_at_first) and forecast(tab) == ["Rain in 2:00"]
+  expect is_chess_at(tab, chess_at_first) and forecast(tab) == ["Rain in 2:00"]
   expect tab.count(css(".ghost-hem")) == 0
 }
 
