@@ -1,22 +1,18 @@
 // Opening a link that has blankets. Copying one is in extras.tests.
 import test_tabs { BrowserTab, css, open_tab, role, wait }
 import ./helpers {
-  chess_after_small_move, chess_start, forecast, hems, hold, is_chess_at, is_helped, kept_keys,
-  link_to, make_small_move, outcome, short_list, snapshot, stars, title, type_in,
+  chess_after_small_move, chess_start, choir_at_first, forecast, hems, hold, is_chess_at, is_helped,
+  kept_keys, link_to, link_with_chess_at, make_small_move, outcome, short_list, snapshot, stars,
+  title, type_in, usual_blanket, with_blankets,
 }
 
 with test_tabs
 
 const spoiled = "The blankets in that link couldn't be used."
 
-// A link to the short list, with Chess's middle at this height. It starts at 320.
-fn chess_at(y: Int) -> Text {
-  "{link_to(short_list)}::blankets=260,{y},240,180,0,rectangle;640,320,240,180,0,oval"
-}
-
 test "a link that was only looked at isn't kept, and gives way to the next" {
   set_time_limit(120s)
-  tab = open_tab(chess_at(200))
+  tab = open_tab(link_with_chess_at(200))
   tab.press("1")
   wait(5s)
   tab.reload()
@@ -26,7 +22,11 @@ test "a link that was only looked at isn't kept, and gives way to the next" {
     and kept_keys(tab) == []
   expect tab.is_disabled("Undo") and tab.count(role(:alert)) == 0
 
-  for (address, y) in [(chess_at(400), 400), (link_to(short_list), 320), (chess_at(250), 250)] {
+  for (address, y) in [
+    (link_with_chess_at(400), 400),
+    (link_to(short_list), 320),
+    (link_with_chess_at(250), 250),
+  ] {
     tab.visit(address)
     expect is_chess_at(tab, (260.0, F64(y)))
   }
@@ -38,7 +38,7 @@ test "a link that was only looked at isn't kept, and gives way to the next" {
 
 test "once a link is played, a reload or Back finds the round" {
   set_time_limit(120s)
-  tab = open_tab(chess_at(200))
+  tab = open_tab(link_with_chess_at(200))
   hold(tab, (260.0, 200.0), (260.0, 220.0))
   wait(5100ms)
   expect tab.address() == link_to(short_list) and is_chess_at(tab, (260.0, 220.0))
@@ -56,22 +56,23 @@ test "once a link is played, a reload or Back finds the round" {
 
 test "starting over leaves a link behind, and an edit takes its blankets along" {
   set_time_limit(120s)
-  tab = open_tab(chess_at(200))
+  tab = open_tab(link_with_chess_at(200))
   tab.click("Start over")
   tab.reload()
   expect is_chess_at(tab, chess_start) and kept_keys(tab) == []
 
-  tab.visit(chess_at(200))
+  tab.visit(link_with_chess_at(200))
   type_in(tab, "{short_list}\nDi: Chess")
   tab.reload()
   expect is_chess_at(tab, (260.0, 200.0)) and tab.texts(css(".count")) == ["3 of 4 seated"]
 }
 
 test "a link opens over a round that has been won" {
-  tab = open_tab(chess_at(320).replace("640", "400"))
+  winning = [usual_blanket(:rectangle, chess_start), usual_blanket(:oval, (400.0, 320.0))]
+  tab = open_tab(with_blankets(link_to(short_list), winning))
   tab.click("Start the picnic")
   expect stars(tab) == "3 of 3 stars"
-  tab.visit(chess_at(200))
+  tab.visit(link_with_chess_at(200))
   expect is_chess_at(tab, (260.0, 200.0))
     and outcome(tab) == []
     and forecast(tab) == ["Rain in 3:00"]
@@ -89,7 +90,7 @@ test "a link never moves a kept round's blanket, refunds its Peek or brings back
   }
 
   before = snapshot(tab)
-  for address in [chess_at(200), chess_at(328), chess_at(0)] {
+  for address in [link_with_chess_at(200), link_with_chess_at(328), link_with_chess_at(0)] {
     tab.visit(address)
     expect snapshot(tab) == before
     tab.visit("/#level-2")
@@ -105,7 +106,7 @@ test "the player is asked before a link replaces a round, and can keep it" {
   tab = open_tab(link_to(short_list))
   make_small_move(tab)
   wait(10100ms)
-  tab.visit(chess_at(200))
+  tab.visit(link_with_chess_at(200))
   tab.reload()
   wait(1m)
   expect tab.has_text(role(:dialog), "You have an unfinished round of this picnic.")
@@ -120,7 +121,7 @@ test "the player is asked before a link replaces a round, and can keep it" {
   expect is_chess_at(tab, chess_after_small_move) and forecast(tab) == ["Rain in 2:45"]
 
   // There's nothing to ask if the link has the round's own blankets.
-  tab.visit(chess_at(328))
+  tab.visit(link_with_chess_at(328))
   expect tab.count(role(:dialog)) == 0 and tab.address() == link_to(short_list)
 }
 
@@ -129,7 +130,7 @@ test "choosing a link's blankets begins a new round in every tab" {
   first = open_tab(link_to(short_list))
   make_small_move(first)
   wait(10100ms)
-  second = open_tab(chess_at(200))
+  second = open_tab(link_with_chess_at(200))
   second.click("Use the link's")
   wait(5s)
   expect second.count(role(:dialog)) == 0 and second.is_disabled("Undo")
@@ -154,13 +155,13 @@ test "a link doesn't replace a round that this tab missed, or that couldn't be s
     tab.store(:local, key, elsewhere.stored(:local, key), is_heard: false)
   }
 
-  tab.visit(chess_at(200))
+  tab.visit(link_with_chess_at(200))
   expect is_chess_at(tab, chess_after_small_move) and tab.is_visible("Keep my round")
 }
 
 test "tabs share a link's round once either of them plays" {
   set_time_limit(120s)
-  (plain, linked) = (open_tab(link_to(short_list)), open_tab(chess_at(200)))
+  (plain, linked) = (open_tab(link_to(short_list)), open_tab(link_with_chess_at(200)))
   wait(1s)
   expect is_chess_at(plain, chess_start) and is_chess_at(linked, (260.0, 200.0))
 
@@ -174,28 +175,41 @@ test "tabs share a link's round once either of them plays" {
 
 test "blankets that can't be used are left out, and the page says so" {
   set_time_limit(120s)
-  tab = open_tab(chess_at(200))
-  for address in [chess_at(0), chess_at(200).replace("260", "%zz"), chess_at(200) + "%E2"] {
+  tab = open_tab(link_with_chess_at(200))
+  for address in [
+    link_with_chess_at(0),
+    link_with_chess_at(200).replace("260", "%zz"),
+    link_with_chess_at(200) + "%E2",
+  ] {
     tab.visit(address)
     expect is_chess_at(tab, chess_start) and tab.texts(role(:alert)) == [spoiled]
-    tab.visit(chess_at(200))
+    tab.visit(link_with_chess_at(200))
     expect is_chess_at(tab, (260.0, 200.0)) and tab.count(role(:alert)) == 0
   }
 
   // These are the first level's own blankets, but for one that's a little lower.
-  blankets = "260,198,240,180,0,rectangle;640,190,240,180,0,oval;450,450,240,180,0,hexagon"
-  tab.visit("/#level-1::blankets={blankets}")
+  blankets = [
+    usual_blanket(:rectangle, (260.0, 198.0)),
+    usual_blanket(:oval, choir_at_first),
+    usual_blanket(:hexagon, (450.0, 450.0)),
+  ]
+
+  tab.visit(with_blankets("/#level-1", blankets))
   expect tab.is_disabled("Start over") and tab.texts(role(:alert)) == [spoiled]
-  tab.visit("/#level-99::blankets={blankets}")
+  tab.visit(with_blankets("/#level-99", blankets))
   expect title(tab) == ["1. Room for two clubs"] and tab.is_disabled("Start over")
   expect tab.texts(role(:alert)) == ["That link doesn't lead to a picnic, so here's another."]
 }
 
 test "a link's help goes when its blankets do, and never reaches a round that has the same ones" {
   set_time_limit(120s)
-  helped = chess_at(328).replace("=", "=helped;")
+  helped = link_with_chess_at(328, is_helped: true)
   tab = open_tab("/")
-  for address in [chess_at(328), link_to(short_list), helped.replace("328", "0")] {
+  for address in [
+    link_with_chess_at(328),
+    link_to(short_list),
+    link_with_chess_at(0, is_helped: true),
+  ] {
     tab.visit(helped)
     expect is_helped(tab) and is_chess_at(tab, chess_after_small_move) and kept_keys(tab) == []
     tab.visit(address)

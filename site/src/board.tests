@@ -2,7 +2,8 @@ import random
 import test_tabs { BrowserTab, css, open_blank_tab, open_tab }
 import ./helpers {
   chess_at_first, choir_at_first, drag, hold, is_chess_at, is_choir_at, is_in_hand_at, link_to,
-  number, pair_list, place_of, point, seated, size_in_hand, spans, waiting,
+  number, pair_list, place_of, point, seated, size_in_hand, spans, usual_blanket, waiting,
+  with_blankets,
 }
 import ./rules/blanket { Blanket }
 
@@ -113,10 +114,8 @@ test "in any window, a press just inside a handle's rim does what that handle do
   var rng = random.new(width + height)
   degrees = F64(rng.below(360))
   blanket = Blanket(:rectangle, (450.0, 320.0), (80.0, 200.0), degrees: degrees)
-  tab = open_tab(
-    "{link_to(pair_list)}::blankets=450,320,80,200,{degrees},rectangle;450,320,600,500,0,oval"
-  )
-
+  beneath = Blanket(:oval, (450.0, 320.0), (600.0, 500.0))
+  tab = open_tab(with_blankets(link_to(pair_list), [blanket, beneath]))
   tab.resize(width, height)
   tab.press("1")
   drawn = drawn_handles(tab)
@@ -147,8 +146,9 @@ test "the mark on a thin patch shows beside the dots, whichever way the patch li
     // The oval sticks out of the rectangle by a few units, on one side.
     degrees = F64(rng.below(90))
     shift = Vector.toward(degrees + 90.0 * F64(side)) * (8.0 + 8.0 * rng.float())
-    oval = "{450.0 + shift.x},{320.0 + shift.y},240,180,{degrees},oval"
-    tab.visit("{link_to(pair_list)}::blankets=450,320,240,180,{degrees},rectangle;{oval}")
+    rectangle = usual_blanket(:rectangle, (450.0, 320.0), degrees: degrees)
+    oval = usual_blanket(:oval, (450.0 + shift.x, 320.0 + shift.y), degrees: degrees)
+    tab.visit(with_blankets(link_to(pair_list), [rectangle, oval]))
     for key in ["1", "2"] {
       tab.press(key)
       (x, y) = place_of(tab, "g:has(> .pin-nobodys)")

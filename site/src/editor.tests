@@ -3,7 +3,7 @@ import test_tabs { BrowserTab, css, open_tab, role, wait }
 import ./helpers {
   chess_after_small_move, chess_raised, chess_start, choir_start, corners, drag, forecast, found,
   is_chess_at, is_choir_at, lies_at, link_to, make_small_move, outcome, perfect, press, short_list,
-  stars, title, type_in, verdicts,
+  stars, title, type_in, usual_blanket, verdicts, with_blankets,
 }
 
 with test_tabs
@@ -69,7 +69,7 @@ test "the link opens the same picnic for a friend, and leaves their own list alo
 }
 
 test "your own list can be brought back after a friend's has taken its place" {
-  tab = open_tab("/#guests-{friends.percent_encode()}")
+  tab = open_tab(link_to(friends))
   tab.click("Your own clubs")
   tab.type("Guest list", "Ada: chess\nJu")
   expect not tab.is_visible(bring_back)
@@ -276,8 +276,11 @@ test "a picnic that needs no moves can be started at once" {
   expect outcome(tab) == ["A perfect picnic!"]
 }
 
-const friends_link = "{link_to("Eve: Chess\nFlo: Judo, Darts")}::blankets="
-  + "260,400,240,180,0,rectangle;640,190,240,180,0,oval;450,450,240,180,0,triangle"
+const friends_link = with_blankets(link_to("Eve: Chess\nFlo: Judo, Darts"), [
+  usual_blanket(:rectangle, (260.0, 400.0)),
+  usual_blanket(:oval, (640.0, 190.0)),
+  usual_blanket(:triangle, (450.0, 450.0)),
+])
 
 // Plays the short list, looks at a friend's picnic that shares a club with it, and goes back.
 fn back_from_a_friends() -> BrowserTab {

@@ -1,6 +1,7 @@
 // What the page's tests share: picnics to open, then steps, and then questions.
 import test_tabs { BrowserTab, becomes_true, css }
 import ./rounds
+import ./rules/blanket { Blanket, Shape }
 
 // ---- Picnics to open, and words that the page uses ----
 
@@ -22,6 +23,30 @@ pub const looking = "Looking for a layout…"
 pub const perfect = "This picnic has a perfect layout."
 
 pub fn link_to(list: Str) -> Text { "/#guests-{list.percent_encode()}" }
+
+// A blanket of the size that they all start with.
+pub fn usual_blanket(shape: Shape, at: (F64, F64), degrees: F64 = 0.0) -> Blanket {
+  Blanket(shape, at, (240.0, 180.0), degrees: degrees)
+}
+
+// This takes nothing from link.stet, so it goes on writing links like those that have been sent.
+pub fn with_blankets(link: Str, blankets: [Blanket], is_helped: Bool = false) -> Text {
+  written = blankets.map(it => {
+    "{it.center.x},{it.center.y},{it.width},{it.height},{it.degrees},{it.shape.name}"
+  })
+
+  "{link}::blankets={if is_helped { "helped;" } else { "" }}{written.join(";")}"
+}
+
+// A link to the short list, with Chess straight above or below its start, and Choir at its own.
+pub fn link_with_chess_at(y: Int, is_helped: Bool = false) -> Text {
+  chess = usual_blanket(:rectangle, (chess_start.0, F64(y)))
+  with_blankets(
+    link_to(short_list),
+    [chess, usual_blanket(:oval, choir_start)],
+    is_helped: is_helped,
+  )
+}
 
 // ---- Steps that a player takes ----
 

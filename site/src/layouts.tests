@@ -1,7 +1,7 @@
 // Throws the blankets about with the pointer, and reads the whole page back after each move.
 import random { Rng }
 import test_tabs { BrowserTab, css, open_tab }
-import ./helpers { drag, hold, place_of }
+import ./helpers { drag, hold, link_to, place_of }
 import ./sight { Invitee, look }
 
 with test_tabs
@@ -27,7 +27,7 @@ fn invite(club_count: Int, guest_count: Int, edit rng: Rng) -> List<Invitee> {
 fn open_picnic(invited: [Invitee]) -> BrowserTab {
   lines =
     invited.map(guest => "{guest.name}: {guest.clubs.map(club => club_names[club]).join(",")}")
-  open_tab("/#guests-{lines.join("\n").percent_encode()}")
+  open_tab(link_to(lines.join("\n")))
 }
 
 fn near(at: (F64, F64), reach: F64, edit rng: Rng) -> (F64, F64) {

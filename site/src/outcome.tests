@@ -2,7 +2,8 @@ import random
 import test_tabs { BoundingBox, css, open_tab, wait }
 import ./helpers {
   chess_at_first, chess_start, choir_start, drag, forecast, goals_met, hold, is_chess_at, link_to,
-  outcome, pair_list, point, seat_chess_singers, seat_swimming_singers, stars, waiting,
+  outcome, pair_list, point, seat_chess_singers, seat_swimming_singers, stars, usual_blanket,
+  waiting, with_blankets,
 }
 
 with test_tabs
@@ -120,12 +121,15 @@ test "in a short window, the card leaves the patch in view, and its dot can be p
 }
 
 // Pins and handles reach furthest past the lawn when blankets lie along its bottom edge.
-const along_the_bottom = "450,540,240,180,0,rectangle;450,550,240,180,0,oval"
+const along_the_bottom = [
+  usual_blanket(:rectangle, (450.0, 540.0)),
+  usual_blanket(:oval, (450.0, 550.0)),
+]
 
 test "while blankets can be moved, no card covers the lawn, a pin or a handle, in any window" {
   set_time_limit(240s)
   var rng = random.new(each(0..4))
-  tab = open_tab("{link_to(pair_list)}::blankets={along_the_bottom}")
+  tab = open_tab(with_blankets(link_to(pair_list), along_the_bottom))
   tab.press("2")
   wait(1s)
   for _ in 0..25 {

@@ -1,9 +1,10 @@
 import random
 import test_tabs { BrowserTab, css, open_tab, wait }
 import ./helpers {
-  Snapshot, chess_after_small_move, chess_at_first, chess_start, forecast, hems, hold, is_chess_at,
-  kept_keys, lies_at, link_to, make_small_move, outcome, pick_level, press, seat_chess_singers,
-  seat_swimming_singers, short_list, snapshot, stars, title, type_in, win_first_level,
+  Snapshot, chess_after_small_move, chess_at_first, chess_start, choir_start, forecast, hems, hold,
+  is_chess_at, kept_keys, lies_at, link_to, make_small_move, outcome, pick_level, press,
+  seat_chess_singers, seat_swimming_singers, short_list, snapshot, stars, title, type_in,
+  usual_blanket, win_first_level, with_blankets,
 }
 
 with test_tabs
@@ -269,7 +270,8 @@ test "no list or link replaces a round that was played, unless the player agrees
     if rng.below(3) > 0 {
       type_in(tab, list)
     } else {
-      tab.visit("{link_to(list)}::blankets=260,{200 + turn},240,180,0,oval;640,320,240,180,0,oval")
+      middles = [(260.0, F64(200 + turn)), choir_start]
+      tab.visit(with_blankets(link_to(list), middles.map(at => usual_blanket(:oval, at))))
     }
 
     if played.get(list) is some(left) { expect snapshot(tab) == left }

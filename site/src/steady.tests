@@ -1,7 +1,10 @@
 // The lawn stays still on the screen while a blanket is held.
 import random
 import test_tabs { BoundingBox, BrowserTab, css, open_blank_tab, open_tab, wait }
-import ./helpers { choir_start, drag, is_in_hand_at, link_to, pair_list, place_of, point, seated }
+import ./helpers {
+  choir_start, drag, is_in_hand_at, link_to, pair_list, place_of, point, seated, with_blankets,
+}
+import ./rules/blanket { Blanket }
 import ./rules/samples { list_of }
 
 with test_tabs
@@ -66,8 +69,11 @@ test "on a phone that's scrolled down, a drag that shortens the list of patches 
 
 // Blankets in a heap. They seat the one guest, so a drag has a card and many patches to take away.
 fn heap(clubs: Str) -> Text {
-  blankets = List.filled_by(clubs.size, club => "450,320,500,160,{36 * club},rectangle")
-  "{link_to(list_of([(clubs, 1)]))}::blankets={blankets.join(";")}"
+  blankets = List.filled_by(clubs.size, club => {
+    Blanket(:rectangle, (450.0, 320.0), (500.0, 160.0), degrees: 36.0 * F64(club))
+  })
+
+  with_blankets(link_to(list_of([(clubs, 1)])), blankets)
 }
 
 const windows = [(390, 844), (820, 1100), (844, 390), (1000, 420), (1280, 530), (1280, 800)]
