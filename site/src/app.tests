@@ -1,5 +1,7 @@
 import test_tabs { BrowserTab, css, open_tab }
-import ./helpers { corners, drag, seated, spot_of, waiting }
+import ./helpers { corners, drag, link_to, seated, spot_of, waiting }
+import ./rules/ruler { depth }
+import ./rules/samples { list_of, mixes_of }
 
 with test_tabs
 
@@ -30,18 +32,16 @@ test "each blanket is dyed with its own club's weave" {
   }
 }
 
-// Forty guests, in every mix of five clubs.
-fn largest_list() -> Text {
-  names = ["Amateur dramatic society", "Birders", "Cooks", "Divers", "Editors"]
-  lines = List.filled_by(40, guest => {
-    clubs = [0, 1, 2, 3, 4].filter(club => ((guest >> club) & 1) == 1)
-    "Guest {guest}: {clubs.map(club => names[club]).join(",")}"
-  })
+// Forty guests, in every mix of five clubs. The first club's name is as long as one can be.
+fn open_largest() -> BrowserTab {
+  mixes = mixes_of("ABCDE")
+  var list = list_of((mixes + mixes[..8]).map(mix => (mix, 1)))
+  for name in ["Amateur dramatic society", "Birders", "Cooks", "Divers", "Editors"] {
+    list = list.replace(name.first_bytes(1), name)
+  }
 
-  lines.join("\n")
+  open_tab(link_to(list))
 }
-
-fn open_largest() -> BrowserTab { open_tab("/#guests-{largest_list().percent_encode()}") }
 
 test "with the most guests and clubs, everyone is drawn once and nobody overlaps" {
   set_time_limit(120s)
@@ -92,18 +92,6 @@ test "each guest is drawn on just the blankets whose colors they wear" {
       expect depth(spot_of(tab, name), hems[club]) * (if is_member { 1.0 } else { -1.0 }) > 19.9
     }
   }
-}
-
-// How far a spot is inside a clockwise polygon, which is negative if it's outside.
-fn depth(spot: (F64, F64), polygon: [(F64, F64)]) -> F64 {
-  var least = F64.infinity()
-  for i, from in polygon {
-    to = polygon[(i + 1) % polygon.size]
-    (dx, dy) = (to.0 - from.0, to.1 - from.1)
-    least = min(least, (dx * (spot.1 - from.1) - dy * (spot.0 - from.0)) / dx.hypot(dy))
-  }
-
-  least
 }
 
 test "the page fits a phone" {

@@ -1,5 +1,5 @@
 import ./blanket { min_side }
-import ./samples { Sample }
+import ./samples { Move, Sample, moved }
 
 const rug = Blanket(:rectangle, (400.0, 300.0), (200.0, 100.0))
 
@@ -103,31 +103,21 @@ test "a key or a pull resizes a blanket only as it asks, and as far as there's r
   }
 }
 
-// All that can be done to a blanket without stretching it.
-type Handling = key_turn(u8) | knob_turn(u8, u8) | shape(Shape) | shove(u8, u8)
-
-fn handled(blanket: Blanket, handling: Handling) -> Blanket {
-  match handling {
-    :key_turn(presses) => nudged(blanket, :turn(3.0 * F64(presses)))
-    :knob_turn(x, y) => pull(blanket, :turn, knob(blanket), at(F64(x) * 3.5, F64(y) * 2.5))
-    :shape(shape) => nudged(blanket, :reshape(shape))
-    :shove(x, y) => pull(blanket, :slide, blanket.center, at(F64(x) * 3.5, F64(y) * 2.5))
-  }
-}
-
 fn size_of(blanket: Blanket) -> (F64, F64) { (blanket.width, blanket.height) }
 
 test "a blanket's size depends only on its last stretch, its angle and its shape" (
   sample: Sample,
   x: u8,
   y: u8,
-  handlings: List<Handling>,
+  moves: List<Move>,
 ) {
   growth = at(400.0 - 3.0 * F64(x), 400.0 - 3.0 * F64(y))
-  given = nudged(sample.loose().kept_on_lawn(), :grow(growth))
+  var given = nudged(sample.loose().kept_on_lawn(), :grow(growth))
   var blanket = given
-  for handling in handlings {
-    blanket = handled(blanket, handling)
+  for move in moves {
+    after = moved(blanket, move)
+    if move is :stretch(_, _, _) and after != blanket { given = after }
+    blanket = after
 
     // This one has no past, so it's smaller only if there's no room for it now.
     new = Blanket(blanket.shape, (450.0, 320.0), size_of(given), degrees: blanket.degrees)

@@ -17,20 +17,33 @@ pub fn Sample.loose(self) -> Blanket {
   Blanket(@shape, at, (F64(@width) * 5.0, F64(@height) * 3.0), degrees: F64(@turn) * 1.5)
 }
 
-pub type Move = pull(handle: u8, x: u8, y: u8) | slide(x: u8, y: u8) | turn(u8) | reshape(Shape)
+// All that a player can do to a blanket.
+pub type Move =
+  | stretch(dot: u8, x: u8, y: u8)
+  | pull_knob(x: u8, y: u8)
+  | slide(x: u8, y: u8)
+  | turn_by_key(presses: u8, is_clockwise: Bool)
+  | reshape(Shape)
 
 pub fn spot(x: u8, y: u8) -> Vector { Vector { x: F64(x) * 3.7 - 20.0, y: F64(y) * 2.7 - 20.0 } }
 
 pub fn moved(blanket: Blanket, move: Move) -> Blanket {
   match move {
-    :pull(number, x, y) => {
-      handle = grip.handles(blanket)[number % 9]
-      pull(blanket, handle.grip, handle.at, spot(x, y))
-    }
+    :stretch(dot, x, y) => pulled_by(blanket, dot % dot_count, spot(x, y))
+    :pull_knob(x, y) => pulled_by(blanket, dot_count, spot(x, y))
     :slide(x, y) => pull(blanket, Grip.slide, blanket.center, spot(x, y))
-    :turn(presses) => nudged(blanket, :turn(-3.0 * F64(presses)))
+    :turn_by_key(presses, is_clockwise) =>
+      nudged(blanket, :turn(F64(presses) * if is_clockwise { 3.0 } else { -3.0 }))
     :reshape(shape) => nudged(blanket, :reshape(shape))
   }
+}
+
+// Among a blanket's handles, the knob comes after the dots.
+const dot_count = 8
+
+fn pulled_by(blanket: Blanket, number: Int, to: Vector) -> Blanket {
+  handle = grip.handles(blanket)[number]
+  pull(blanket, handle.grip, handle.at, to)
 }
 
 // The hems are cut from a sheet that's much larger than the lawn, so nothing hides past its edge.
