@@ -4,7 +4,7 @@ import test_tabs { BrowserTab, css, open_tab, role, wait }
 import ./helpers {
   agree_to_help, chess_raised, chess_start, choir_start, drag, forecast, found, hems, hold,
   is_chess_at, is_choir_at, is_helped, kept_keys, lay_one, link_to, make_small_move, outcome, press,
-  short_list, size_in_hand, snapshot, stars, title, type_in,
+  short_list, size_in_hand, snapshot, stars, title, type_in, win_by_help_alone,
 }
 import ./rules/samples { list_of, one_of_each }
 
@@ -247,9 +247,7 @@ test "a link carries an unfinished round's help, and doesn't take the sender's a
 
 fn won_by_help_alone() -> BrowserTab {
   tab = open_tab("/#surprise-7")
-  agree_to_help(tab)
-  press(tab, "l", times: 3)
-  expect stars(tab) == "1 of 3 stars"
+  win_by_help_alone(tab)
   tab
 }
 

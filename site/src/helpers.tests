@@ -89,6 +89,13 @@ pub fn agree_to_help(tab: BrowserTab) {
   for button in [lay_one, "Yes, lay one"] { tab.click(button) }
 }
 
+// Wins a round that has had no help yet, and whose answer is perfect.
+pub fn win_by_help_alone(tab: BrowserTab) {
+  agree_to_help(tab)
+  for _ in 1..hems(tab).size { tab.press("l") }
+  expect stars(tab) == "1 of 3 stars"
+}
+
 // The first picnic takes two moves. This one brings the chess blanket over the choir's.
 pub fn seat_chess_singers(tab: BrowserTab) {
   tab.press("1")

@@ -1,9 +1,9 @@
 import test_tabs { BrowserTab, css, open_tab, role, wait }
 import ./helpers {
-  agree_to_help, chess_at_first, chess_raised, chess_start, drag, finding, forecast, found,
-  goals_met, hems, hold, is_chess_at, is_helped, lay_one, link_to, looking, make_small_move,
-  nearly_win_first_level, outcome, perfect, pick_level, place_of, saved_stars, short_list,
-  size_in_hand, stars, type_in, win_first_level,
+  agree_to_help, chess_at_first, chess_raised, chess_start, choir_start, drag, finding, forecast,
+  found, goals_met, hems, hold, is_chess_at, is_helped, lay_one, link_to, looking, make_small_move,
+  nearly_win_first_level, outcome, pair_list, perfect, pick_level, place_of, saved_stars,
+  short_list, size_in_hand, stars, type_in, win_by_help_alone, win_first_level,
 }
 import ./rounds
 
@@ -137,9 +137,7 @@ test "every level, and a surprise, can be won by help alone" {
   set_time_limit(120s)
   number = each(1..=9)
   tab = open_tab(if number == 9 { "/#surprise-7" } else { "/#level-{number}" })
-  agree_to_help(tab)
-  for _ in 1..hems(tab).size { tab.press("l") }
-  expect stars(tab) == "1 of 3 stars"
+  win_by_help_alone(tab)
 }
 
 fn take_help_and_undo(tab: BrowserTab) {
@@ -242,6 +240,19 @@ test "a tab that missed another's help can't win more stars, or save over it" {
     tab.reload()
     expect is_helped(tab)
   }
+}
+
+test "a tab that missed another's help earns one star by Start the picnic too" {
+  key = "{rounds.prefix}guests-{pair_list}"
+  elsewhere = open_tab(link_to(pair_list), browser: "other")
+  _ = found(elsewhere)
+  take_help_and_undo(elsewhere)
+
+  tab = open_tab(link_to(pair_list))
+  drag(tab, choir_start, (400.0, 320.0))
+  tab.store(:local, key, elsewhere.stored(:local, key), is_heard: false)
+  tab.click("Start the picnic")
+  expect stars(tab) == "1 of 3 stars"
 }
 
 test "an edit's help reaches an unfinished round only with the other list's blankets" {

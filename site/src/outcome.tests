@@ -82,6 +82,28 @@ test "the rain stops play, and carrying on in it costs a star" {
   expect stars(tab) == "2 of 3 stars" and goals_met(tab) == ["Seat everyone", "Waste no patch"]
 }
 
+test "if everyone has a seat when the time runs out, the round ends by itself" {
+  set_time_limit(120s)
+  tab = open_tab(link_to(pair_list))
+  drag(tab, choir_start, (400.0, 320.0))
+  wait(149s)
+  expect outcome(tab) == ["Everyone has a seat"]
+  wait(2s)
+  expect outcome(tab) == ["Seated before the rain"] and stars(tab) == "2 of 3 stars"
+  expect tab.has_text(css(".outcome"), "with 1 patch wasted")
+}
+
+test "a win in the rain, with a patch that's nobody's, earns one star" {
+  set_time_limit(120s)
+  tab = open_tab(link_to(pair_list))
+  drag(tab, choir_start, (600.0, 320.0))
+  wait(151s)
+  tab.click("Carry on in the rain")
+  drag(tab, (600.0, 320.0), (400.0, 320.0))
+  tab.click("Start the picnic")
+  expect outcome(tab) == ["Soggy sandwiches all round"] and stars(tab) == "1 of 3 stars"
+}
+
 test "a blanket that's being dragged when the rain comes is put down where it is" {
   set_time_limit(120s)
   tab = open_tab("/")

@@ -1,7 +1,7 @@
 import test_tabs { css, open_tab, role, wait }
 import ./helpers {
-  corners, forecast, is_chess_at, outcome, saved_stars, seat_chess_singers, seat_swimming_singers,
-  title, win_first_level,
+  chess_at_first, corners, forecast, is_chess_at, is_helped, outcome, pick_level, saved_stars,
+  seat_chess_singers, seat_swimming_singers, snapshot, title, win_by_help_alone, win_first_level,
 }
 
 with test_tabs
@@ -29,6 +29,44 @@ test "choosing the picnic that's under way keeps the blankets where they are" {
   tab.click("Picnics")
   tab.click(css(".level b", text: "1. Room for two clubs"))
   expect is_chess_at(tab, (476.0, 190.0))
+}
+
+test "Back changes the picnic, and leaves Help open" {
+  tab = open_tab("/#level-1")
+  pick_level(tab, 2)
+  tab.click("Help")
+  tab.back()
+  expect title(tab) == ["1. Room for two clubs"] and tab.is_visible(role(:dialog, "How to play"))
+}
+
+test "choosing the picnic that has just been won starts it afresh, without its help" {
+  tab = open_tab("/#level-1")
+  win_by_help_alone(tab)
+  pick_level(tab, 1)
+  wait(5s)
+  expect snapshot(tab) == snapshot(open_tab("/#level-1", browser: "new"))
+  expect is_chess_at(tab, chess_at_first) and not is_helped(tab)
+  expect outcome(tab) == [] and forecast(tab) == ["Rain in 2:00"]
+}
+
+test "the first surprise comes after the last" {
+  tab = open_tab("/#surprise-999999")
+  win_by_help_alone(tab)
+  tab.click("Next picnic")
+  expect title(tab) == ["Surprise picnic no. 0"]
+}
+
+test "the eighth picnic has no next, and once all are won, a visit begins at the first" {
+  set_time_limit(120s)
+  tab = open_tab("/")
+  for level in 1..=8 {
+    win_by_help_alone(tab)
+    if level < 8 { tab.click("Next picnic") }
+  }
+
+  expect title(tab) == ["8. Wish upon it"]
+  expect tab.texts(css(".outcome button")) == ["Play again", "More picnics"]
+  expect title(open_tab("/")) == ["1. Room for two clubs"]
 }
 
 test "stars are saved, and the next visit begins at the first level that has none" {
