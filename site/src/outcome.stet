@@ -6,7 +6,7 @@ import ./stars { Stars }
 
 pub view Outcome() {
   live waiting = game.survey.seating.waiting_count()
-  live spare = game.survey.spare_count()
+  live nobodys_count = game.survey.nobodys_count()
 
   <div role="status">
     match game.round.phase {
@@ -14,7 +14,7 @@ pub view Outcome() {
         <span class="award"><Stars earned={score.stars()}/></span>
         <p>
           <b>{headline(score.is_helped, score.is_tidy, score.is_dry)}</b>
-          {remark(score, @spare, game.round.left_ms)}
+          {remark(score, @nobodys_count, game.round.left_ms)}
           if score.is_helped { <span class="why">" A helped round earns one star."</span> }
         </p>
         <div class="row">
@@ -45,8 +45,8 @@ pub view Outcome() {
           <div class="outcome">
             <p>
               <b>"Everyone has a seat"</b>
-              if @spare > 0 {
-                "{@spare.with_noun("patch belongs", "patches belong")} to nobody."
+              if @nobodys_count > 0 {
+                "{@nobodys_count.with_noun("patch belongs", "patches belong")} to nobody."
                 if not game.round.is_helped { " Tidy up for another star." }
               }
             </p>
@@ -66,9 +66,9 @@ table headline(is_helped: Bool, is_tidy: Bool, is_dry: Bool) -> Str {
   false | false | false => "Soggy sandwiches all round"
 }
 
-fn remark(score: Score, spare: Int, left_ms: Int) -> Text {
-  if spare > 0 {
-    return "Everyone has a seat, with {spare.with_noun("patch", "patches")} wasted."
+fn remark(score: Score, nobodys_count: Int, left_ms: Int) -> Text {
+  if nobodys_count > 0 {
+    return "Everyone has a seat, with {nobodys_count.with_noun("patch", "patches")} wasted."
   }
 
   if score.is_helped or not score.is_dry { return "Everyone has a seat, and no patch is wasted." }

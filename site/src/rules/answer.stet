@@ -6,12 +6,12 @@ pub type Answer {
   pub readonly picnic: Picnic,
   pub readonly layout: Layout,
   pub readonly seated: Int,
-  pub readonly wasted: Int,
+  pub readonly nobodys_count: Int,
 }
   claim @layout.size == @picnic.start.size
   claim every blanket in @layout { blanket.is_well_laid() }
   claim @seated == @picnic.survey(@layout).seating.seated_count()
-  claim @wasted == @picnic.survey(@layout).spare_count()
+  claim @nobodys_count == @picnic.survey(@layout).nobodys_count()
 
 // This is none unless each club has a blanket that a player could have put down.
 pub fn Answer.of(picnic: Picnic, layout: Layout) -> Answer? {
@@ -26,18 +26,23 @@ pub fn Answer.of(picnic: Picnic, layout: Layout) -> Answer? {
   if not layout.all(blanket => blanket.is_well_laid()) { return none }
 
   survey = picnic.survey(layout)
-  Answer { picnic, layout, seated: survey.seating.seated_count(), wasted: survey.spare_count() }
+  Answer {
+    picnic,
+    layout,
+    seated: survey.seating.seated_count(),
+    nobodys_count: survey.nobodys_count(),
+  }
 }
 
 pub fn Answer.is_perfect(self) -> Bool {
   claim if @picnic.survey(@layout) returns survey { result == survey.is_perfect() }
 
-  @seated == @picnic.guests.size and @wasted == 0
+  @seated == @picnic.guests.size and @nobodys_count == 0
 }
 
 // Whether a layout with these figures would be a better answer.
-pub fn Answer.is_beaten_by(self, seated: Int, wasted: Int) -> Bool {
-  seated > @seated or seated == @seated and wasted < @wasted
+pub fn Answer.is_beaten_by(self, seated: Int, nobodys_count: Int) -> Bool {
+  seated > @seated or seated == @seated and nobodys_count < @nobodys_count
 }
 
 // A better layout may have been missed, so this never calls a list impossible.
@@ -47,5 +52,5 @@ pub fn Answer.in_words(self) -> Text {
     return "The best layout found seats {@seated} of {@picnic.guests.size}."
   }
 
-  "Everyone can be seated. The best layout found wastes {@wasted.with_noun("patch", "patches")}."
+  "Everyone can be seated. The best layout found wastes {@nobodys_count.with_noun("patch", "patches")}."
 }

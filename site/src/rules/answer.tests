@@ -27,7 +27,7 @@ test "a layout with a blanket that's missing, or partly off the lawn, is no answ
 
 test "seating more guests is better, and then wasting fewer patches" {
   answer = answer_with("Ada: a\nBo: b\nCy: a, b, c", [150.0, 450.0, 750.0]) else panic("it's sound")
-  expect answer.seated == 2 and answer.wasted == 1
+  expect answer.seated == 2 and answer.nobodys_count == 1
   expect answer.is_beaten_by(3, 9) and answer.is_beaten_by(2, 0)
   expect not answer.is_beaten_by(2, 1) and not answer.is_beaten_by(1, 0)
 }

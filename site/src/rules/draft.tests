@@ -24,6 +24,6 @@ test "a region that isn't allowed is squeezed out, and one that is stays" (is_al
   var allowed = anything()
   allowed[Clubs.of([0, 1]).number()] = is_allowed
   (draft, survey) = settled(230.0, [Clubs.of([0]), Clubs.of([1])], allowed)
-  expect survey.is_everyone_seated() and survey.spare_count() == if is_allowed { 1 } else { 0 }
+  expect survey.is_everyone_seated() and survey.nobodys_count() == if is_allowed { 1 } else { 0 }
   expect draft.regions()[Clubs.of([0, 1]).number()] == is_allowed
 }

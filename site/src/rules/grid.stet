@@ -15,7 +15,8 @@ const line_height = 45
 // This makes a row of one line as tall as the smallest blanket.
 const row_padding = 35
 
-// The layout for each way of giving the clubs to the rows and columns. They differ in their waste.
+// The layout for each way of giving the clubs to the rows and columns. They differ in how many
+// patches are nobody's.
 pub fn layouts(club_count: Int, guests: [Clubs]) -> List<Layout> {
   require club_count <= most_clubs, guests.size <= max_guests
 

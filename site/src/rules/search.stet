@@ -24,14 +24,14 @@ const temperature = 0.5
 
 pub type Search {
   pub readonly best: Answer,
-  // Clubs with the same members waste nothing only if their blankets match exactly, so they share
-  // one sketch. This is each club's sketch, and `guests` has sketches in place of clubs.
+  // Clubs with the same members leave a patch that's nobody's unless their blankets match exactly,
+  // so they share one sketch. This is each club's, and `guests` has sketches in place of clubs.
   sketch_of: List<Club>,
   guests: List<Clubs>,
   // The draft that's being worked on, and how well it does.
   draft: Draft,
   seated: Int = 0,
-  wasted: Int = mix_count,
+  nobodys_count: Int = mix_count,
   rng: Rng,
   stage: Int = 0,
 }
@@ -82,18 +82,19 @@ fn Search.try_once(edit self) -> Int {
 
   found = draft.regions()
   var seated = draft.seated(), tries = 1
-  var wasted = List.filled_by(mix_count, mix => found[mix] and not wanted[mix]).count(it => it)
-  if @best.is_beaten_by(seated, wasted) {
+  var nobodys_count =
+    List.filled_by(mix_count, mix => found[mix] and not wanted[mix]).count(it => it)
+  if @best.is_beaten_by(seated, nobodys_count) {
     tries += tries_for_survey
     answer = @offer(draft.sketches.map(sketch => sketch.blanket())) else return tries
-    (seated, wasted) = (answer.seated, answer.wasted)
+    (seated, nobodys_count) = (answer.seated, answer.nobodys_count)
   }
 
-  // Waste is of no account until everyone has been seated once.
+  // Patches that are nobody's are of no account until everyone has been seated once.
   loss = cost_of_waiting * F64(@seated - seated)
-    + if @has_seated_everyone() { F64(wasted - @wasted) } else { 0.0 }
+    + if @has_seated_everyone() { F64(nobodys_count - @nobodys_count) } else { 0.0 }
   if @rng.float() < (-loss / temperature).exp() {
-    (@draft, @seated, @wasted) = (draft, seated, wasted)
+    (@draft, @seated, @nobodys_count) = (draft, seated, nobodys_count)
   }
 
   tries
@@ -101,7 +102,7 @@ fn Search.try_once(edit self) -> Int {
 
 fn Search.has_seated_everyone(self) -> Bool { @best.seated == @guests.size }
 
-// Squeezing every wasted region at once unseats too many, so each try puts up with some of them.
+// Squeezing out all that's nobody's at once unseats too many, so each try puts up with some of it.
 fn Search.allowed(edit self, wanted: Mixes) -> Mixes {
   if not @has_seated_everyone() { return List.filled(mix_count, true) }
 
@@ -138,6 +139,6 @@ fn Search.try_grids(edit self) {
 // Surveys a blanket for each sketch, and keeps the layout if it's the best yet.
 fn Search.offer(edit self, blankets: [Blanket]) -> Answer? {
   answer = try Answer.of(@best.picnic, Layout(@sketch_of.map(sketch => blankets[sketch])))
-  if @best.is_beaten_by(answer.seated, answer.wasted) { @best = answer }
+  if @best.is_beaten_by(answer.seated, answer.nobodys_count) { @best = answer }
   answer
 }

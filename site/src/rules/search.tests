@@ -18,7 +18,7 @@ test "each level's guests, typed in, are all seated, and perfectly but for the s
   })
 
   answer = answer_for(guest_list.read(lines.join("\n")).picnic())
-  expect answer.seated == level.guests.size and (answer.wasted == 0 or number is 6 | 8)
+  expect answer.seated == level.guests.size and (answer.nobodys_count == 0 or number is 6 | 8)
 }
 
 test "clubs that have the same members get the same blanket" {
@@ -64,11 +64,11 @@ fn everyday(clubs: Str, seed: Int) -> Picnic {
   }))
 }
 
-test "everyday lists are all seated, with little waste" {
+test "everyday lists are all seated, with few patches that are nobody's" {
   set_time_limit(120s)
   clubs = each("ABC", "ABCD", "ABCDE")
   picnics = List.filled_by(4, seed => everyday(clubs, seed))
   answers = picnics.map(picnic => answer_for(picnic))
   expect answers.map(answer => answer.seated) == picnics.map(picnic => Int(picnic.guests.size))
-  expect answers.sum(answer => answer.wasted) <= [0, 4, 14][clubs.size - 3]
+  expect answers.sum(answer => answer.nobodys_count) <= [0, 4, 14][clubs.size - 3]
 }

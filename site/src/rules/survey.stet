@@ -29,7 +29,7 @@ pub type Survey {
   claim every region in @regions {
     region.clubs.is_empty() or any patch in @patches { patch.clubs == region.clubs }
   }
-  // No set of clubs is reported twice, or counted twice as wasted.
+  // No set of clubs is reported twice, or counted twice as nobody's.
   claim every later in 0..@patches.size {
     every earlier in 0..later { @patches[earlier].clubs != @patches[later].clubs }
   }
@@ -179,7 +179,8 @@ pub fn Survey.region_of(self, clubs: Clubs) -> read Region? {
   @regions.first_where(region => region.clubs == clubs)
 }
 
-pub fn Survey.spare_count(self) -> Int { @patches.count(patch => patch.verdict == :nobodys) }
+// How many patches are nobody's. The page tells the player that these are wasted.
+pub fn Survey.nobodys_count(self) -> Int { @patches.count(patch => patch.verdict == :nobodys) }
 
 pub fn Survey.is_everyone_seated(self) -> Bool {
   claim result == every seat in @seating.seats { seat is not none }
@@ -187,7 +188,7 @@ pub fn Survey.is_everyone_seated(self) -> Bool {
   @seating.waiting_count() == 0
 }
 
-// Whether everyone has a seat, and no blanket is wasted on a region that belongs to nobody.
+// Whether everyone has a seat, and no patch is nobody's.
 pub fn Survey.is_perfect(self) -> Bool {
   spec is_all_used = every region in @regions {
     region.clubs.is_empty() or @seating.guests.has(region.clubs)
@@ -195,5 +196,5 @@ pub fn Survey.is_perfect(self) -> Bool {
 
   claim result == (@is_everyone_seated() and is_all_used)
 
-  @is_everyone_seated() and @spare_count() == 0
+  @is_everyone_seated() and @nobodys_count() == 0
 }

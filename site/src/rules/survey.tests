@@ -48,9 +48,9 @@ test "a guest with room to spare is given the usher's seat, and not the first ga
 }
 
 test "a region that nobody belongs in is reported, but the grass isn't" {
-  spare = survey(300.0, [[0], [1]])
-  expect spare.report() == ["0 1/1 roomy", "1 1/1 roomy", "0+1 0/0 nobodys"]
-  expect spare.is_everyone_seated() and spare.spare_count() == 1 and not spare.is_perfect()
+  untidy = survey(300.0, [[0], [1]])
+  expect untidy.report() == ["0 1/1 roomy", "1 1/1 roomy", "0+1 0/0 nobodys"]
+  expect untidy.is_everyone_seated() and untidy.nobodys_count() == 1 and not untidy.is_perfect()
 }
 
 test "a guest who's in no club sits on the grass" {
