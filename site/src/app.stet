@@ -79,7 +79,7 @@ view Page() {
     <section class="notes" aria-label="Notes">
       if game.choice is not :level(_) {
         <div class="row">
-          if game.choice is :own(_) { <ShapePicker/> }
+          if game.picnic.may_change_shapes { <ShapePicker/> }
           <ShareButton key={game.choice.fragment()}/>
         </div>
       }

@@ -275,10 +275,10 @@ test "a link's help reaches an unfinished round only with the link's blankets" {
   address = copy_from(won_by_help_alone())
   tab = open_tab("/#surprise-7", browser: "friend")
   make_small_move(tab)
-  for (answer, is_help_taken) in [("Keep my round", false), ("Use the link's", true)] {
+  for (button, is_help_taken) in [("Keep my round", false), ("Use the link's", true)] {
     tab.visit(address)
     expect not is_helped(tab)
-    tab.click(answer)
+    tab.click(button)
     expect is_helped(tab) == is_help_taken
     tab.reload()
     expect is_helped(tab) == is_help_taken

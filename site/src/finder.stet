@@ -2,6 +2,7 @@
 import worker
 import ./game
 import ./rules/answer { Answer }
+import ./rules/picnic { Layout }
 import ./rules/search { Search }
 
 var found: Answer? = none
@@ -9,8 +10,11 @@ var found: Answer? = none
 // An answer knows its picnic, so the last list's can't show for even a moment.
 pub live answer = if @found?.picnic == game.picnic { @found } else { none }
 
+// What Peek shows and "Lay one for me" lays. It's none only during the search.
+pub live best_layout: Layout? = game.picnic.perfect_layout else @answer?.layout
+
 task look_for_answer {
-  run while game.picnic.answer is none and @answer is none
+  run while game.picnic.perfect_layout is none and @answer is none
   restart on game.picnic
 
   var search = Search(game.picnic)

@@ -52,23 +52,20 @@ live is_as_linked = @linked == Kept { blankets: @laid, round: @round }
 pub live can_undo = @round.is_open() and @history.can_undo()
 pub live can_redo = @round.is_open() and @history.can_redo()
 
-// This is none only while a typed picnic's is being looked for.
-live answer: Layout? = @picnic.answer else finder.answer?.layout
-
 // A peek is never allowed to bring the rain itself.
-pub live can_peek = @answer is not none
+pub live can_peek = finder.best_layout is not none
   and @round.is_open()
   and not peek.running
   and (@round.is_raining() or @round.left_ms > peek_cost_seconds * 1000)
 
-pub live ghost = if peek.running and @round.is_open() { @answer } else { none }
+pub live ghost = if peek.running and @round.is_open() { finder.best_layout } else { none }
 
 // The club whose blanket "Lay one for me" would lay, and how.
 live helping: (Club, Blanket)? = if @round.is_open()
     and not @is_dragging
-    and @answer is some(answer)
-    and next_to_lay(@laid, answer, @selected) is some(club) {
-  (club, answer[club])
+    and finder.best_layout is some(target)
+    and next_to_lay(@laid, target, @selected) is some(club) {
+  (club, target[club])
 } else {
   none
 }

@@ -35,7 +35,7 @@ pub view Picker(on.close) {
   </dialog.Dialog>
 }
 
-// The picture gives away no answer until the level has been won.
+// The picture gives nothing away until the level has been won.
 view LevelCard(level: Level, ...button) {
   live picnic = Choice.level(level).picnic()
   live stars = progress.stars_for(level)
@@ -43,7 +43,9 @@ view LevelCard(level: Level, ...button) {
 
   <button class="plain level" aria-current={@is_current} autofocus={@is_current} ...>
     <Thumbnail
-      layout={if @stars > 0 and @picnic.answer is some(answer) { answer } else { @picnic.start }}
+      layout={
+        if @stars > 0 and @picnic.perfect_layout is some(layout) { layout } else { @picnic.start }
+      }
     />
     <b>"{level}. {@picnic.title}"</b>
     <span class="facts">

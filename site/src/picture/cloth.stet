@@ -49,7 +49,7 @@ pub view Blankets(layout: List<Blanket>, outlines: List<Outline>, regions: List<
   </g>
 }
 
-// The outlines of an answer, to lay the blankets by.
+// The outlines that Peek shows, to lay the blankets by.
 pub view Ghosts(layout: List<Blanket>) {
   <g class="ghosts" aria-hidden="true">
     for club, blanket in layout key club {

@@ -62,3 +62,9 @@ test "a choice reads back from its address" (level: Level, seed: Seed) {
     expect Choice.read(choice.fragment()) == choice
   }
 }
+
+test "only a typed list lets the player change shapes" {
+  expect Choice.own(guest_list.read("Ada: Chess")).picnic().may_change_shapes
+  expect not Choice.surprise(7).picnic().may_change_shapes
+  expect not levels.all.any(picnic => picnic.may_change_shapes)
+}

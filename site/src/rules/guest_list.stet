@@ -124,6 +124,7 @@ pub fn GuestList.picnic(self) -> Picnic {
     guests: @guests,
     seconds: 90 + 30 * mixes,
     start: spread_out(Shape.all[..@club_names.size]),
+    may_change_shapes: true,
   }
 }
 

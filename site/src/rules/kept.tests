@@ -79,7 +79,7 @@ test "a round that's damaged, or that couldn't have been played, is refused" {
 
 test "the rain can't have stopped a round in which everyone has a seat" {
   picnic = levels.all[0]
-  blankets = picnic.answer else panic("every level has an answer")
+  blankets = picnic.perfect_layout else panic("every level has a perfect layout")
   expect Kept.read(Kept { ..under_way(picnic), blankets }.text(), picnic) is not none
   expect Kept.read(Kept { ..under_way(picnic, ms: 120_000), blankets }.text(), picnic) is none
 }

@@ -15,10 +15,10 @@ fn level(
   seconds: Int,
   club_names: List<Text>,
   parties: [Party],
-  answer: Layout,
+  perfect_layout: Layout,
 ) -> Picnic {
-  start = spread_out(answer.map(blanket => blanket.shape))
-  Picnic { title, story, club_names, guests: invite(parties), seconds, start, answer }
+  start = spread_out(perfect_layout.map(blanket => blanket.shape))
+  Picnic { title, story, club_names, guests: invite(parties), seconds, start, perfect_layout }
 }
 
 fn first_overlap() -> Picnic {

@@ -1,9 +1,9 @@
-test "each level has a perfect answer that a player could lay out" {
+test "each level has a perfect layout that a player could lay out" {
   for picnic in all {
-    answer = picnic.answer else panic("{picnic.title} has no answer")
-    flaws = picnic.survey(answer).patches.filter(patch => patch.verdict != :roomy)
+    layout = picnic.perfect_layout else panic("{picnic.title} has no perfect layout")
+    flaws = picnic.survey(layout).patches.filter(patch => patch.verdict != :roomy)
     expect flaws.map(it => "{picnic.title}: {picnic.describe(it.clubs)} is {it.verdict.name}") == []
-    for blanket in answer { expect blanket.kept_on_lawn() == blanket }
+    for blanket in layout { expect blanket.kept_on_lawn() == blanket }
   }
 }
 

@@ -65,7 +65,7 @@ fn Link.layout(self, picnic: Picnic) -> Layout? {
     layout.size == picnic.start.size and every blanket in layout { blanket.is_well_laid() }
   }
 
-  claim if result is some(layout) and picnic.answer is not none {
+  claim if result is some(layout) and not picnic.may_change_shapes {
     every club, blanket in layout { blanket.shape == picnic.start[club].shape }
   }
 

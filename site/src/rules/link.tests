@@ -60,11 +60,11 @@ test "even the longest numbers fit in 600 characters" {
   expect fragment.size - choice.fragment().percent_encode().size <= 600
 }
 
-test "a surprise's answer comes back exactly, and a level takes no blankets" {
+test "a surprise's perfect layout comes back exactly, and a level takes no blankets" {
   for choice in [Choice.surprise(7), :level(1)] {
-    answer = choice.picnic().answer else panic("it has an answer")
-    expect layout_in(fragment_for(choice, answer, false))
-      == if choice is :level(_) { none } else { answer }
+    layout = choice.picnic().perfect_layout else panic("it has a perfect layout")
+    expect layout_in(fragment_for(choice, layout, false))
+      == if choice is :level(_) { none } else { layout }
   }
 }
 
@@ -132,7 +132,7 @@ test "whatever numbers a link has, a blanket that it gives has them, and is whol
 test "however much is cut from a helped link's end, it opens no blankets unhelped" {
   for choice in [Choice.surprise(7), own("Ada: Chess")] {
     picnic = choice.picnic()
-    fragment = fragment_for(choice, picnic.answer else picnic.start, true)
+    fragment = fragment_for(choice, picnic.perfect_layout else picnic.start, true)
     expect opened(fragment).opening(picnic)?.round.is_helped == true
     for size in 0..fragment.size {
       link = Link.read(fragment.first_bytes(size).percent_decode() else continue) else continue

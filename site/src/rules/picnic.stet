@@ -18,8 +18,9 @@ pub data Picnic {
   guests: List<Guest>,
   seconds: Int,
   start: Layout,
-  // A perfect layout. Clubs that were typed in come with none, and get an Answer from a search.
-  answer: Layout? = none,
+  // Clubs that were typed in come with none, and get an Answer from a search.
+  perfect_layout: Layout? = none,
+  may_change_shapes: Bool = false,
 }
 
 pub fn Picnic.survey(self, layout: Layout) -> Survey {
@@ -33,8 +34,7 @@ pub fn Picnic.survey(self, layout: Layout) -> Survey {
 pub fn Picnic.allows(self, layout: Layout) -> Bool {
   if layout.size != @start.size { return false }
   for club, blanket in layout {
-    // Only a typed list lets the player change shapes, and only it comes with no answer.
-    has_fair_shape = @answer is none or blanket.shape == @start[club].shape
+    has_fair_shape = @may_change_shapes or blanket.shape == @start[club].shape
     if not (has_fair_shape and blanket.is_well_laid()) { return false }
   }
 
@@ -42,21 +42,21 @@ pub fn Picnic.allows(self, layout: Layout) -> Bool {
 }
 
 // The blanket to help with: the selected one if it's out of place, and otherwise the first that is.
-pub fn next_to_lay(laid: Layout, answer: Layout, selected: Club?) -> Club? {
-  require laid.size == answer.size
-  claim (result is none) == every club, blanket in laid { blanket.lies_like(answer[club]) }
-  claim if result is some(club) { club < laid.size and not laid[club].lies_like(answer[club]) }
-  claim if selected is some(club) and club < laid.size and not laid[club].lies_like(answer[club]) {
+pub fn next_to_lay(laid: Layout, target: Layout, selected: Club?) -> Club? {
+  require laid.size == target.size
+  claim (result is none) == every club, blanket in laid { blanket.lies_like(target[club]) }
+  claim if result is some(club) { club < laid.size and not laid[club].lies_like(target[club]) }
+  claim if selected is some(club) and club < laid.size and not laid[club].lies_like(target[club]) {
     result == club
   }
 
   claim if result is some(club) and result != selected {
-    every earlier in 0..club { laid[earlier].lies_like(answer[earlier]) }
+    every earlier in 0..club { laid[earlier].lies_like(target[earlier]) }
   }
 
   var first: Club? = none
   for club, blanket in laid {
-    if blanket.lies_like(answer[club]) { continue }
+    if blanket.lies_like(target[club]) { continue }
     if selected == Club(club) { return selected }
     if first is none { first = Club(club) }
   }

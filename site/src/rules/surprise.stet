@@ -1,5 +1,5 @@
 // Makes up a picnic by working backward. It throws some blankets on the lawn, and then invites
-// guests to suit the regions, so there's always a perfect answer.
+// guests to suit the regions, so there's always a perfect layout.
 import random { Rng }
 import ./blanket { Blanket, Shape }
 import ./outline { Outline }
@@ -26,8 +26,8 @@ pub fn picnic_for(seed: Seed) -> Picnic {
   claim good_throw.calls.size <= 30
 
   var rng = random.new(seed)
-  answer = tangle(club_counts[rng.below(club_counts.size)], edit rng)
-  spaces = spaces_in(answer)
+  layout = tangle(club_counts[rng.below(club_counts.size)], edit rng)
+  spaces = spaces_in(layout)
   most = min(largest_party, max_guests / spaces.size)
 
   // A seat is left spare in each region, so that the player needn't be exact.
@@ -35,11 +35,11 @@ pub fn picnic_for(seed: Seed) -> Picnic {
   Picnic {
     title: "Surprise picnic no. {seed}",
     story: "Nobody planned this one, but it does have a perfect layout.",
-    club_names: rng.sample(club_names, answer.size),
+    club_names: rng.sample(club_names, layout.size),
     guests: invite(parties.sorted_by(party => party.clubs.list().size)),
     seconds: 30 * (parties.size + 1),
-    start: spread_out(answer.map(blanket => blanket.shape)),
-    answer: Layout(answer),
+    start: spread_out(layout.map(blanket => blanket.shape)),
+    perfect_layout: Layout(layout),
   }
 }
 
@@ -101,7 +101,7 @@ test "a surprise needs solving, and can be solved perfectly" (seed: Seed) {
   surprise = picnic_for(seed)
   expect surprise.club_names.size >= 3 and surprise.guests.size <= max_guests
   expect not surprise.survey(surprise.start).is_everyone_seated()
-  expect surprise.answer is some(answer) and surprise.survey(answer).is_perfect()
+  expect surprise.perfect_layout is some(layout) and surprise.survey(layout).is_perfect()
 }
 
 // An earlier version ran out of throws for this seed, and settled for two clubs.
@@ -113,6 +113,6 @@ test "unlucky seeds don't keep the player waiting" {
   for seed in [943_381, 857_577, 780_850, 144_724, 984_045, 67_706, 656_981] {
     surprise = picnic_for(seed)
     expect surprise.club_names.size >= 3
-    expect surprise.answer is some(answer) and surprise.survey(answer).is_perfect()
+    expect surprise.perfect_layout is some(layout) and surprise.survey(layout).is_perfect()
   }
 }
