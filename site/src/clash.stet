@@ -2,7 +2,7 @@
 // unfinished.
 import widgets/dialog
 import ./game
-import ./rules/kept { Kept }
+import ./rules/game_state { GameState }
 import ./sheets
 
 pub view LinkClash() {
@@ -14,7 +14,7 @@ pub view LinkClash() {
   />
 }
 
-pub view EditClash(edited: Kept) {
+pub view EditClash(edited: GameState) {
   <Clash
     source="other list"
     accept="Use the other list's blankets"

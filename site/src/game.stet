@@ -9,9 +9,10 @@ import ./rounds
 import ./rules/blanket { Blanket }
 import ./rules/choice { Choice }
 import ./rules/clubs { Club }
+import ./rules/game_state { GameState }
 import ./rules/grip { Grip, Nudge, nudged, pull }
 import ./rules/guest_list { GuestList }
-import ./rules/kept { Kept }
+import ./rules/kept
 import ./rules/picnic { Layout, Picnic, next_to_lay }
 import ./rules/round { Round }
 import ./rules/vector { Vector }
@@ -35,7 +36,7 @@ var stored = rounds.find(@choice)
 pub var round = resumed().round
 pub var selected: Club? = none
 pub var laid: Layout = resumed().blankets
-var linked: Kept? = none  // What a link began with, for as long as the address has it.
+var linked: GameState? = none  // What a link began with, for as long as the address has it.
 var drag: Drag? = none
 var history = History<Layout>.new()
 
@@ -48,7 +49,7 @@ pub live layout = if @drag is some(drag) {
 pub live survey = @picnic.survey(@layout)
 pub live is_dragging = @drag is not none
 pub live is_untouched = @round.phase == :ready and not @round.is_helped and @laid == @picnic.start
-live is_as_linked = @linked == Kept { blankets: @laid, round: @round }
+live is_as_linked = @linked == GameState { blankets: @laid, round: @round }
 pub live can_undo = @round.is_open() and @history.can_undo()
 pub live can_redo = @round.is_open() and @history.can_redo()
 
@@ -76,7 +77,7 @@ pub live can_be_helped = @helping is not none
 live unfinished = if @is_untouched or @is_as_linked or @round.phase is :done(_) {
   none
 } else {
-  some(Kept { blankets: @laid, round: @round }.text())
+  some(kept.text_of(GameState { blankets: @laid, round: @round }))
 }
 
 tested claim @layout.all(blanket => blanket.is_well_laid())
@@ -239,17 +240,17 @@ fn set_out(take blankets: Layout, round: Round) {
 pub fn start_over() { set_out(@picnic.start, Round(@picnic.seconds)) }
 
 // The round that was stored, or else a fresh one.
-fn resumed() -> Kept {
-  if @stored is some(text) and Kept.read(text, @picnic) is some(kept) { return kept }
-  Kept { blankets: @picnic.start, round: Round(@picnic.seconds) }
+fn resumed() -> GameState {
+  if @stored is some(text) and kept.read(text, @picnic) is some(state) { return state }
+  GameState.fresh(@picnic)
 }
 
 fn open(take wanted: Choice) {
   if sheets.current is some(:edit_clash(_)) { sheets.close() }  // It was about another picnic.
   (@picnic, @stored) = (wanted.picnic(), rounds.find(wanted))
   (@choice, @linked) = (wanted, none)
-  kept = resumed()
-  set_out(kept.blankets, kept.round)
+  state = resumed()
+  set_out(state.blankets, state.round)
 }
 
 task keep_the_round {
@@ -271,17 +272,17 @@ fn catch_up() -> Bool {
   if found == @stored { return false }
 
   @stored = found
-  kept = resumed()
+  state = resumed()
 
   // If a helped round was started over, Redo mustn't be left to bring the help back for nothing.
-  is_help_gone = @round.is_helped and not kept.round.is_helped
-  if kept.blankets == @laid and kept.round.is_open() and not is_help_gone {
+  is_help_gone = @round.is_helped and not state.round.is_helped
+  if state.blankets == @laid and state.round.is_open() and not is_help_gone {
     // Only the clock has changed, so play isn't disturbed. The other tab has counted the time so
     // far.
-    @round = kept.round
+    @round = state.round
     bring_the_rain.restart()
   } else {
-    set_out(kept.blankets, kept.round)
+    set_out(state.blankets, state.round)
   }
 
   true
@@ -291,7 +292,7 @@ fn catch_up() -> Bool {
 // save over it, as if there had been none.
 fn heed_missed_help() {
   latest = rounds.find(@choice) else return
-  if latest != @stored and Kept.read(latest, @picnic) is some(kept) and kept.round.is_helped {
+  if latest != @stored and kept.read(latest, @picnic) is some(state) and state.round.is_helped {
     @round.take_help()
   }
 }
@@ -309,7 +310,7 @@ pub fn lay_out(list: GuestList) {
   if @choice is :own(earlier) and list.is_edit_of(earlier) {
     (blankets, is_helped) = (list.carry_over(earlier, @laid), @round.is_helped)
     open(:own(list))
-    edited = Kept { blankets, round: Round(@picnic.seconds, is_helped: is_helped) }
+    edited = GameState { blankets, round: Round(@picnic.seconds, is_helped: is_helped) }
     if @unfinished is none {
       set_out(edited.blankets, edited.round)
     } else if edited.blankets != @laid {
@@ -320,7 +321,7 @@ pub fn lay_out(list: GuestList) {
   play(:own(list))
 }
 
-pub fn use_edit(edited: Kept) {
+pub fn use_edit(edited: GameState) {
   set_out(edited.blankets, edited.round)
   sheets.close()
 }
@@ -342,7 +343,7 @@ pub live is_link_spoiled =
 
 // Coming back to an unfinished round never moves a blanket, refunds a Peek or brings back dry
 // weather, and that goes for coming back by a link too. Only the player can give the round up.
-fn open_sent(opening: Kept) {
+fn open_sent(opening: GameState) {
   _ = catch_up()
   if @unfinished is none {
     set_out(opening.blankets, opening.round)

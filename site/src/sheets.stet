@@ -1,8 +1,8 @@
 // Which dialog is open, if any. The rain waits while one is.
-import ./rules/kept { Kept }
+import ./rules/game_state { GameState }
 
 // An edit's question has the round that the edit would begin.
-pub type Sheet = help | picker | editor | offer | link_clash | edit_clash(Kept)
+pub type Sheet = help | picker | editor | offer | link_clash | edit_clash(GameState)
 
 pub var current: Sheet? = none
 

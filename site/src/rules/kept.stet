@@ -1,37 +1,35 @@
 // An unfinished round, as the browser keeps it. What's stored may have been damaged, or written by
 // another version of the page, so it's checked before it's played.
-import json { Json }
-import ./picnic { Layout, Picnic }
+import json
+import ./game_state { GameState }
+import ./picnic { Picnic }
 import ./round { Round }
 
 const max_rounds = 20
 
-pub data Kept { blankets: Layout, round: Round }
-Kept is Json { is_saved = true }
-
-pub fn Kept.text(self) -> Text { json.encode(self) }
+pub fn text_of(state: GameState) -> Text { json.encode(state) }
 
 // The round that was stored for a picnic, unless it can't be read or doesn't suit that picnic.
-pub fn Kept.read(text: Str, picnic: Picnic) -> Kept? {
+pub fn read(text: Str, picnic: Picnic) -> GameState? {
   // Nothing is mended on the way in, since that could move a blanket or the clock.
-  claim result is none or identical(result, json.try_decode<Kept>(text))
-  claim if result is some(kept) {
-    kept.round.allowed_ms == picnic.seconds * 1000
-      and kept.round.phase is not :done(_)
-      and kept.blankets.size == picnic.start.size
+  claim result is none or identical(result, json.try_decode<GameState>(text))
+  claim if result is some(state) {
+    state.round.allowed_ms == picnic.seconds * 1000
+      and state.round.phase is not :done(_)
+      and state.blankets.size == picnic.start.size
   }
 
-  kept = try json.try_decode<Kept>(text)
-  if kept.suits(picnic) { kept } else { none }
+  state = try json.try_decode<GameState>(text)
+  if suits(state, picnic) { state } else { none }
 }
 
-fn Kept.suits(self, picnic: Picnic) -> Bool {
-  if @round.allowed_ms != picnic.seconds * 1000 { return false }
-  if not picnic.allows(@blankets) { return false }
+fn suits(state: GameState, picnic: Picnic) -> Bool {
+  if state.round.allowed_ms != picnic.seconds * 1000 { return false }
+  if not picnic.allows(state.blankets) { return false }
 
-  match @round.phase {
+  match state.round.phase {
     :ready | :racing | :wet => true
-    :rained_off => not picnic.survey(@blankets).is_everyone_seated()
+    :rained_off => not picnic.survey(state.blankets).is_everyone_seated()
     :done(_) => false
   }
 }
@@ -43,7 +41,7 @@ pub proof fn round_reads_back(round: Round) {
 }
 
 // The keys of the rounds to keep, starting with the one that was just played. `order` is the last
-// answer, which may have been lost or damaged, so a round that it leaves out counts as the oldest.
+// result, which may have been lost or damaged, so a round that it leaves out counts as the oldest.
 pub fn most_recent(played: Str, stored: [Text], order: [Text]) -> List<Text> {
   claim result.size == min(1 + stored.count(key => key != played), 20)
   claim result[0] == played

@@ -9,11 +9,11 @@ fn typed_picnic() -> Picnic {
   guest_list.read("Ada: Chess\nBo: Choir\nCy: Chess, Choir").picnic()
 }
 
-fn under_way(picnic: Picnic, ms: Size = 5000) -> Kept {
+fn under_way(picnic: Picnic, ms: Size = 5000) -> GameState {
   var round = Round(picnic.seconds)
   round.begin()
   round.pass(ms, picnic.survey(picnic.start))
-  Kept { blankets: picnic.start, round }
+  GameState { blankets: picnic.start, round }
 }
 
 test "any round that can be played comes back exactly" (
@@ -26,36 +26,36 @@ test "any round that can be played comes back exactly" (
   var blanket = sample.loose().kept_on_lawn()
   for move in moves {
     blanket = moved(blanket, move)
-    kept = Kept { blankets: [blanket, picnic.start[1]], round }
-    expect Kept.read(kept.text(), picnic) == kept
+    state = GameState { blankets: [blanket, picnic.start[1]], round }
+    expect read(text_of(state), picnic) == state
   }
 }
 
 test "each level's round comes back in any weather" {
   for picnic in levels.all {
-    var kept = under_way(picnic, ms: 3_600_000)
-    expect kept.round.phase == :rained_off and Kept.read(kept.text(), picnic) == kept
-    kept.round.carry_on()
-    expect kept.round.phase == :wet and Kept.read(kept.text(), picnic) == kept
+    var state = under_way(picnic, ms: 3_600_000)
+    expect state.round.phase == :rained_off and read(text_of(state), picnic) == state
+    state.round.carry_on()
+    expect state.round.phase == :wet and read(text_of(state), picnic) == state
   }
 }
 
 test "a helped round comes back helped, and one from before there was help comes back unhelped" {
   picnic = guest_list.read("Eve: Judo").picnic()
-  var kept = under_way(picnic)
+  var state = under_way(picnic)
   blanket = `{"shape":"rectangle","center":{"x":450,"y":320},"width":240,"height":180,"degrees":0}`
   round = `{"phase":"racing","allowed_ms":120000,"left_ms":115000}`
-  expect Kept.read("\{\"blankets\":[{blanket}],\"round\":{round}}", picnic) == kept
-  expect not kept.round.is_helped
+  expect read("\{\"blankets\":[{blanket}],\"round\":{round}}", picnic) == state
+  expect not state.round.is_helped
 
-  kept.round.take_help()
-  expect Kept.read(kept.text(), picnic)?.round.is_helped == true
+  state.round.take_help()
+  expect read(text_of(state), picnic)?.round.is_helped == true
 }
 
 test "a round that's damaged, or that couldn't have been played, is refused" {
   picnic = levels.all[0]
-  text = under_way(picnic).text()
-  expect Kept.read(text, picnic) is not none
+  text = text_of(under_way(picnic))
+  expect read(text, picnic) is not none
   for (sound, damaged) in [
     ("}}", "}"),
     (`"racing"`, `"ready"`),
@@ -71,17 +71,18 @@ test "a round that's damaged, or that couldn't have been played, is refused" {
     (`"degrees":0`, `"degrees":1e308`),
     (`"degrees":0`, `"degrees":0,"full_size":[300,180]`),
   ] {
-    expect text.contains(sound) and Kept.read(text.replace(sound, damaged), picnic) is none
+    expect text.contains(sound) and read(text.replace(sound, damaged), picnic) is none
   }
 
-  expect Kept.read(Kept { ..under_way(picnic), blankets: [picnic.start[0]] }.text(), picnic) is none
+  expect read(text_of(GameState { ..under_way(picnic), blankets: [picnic.start[0]] }), picnic)
+    is none
 }
 
 test "the rain can't have stopped a round in which everyone has a seat" {
   picnic = levels.all[0]
   blankets = picnic.perfect_layout else panic("every level has a perfect layout")
-  expect Kept.read(Kept { ..under_way(picnic), blankets }.text(), picnic) is not none
-  expect Kept.read(Kept { ..under_way(picnic, ms: 120_000), blankets }.text(), picnic) is none
+  expect read(text_of(GameState { ..under_way(picnic), blankets }), picnic) is not none
+  expect read(text_of(GameState { ..under_way(picnic, ms: 120_000), blankets }), picnic) is none
 }
 
 test "whatever numbers were stored, a blanket that comes back is wholly on the lawn" (
@@ -99,10 +100,10 @@ test "whatever numbers were stored, a blanket that comes back is wholly on the l
     Blanket { ..sound, degrees: number },
     Blanket { ..sound, full_size: (number, sound.height) },
   ] {
-    text = Kept { ..under_way(picnic), blankets: [blanket, picnic.start[1]] }.text()
-    kept = Kept.read(text, picnic) else continue
-    expect is_on_the_lawn(kept.blankets[0])
-    expect picnic.survey(kept.blankets).seating.places().size == 3
+    text = text_of(GameState { ..under_way(picnic), blankets: [blanket, picnic.start[1]] })
+    state = read(text, picnic) else continue
+    expect is_on_the_lawn(state.blankets[0])
+    expect picnic.survey(state.blankets).seating.places().size == 3
   }
 }
 

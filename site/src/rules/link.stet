@@ -5,7 +5,7 @@
 import ./blanket { Blanket, Shape }
 import ./choice { Choice }
 import ./clubs { max_clubs }
-import ./kept { Kept }
+import ./game_state { GameState }
 import ./picnic { Layout, Picnic }
 import ./round { Round }
 
@@ -48,15 +48,15 @@ fn read_blanket(text: Str) -> Blanket? {
 }
 
 // The round that a link begins. Its blankets are only to be had this way, with any help.
-pub fn Link.opening(self, picnic: Picnic) -> Kept? {
-  claim if result is some(kept) {
-    identical(some(kept.blankets), @layout(picnic))
-      and kept.round.is_helped == @is_helped
-      and kept.round.phase == :ready
-      and kept.round.left_ms == picnic.seconds * 1000
+pub fn Link.opening(self, picnic: Picnic) -> GameState? {
+  claim if result is some(state) {
+    identical(some(state.blankets), @layout(picnic))
+      and state.round.is_helped == @is_helped
+      and state.round.phase == :ready
+      and state.round.left_ms == picnic.seconds * 1000
   }
 
-  Kept { blankets: try @layout(picnic), round: Round(picnic.seconds, is_helped: @is_helped) }
+  GameState { blankets: try @layout(picnic), round: Round(picnic.seconds, is_helped: @is_helped) }
 }
 
 // The link's layout for its picnic, unless it has none, or one that can't be read or doesn't suit.
