@@ -255,10 +255,10 @@ second to an hour.
   runs of moves and on the longest numbers, and that blankets which are unreadable, cut short or off
   the lawn are refused (link.tests). Other damage can go unnoticed: a link that's cut short in its
   names may open a different list, with no warning. The friend's page is compared with the sender's
-  (extras.tests). Links meet kept rounds, reloads and other tabs in address.tests. A browser that
+  (share.tests). Links meet kept rounds, reloads and other tabs in address.tests. A browser that
   won't copy is faked in the tests, and was tried by hand.
 - **That help goes wherever the blankets go,** on shuffled runs of help, edits, reloads and links
-  (extras.tests), and that a helped link opens no blankets once it's cut short (link.tests).
+  (share.tests), and that a helped link opens no blankets once it's cut short (link.tests).
 - **That turning a blanket or changing its shape never loses its size,** on generated runs of moves
   (grip.tests).
 - **That an edit keeps the blankets.** It's proved that a club which is found in the earlier list

@@ -1,4 +1,4 @@
-// Opening a link that has blankets. Copying one is in extras.tests.
+// Opening a link that has blankets. Copying one is in share.tests.
 import test_tabs { BrowserTab, css, open_tab, role, wait }
 import ./helpers {
   chess_after_small_move, chess_start, choir_at_first, forecast, hems, hold, is_chess_at, is_helped,

@@ -9,15 +9,16 @@ import ./board { Board }
 import ./clash { EditClash, LinkClash }
 import ./copier { BrowserCopier, Copier }
 import ./editor { Editor }
-import ./extras { ShapePicker, ShareButton }
 import ./finder
 import ./game
-import ./help { Help }
+import ./instructions { Instructions }
 import ./keys
 import ./ledger { Ledger }
 import ./offer { Offer }
 import ./outcome { Outcome }
 import ./picker { Picker }
+import ./shape_picker { ShapePicker }
+import ./share { ShareButton }
 import ./sheets
 import ./stars { Goals }
 import ./steady
@@ -47,7 +48,7 @@ view Page() {
         <button class="small" on.click={sheets.open(:editor)}>
           <Icon name={icons.pencil}/>"Your own clubs"
         </button>
-        <button class="small" on.click={sheets.open(:help)}>
+        <button class="small" on.click={sheets.open(:instructions)}>
           <Icon name={icons.circle_help}/>"Help"
         </button>
       </nav>
@@ -87,7 +88,7 @@ view Page() {
       <Ledger/>
     </section>
     match sheets.current {
-      some(:help) => <Help on.close={sheets.close()}/>
+      some(:instructions) => <Instructions on.close={sheets.close()}/>
       some(:picker) => <Picker on.close={sheets.close()}/>
       some(:editor) => <Editor on.close={sheets.close()}/>
       some(:offer) => <Offer/>

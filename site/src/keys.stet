@@ -1,4 +1,4 @@
-// The keyboard. One list of commands feeds both the keys and the help sheet.
+// The keyboard. One list of commands feeds both the keys and the instructions.
 import widgets/shortcuts { Command }
 import ./game
 import ./rules/clubs { Club }

@@ -5,7 +5,7 @@ import ./helpers { forecast, nearly_win_first_level, outcome, saved_stars, stars
 
 with test_tabs
 
-type Step = closer | further | undo | pause | dawdle | read_help | peek | carry_on
+type Step = closer | further | undo | pause | dawdle | read_instructions | peek | carry_on
 
 data Tally {
   seconds_left: Int = 120,
@@ -46,7 +46,7 @@ fn Tally.follow(edit self, tab: BrowserTab, step: Step) {
       @spend(seconds)
       @is_peeking = false
     }
-    :read_help => {
+    :read_instructions => {
       tab.click("Help")
       wait(3m)
       tab.click("Back to the lawn")
@@ -102,8 +102,9 @@ test "no move, undo or peek wins back the star for the rain" {
 
 test "a win with fifteen seconds left keeps its stars, however long the page stays open" {
   set_time_limit(120s)
-  expect play([:dawdle, :read_help, :dawdle, :pause, :closer, :closer, :dawdle, :undo, :further])
-    == 3
+  expect play([
+    :dawdle, :read_instructions, :dawdle, :pause, :closer, :closer, :dawdle, :undo, :further,
+  ]) == 3
 }
 
 // A round takes seconds to play, so these are a few long ones, and not hundreds of short ones.

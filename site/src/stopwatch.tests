@@ -29,7 +29,7 @@ test "the clock keeps time on a device whose timers come late" {
   expect forecast(tab) == ["Rain in 1:40"]
 }
 
-type Spell = busy | reading_help | hidden | asleep
+type Spell = busy | reading_instructions | hidden | asleep
 
 test "the clock loses just the time that was played, however late each tick is" {
   var rng = random.new(each(0..6)), played_ms = 0
@@ -41,7 +41,7 @@ test "the clock loses just the time that was played, however late each tick is" 
         tick_after(ms)
         played_ms += ms
       }
-      :reading_help => {
+      :reading_instructions => {
         tab.click("Help")
         tick_after(60_000)
         tab.click("Back to the lawn")

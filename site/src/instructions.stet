@@ -1,11 +1,11 @@
-// How to play.
+// How to play, which the Help button opens. Elsewhere in the code, help is "Lay one for me".
 import widgets/dialog
 import widgets/shortcuts
 import ./game
 import ./keys
 
-pub view Help(on.close) {
-  <dialog.Dialog class="help" aria-label="How to play" on.close={on.close()}>
+pub view Instructions(on.close) {
+  <dialog.Dialog class="instructions" aria-label="How to play" on.close={on.close()}>
     <h2 tabindex="-1" autofocus>"How to play"</h2>
     <p>
       "Each guest wears the colors of their clubs. They'll only sit where they're wholly on each of "

@@ -1,4 +1,4 @@
-.help { width: min(34rem, 100% - 1.5rem) }
+.instructions { width: min(34rem, 100% - 1.5rem) }
 h2 { outline: none }
 .legend { display: grid; gap: 0.5rem; padding: 0; list-style: none }
 .legend li { display: flex; align-items: center; gap: 0.6rem; margin: 0 }

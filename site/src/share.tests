@@ -203,10 +203,12 @@ test "names that mean something in an address are spelled the same, with blanket
   type_in(tab, "Jo-Ann: five-a-side, R&B #1\nZoë: 50%/50%?, a=b;c~d")
   start = hems(tab)
   make_small_move(tab)
-  todays = "/#guests-Jo-Ann%3A%20five-a-side%2C%20R%26B%20%231%0A"
+
+  // Links were once sent like this, with no blankets.
+  old_form = "/#guests-Jo-Ann%3A%20five-a-side%2C%20R%26B%20%231%0A"
     + "Zo%C3%AB%3A%2050%25%2F50%25%3F%2C%20a%3Db%3Bc~d"
 
-  (friend, other) = (friend_of(tab), open_tab(todays, browser: "other"))
+  (friend, other) = (friend_of(tab), open_tab(old_form, browser: "other"))
   expect hems(friend) == hems(tab) and hems(friend) != start and hems(other) == start
   for opened in [friend, other] {
     expect opened.texts(css(".tag")) == ["five-a-side", "R&B #1", "50%/50%?", "a=b;c~d"]
