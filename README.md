@@ -236,7 +236,7 @@ second to an hour.
   proved that the grid's rows fit on the lawn, and tested that they seat a party of every size in
   every mix, and generated lists of 40 (grid.tests). The search's speed was measured by hand.
 - **That the page shows the right list's answer, and that laying it gives what the page said**
-  (finder.tests), and the rest of "Lay one for me" (offer.tests).
+  (finder.tests), and the rest of "Lay one for me" (helping.tests).
 - **That the picture and the list tell the truth.** In 48 layouts of two to five blankets, in all
   shapes and at odd angles, every guest, mark, pin and line of the list is held against the drawn
   blankets (layouts.tests). Guests take about half a second to walk to a new place, and may cross

@@ -11,10 +11,10 @@ import ./copier { BrowserCopier, Copier }
 import ./editor { Editor }
 import ./finder
 import ./game
+import ./helping { LayOneQuestion }
 import ./instructions { Instructions }
 import ./keys
 import ./ledger { Ledger }
-import ./offer { Offer }
 import ./outcome { Outcome }
 import ./picker { Picker }
 import ./shape_picker { ShapePicker }
@@ -91,7 +91,7 @@ view Page() {
       some(:instructions) => <Instructions on.close={sheets.close()}/>
       some(:picker) => <Picker on.close={sheets.close()}/>
       some(:editor) => <Editor on.close={sheets.close()}/>
-      some(:offer) => <Offer/>
+      some(:lay_one) => <LayOneQuestion/>
       some(:link_clash) => <LinkClash/>
       some(:edit_clash(edited)) => <EditClash edited={edited}/>
       none => {}

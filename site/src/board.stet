@@ -1,6 +1,7 @@
 // The picture of the picnic, and what a pointer does to it.
 import ./game
 import ./ledger
+import ./peek
 import ./picture/cloth
 import ./picture/handles
 import ./picture/marks
@@ -91,7 +92,7 @@ pub view Board() {
     <marks.Hatching survey={game.survey} spotlight={ledger.spotlight}/>
     <weather.Sky gloom={game.round.gloom()} is_raining={game.round.is_raining()}/>
     if game.round.phase is :done(_) { <weather.Bunting colors={game.layout.size}/> }
-    if game.ghost is some(layout) { <cloth.Ghosts layout={layout}/> }
+    if peek.ghost is some(layout) { <cloth.Ghosts layout={layout}/> }
     if @in_hand is some(blanket) { <handles.Frame blanket={blanket}/> }
     <Guests/>
     <Tags/>

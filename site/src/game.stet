@@ -3,7 +3,6 @@
 import storage
 import extra/undo { History }
 import ./address
-import ./finder
 import ./progress
 import ./rounds
 import ./rules/blanket { Blanket }
@@ -13,7 +12,7 @@ import ./rules/game_state { GameState }
 import ./rules/grip { Grip, Nudge, nudged, pull }
 import ./rules/guest_list { GuestList }
 import ./rules/kept
-import ./rules/picnic { Layout, Picnic, next_to_lay }
+import ./rules/picnic { Layout, Picnic }
 import ./rules/round { Round }
 import ./rules/vector { Vector }
 import ./sheets
@@ -21,8 +20,6 @@ import ./stopwatch { Stopwatch }
 
 const tick = 250ms
 const longest_tick = 1s  // A longer silence means that the page was frozen, or the device asleep.
-const peek_length = 6s
-pub const peek_cost_seconds = 15
 
 // A drag doesn't change `laid` until it's dropped, so calling one off is just forgetting it.
 data Drag { pointer: Int, club: Club, grip: Grip, from: Vector, to: Vector }
@@ -40,6 +37,9 @@ var linked: GameState? = none  // What a link began with, for as long as the add
 var drag: Drag? = none
 var history = History<Layout>.new()
 
+// This goes up whenever a round is set out, so that what belongs to the last one can end with it.
+pub var round_number = 0
+
 pub live layout = if @drag is some(drag) {
   replacing(@laid, drag.club, pull(@laid[drag.club], drag.grip, drag.from, drag.to))
 } else {
@@ -52,26 +52,6 @@ pub live is_untouched = @round.phase == :ready and not @round.is_helped and @lai
 live is_as_linked = @linked == GameState { blankets: @laid, round: @round }
 pub live can_undo = @round.is_open() and @history.can_undo()
 pub live can_redo = @round.is_open() and @history.can_redo()
-
-// A peek is never allowed to bring the rain itself.
-pub live can_peek = finder.best_layout is not none
-  and @round.is_open()
-  and not peek.running
-  and (@round.is_raining() or @round.left_ms > peek_cost_seconds * 1000)
-
-pub live ghost = if peek.running and @round.is_open() { finder.best_layout } else { none }
-
-// The club whose blanket "Lay one for me" would lay, and how.
-live helping: (Club, Blanket)? = if @round.is_open()
-    and not @is_dragging
-    and finder.best_layout is some(target)
-    and next_to_lay(@laid, target, @selected) is some(club) {
-  (club, target[club])
-} else {
-  none
-}
-
-pub live can_be_helped = @helping is not none
 
 // What the browser should hold. A picnic that was only looked at, or has been won, needs nothing.
 live unfinished = if @is_untouched or @is_as_linked or @round.phase is :done(_) {
@@ -193,28 +173,17 @@ task bring_the_rain {
 }
 
 // If the time runs out during a drag, the blanket is put down where it is.
-fn pass(time: Duration) {
+pub fn pass(time: Duration) {
   ms = Size(time.ms())
   if ms >= @round.left_ms { lay(@layout) }
   @round.pass(ms, @survey)
   wrap_up_if_over()
 }
 
-pub action peek() {
-  skip if running
+pub fn start_clock() { @round.begin() }
 
-  @round.begin()
-  pass(1s * peek_cost_seconds)
-  await sleep(peek_length)
-}
-
-// The first help in a round costs stars, so it's asked about first.
-pub fn ask_for_help() {
-  if @round.is_helped { lay_one() } else if @can_be_helped { sheets.open(:offer) }
-}
-
-pub fn lay_one() {
-  (club, blanket) = @helping else return
+// A move that the page makes for the player.
+pub fn lay_as_help(club: Club, blanket: Blanket) {
   @round.take_help()
   lay(replacing(@laid, club, blanket))
 }
@@ -232,8 +201,8 @@ fn set_out(take blankets: Layout, round: Round) {
   (@drag, @selected) = (none, none)
   (@laid, @round) = (blankets, round)
   @history.clear()
-  peek.stop()
-  if sheets.current == :offer { sheets.close() }  // It was about the round that has gone.
+  @round_number += 1
+  if sheets.current == :lay_one { sheets.close() }  // It was about the round that has gone.
   bring_the_rain.restart()
 }
 

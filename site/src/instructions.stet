@@ -1,8 +1,8 @@
 // How to play, which the Help button opens. Elsewhere in the code, help is "Lay one for me".
 import widgets/dialog
 import widgets/shortcuts
-import ./game
 import ./keys
+import ./peek
 
 pub view Instructions(on.close) {
   <dialog.Dialog class="instructions" aria-label="How to play" on.close={on.close()}>
@@ -27,7 +27,7 @@ pub view Instructions(on.close) {
       "third for beating the rain. The clock starts at your first move, and stops while you read this."
     </p>
     <p>
-      "If you're stuck, Peek shows one answer for a moment, and brings the rain {game.peek_cost_seconds} seconds closer."
+      "If you're stuck, Peek shows one answer for a moment, and brings the rain {peek.cost_seconds} seconds closer."
     </p>
     <p>
       "“Lay one for me” puts a blanket where that answer has it: the one in your hand if it's out of "

@@ -1,6 +1,7 @@
 // The keyboard. One list of commands feeds both the keys and the instructions.
 import widgets/shortcuts { Command }
 import ./game
+import ./helping
 import ./rules/clubs { Club }
 import ./rules/grip { Nudge }
 import ./rules/vector { Vector }
@@ -47,7 +48,7 @@ pub fn press(event: KeyEvent) {
     :pick(club) => game.select(club)
     :nudge(nudge) => game.nudge(nudge, is_repeat: event.repeat)
     :let_go => game.let_go()
-    :lay_one => if not event.repeat { game.ask_for_help() }
+    :lay_one => if not event.repeat { helping.request() }
     :undo => game.undo()
     :redo => game.redo()
   }

@@ -2,7 +2,7 @@
 import ./rules/game_state { GameState }
 
 // An edit's question has the round that the edit would begin.
-pub type Sheet = instructions | picker | editor | offer | link_clash | edit_clash(GameState)
+pub type Sheet = instructions | picker | editor | lay_one | link_clash | edit_clash(GameState)
 
 pub var current: Sheet? = none
 

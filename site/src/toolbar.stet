@@ -1,6 +1,8 @@
 // The bar above the lawn.
 import icons { Icon }
 import ./game
+import ./helping
+import ./peek
 import ./rules/round { clock }
 
 pub view Toolbar() {
@@ -13,9 +15,9 @@ pub view Toolbar() {
       <button
         class="ghost worded"
         aria-label="Peek"
-        data-tip="See one answer, for {game.peek_cost_seconds} seconds off the clock"
-        disabled={not game.can_peek}
-        on.click={game.peek()}
+        data-tip="See one answer, for {peek.cost_seconds} seconds off the clock"
+        disabled={not peek.is_available}
+        on.click={peek.show()}
       >
         <Icon name={icons.eye}/><span>"Peek"</span>
       </button>
@@ -23,8 +25,8 @@ pub view Toolbar() {
         class="ghost worded"
         aria-label="Lay one for me"
         data-tip="Have one blanket laid for you. A helped round earns one star"
-        disabled={not game.can_be_helped}
-        on.click={game.ask_for_help()}
+        disabled={not helping.is_available}
+        on.click={helping.request()}
       >
         <Icon name={icons.hand_helping}/><span>"Lay one for me"</span>
       </button>
