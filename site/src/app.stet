@@ -6,7 +6,7 @@ import widgets/toasts
 import widgets/tooltips
 import ./address
 import ./board { Board }
-import ./clash { EditClash, LinkClash }
+import ./clash { Clash }
 import ./copier { BrowserCopier, Copier }
 import ./editor { Editor }
 import ./finder
@@ -15,6 +15,7 @@ import ./helping { LayOneQuestion }
 import ./instructions { Instructions }
 import ./keys
 import ./ledger { Ledger }
+import ./navigation
 import ./outcome { Outcome }
 import ./picker { Picker }
 import ./shape_picker { ShapePicker }
@@ -57,7 +58,7 @@ view Page() {
           "That link doesn't lead to a picnic, so here's another."
         </p>
       }
-      if game.is_link_spoiled {
+      if navigation.is_link_spoiled {
         <p class="alert warning" role="alert">"The blankets in that link couldn't be used."</p>
       }
       <h2>
@@ -92,8 +93,7 @@ view Page() {
       some(:picker) => <Picker on.close={sheets.close()}/>
       some(:editor) => <Editor on.close={sheets.close()}/>
       some(:lay_one) => <LayOneQuestion/>
-      some(:link_clash) => <LinkClash/>
-      some(:edit_clash(edited)) => <EditClash edited={edited}/>
+      some(:clash(proposal)) => <Clash key={proposal.source} proposal={proposal}/>
       none => {}
     }
     <toasts.ToastList/>

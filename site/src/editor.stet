@@ -3,6 +3,7 @@ import json { Json }
 import storage
 import widgets/dialog
 import ./game
+import ./navigation
 import ./rules/clubs { Club, max_clubs }
 import ./rules/guest_list { GuestList, Problem }
 import ./rules/picnic { max_guests }
@@ -49,7 +50,7 @@ pub view Editor(on.close) {
   fn submit() {
     :fine(list) = @reading else return
     on.close()
-    game.lay_out(list)  // This may open a question in the editor's place.
+    navigation.lay_out(list)  // This may open a question in the editor's place.
   }
 
   <dialog.Dialog class="editor" aria-label="Your own clubs" on.close={on.close()}>

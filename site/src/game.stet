@@ -3,6 +3,7 @@
 import storage
 import extra/undo { History }
 import ./address
+import ./preview
 import ./progress
 import ./rounds
 import ./rules/blanket { Blanket }
@@ -10,7 +11,6 @@ import ./rules/choice { Choice }
 import ./rules/clubs { Club }
 import ./rules/game_state { GameState }
 import ./rules/grip { Grip, Nudge, nudged, pull }
-import ./rules/guest_list { GuestList }
 import ./rules/kept
 import ./rules/picnic { Layout, Picnic }
 import ./rules/round { Round }
@@ -33,7 +33,6 @@ var stored = rounds.find(@choice)
 pub var round = resumed().round
 pub var selected: Club? = none
 pub var laid: Layout = resumed().blankets
-var linked: GameState? = none  // What a link began with, for as long as the address has it.
 var drag: Drag? = none
 var history = History<Layout>.new()
 
@@ -46,19 +45,18 @@ pub live layout = if @drag is some(drag) {
   @laid
 }
 
+pub live state = GameState { blankets: @laid, round: @round }
 pub live survey = @picnic.survey(@layout)
 pub live is_dragging = @drag is not none
 pub live is_untouched = @round.phase == :ready and not @round.is_helped and @laid == @picnic.start
-live is_as_linked = @linked == GameState { blankets: @laid, round: @round }
 pub live can_undo = @round.is_open() and @history.can_undo()
 pub live can_redo = @round.is_open() and @history.can_redo()
 
-// What the browser should hold. A picnic that was only looked at, or has been won, needs nothing.
-live unfinished = if @is_untouched or @is_as_linked or @round.phase is :done(_) {
-  none
-} else {
-  some(kept.text_of(GameState { blankets: @laid, round: @round }))
-}
+// A picnic that was only looked at, or has been won, has no round to lose.
+pub live is_unfinished = not (@is_untouched or preview.is_showing or @round.phase is :done(_))
+
+// What the browser should hold.
+live unfinished = if @is_unfinished { some(kept.text_of(@state)) } else { none }
 
 tested claim @layout.all(blanket => blanket.is_well_laid())
 
@@ -197,16 +195,15 @@ pub fn finish() {
 
 pub fn carry_on() { @round.carry_on() }
 
-fn set_out(take blankets: Layout, round: Round) {
+pub fn set_out(state: GameState) {
   (@drag, @selected) = (none, none)
-  (@laid, @round) = (blankets, round)
+  (@laid, @round) = (state.blankets, state.round)
   @history.clear()
   @round_number += 1
-  if sheets.current == :lay_one { sheets.close() }  // It was about the round that has gone.
   bring_the_rain.restart()
 }
 
-pub fn start_over() { set_out(@picnic.start, Round(@picnic.seconds)) }
+pub fn start_over() { set_out(GameState.fresh(@picnic)) }
 
 // The round that was stored, or else a fresh one.
 fn resumed() -> GameState {
@@ -214,12 +211,11 @@ fn resumed() -> GameState {
   GameState.fresh(@picnic)
 }
 
-fn open(take wanted: Choice) {
-  if sheets.current is some(:edit_clash(_)) { sheets.close() }  // It was about another picnic.
+// Brings another picnic to the lawn, with its unfinished round if it has one.
+pub fn open(take wanted: Choice) {
   (@picnic, @stored) = (wanted.picnic(), rounds.find(wanted))
-  (@choice, @linked) = (wanted, none)
-  state = resumed()
-  set_out(state.blankets, state.round)
+  @choice = wanted
+  set_out(resumed())
 }
 
 task keep_the_round {
@@ -236,22 +232,22 @@ live other_tabs = storage.watch(rounds.prefix, on.outside_change: _ = catch_up()
 
 // A picnic has one round, however many tabs show it. Otherwise the clock of a tab that was left
 // behind would save its old round over the new. Returns whether there was anything to take in.
-fn catch_up() -> Bool {
+pub fn catch_up() -> Bool {
   found = rounds.find(@choice)
   if found == @stored { return false }
 
   @stored = found
-  state = resumed()
+  theirs = resumed()
 
   // If a helped round was started over, Redo mustn't be left to bring the help back for nothing.
-  is_help_gone = @round.is_helped and not state.round.is_helped
-  if state.blankets == @laid and state.round.is_open() and not is_help_gone {
+  is_help_gone = @round.is_helped and not theirs.round.is_helped
+  if theirs.blankets == @laid and theirs.round.is_open() and not is_help_gone {
     // Only the clock has changed, so play isn't disturbed. The other tab has counted the time so
     // far.
-    @round = state.round
+    @round = theirs.round
     bring_the_rain.restart()
   } else {
-    set_out(state.blankets, state.round)
+    set_out(theirs)
   }
 
   true
@@ -264,81 +260,4 @@ fn heed_missed_help() {
   if latest != @stored and kept.read(latest, @picnic) is some(state) and state.round.is_helped {
     @round.take_help()
   }
-}
-
-// Choosing the picnic that's on the lawn leaves it as it is, unless it has been won.
-pub fn play(wanted: Choice) {
-  if wanted == @choice and @round.phase is :done(_) { start_over() }
-  if wanted != @choice or not @is_as_linked { address.go_to(wanted) }
-}
-
-// Editing your own picnic shouldn't undo your work, though it does begin a new round. Any help
-// goes along with the blankets. If the list has an unfinished round, only the player can give it
-// up.
-pub fn lay_out(list: GuestList) {
-  if @choice is :own(earlier) and list.is_edit_of(earlier) {
-    (blankets, is_helped) = (list.carry_over(earlier, @laid), @round.is_helped)
-    open(:own(list))
-    edited = GameState { blankets, round: Round(@picnic.seconds, is_helped: is_helped) }
-    if @unfinished is none {
-      set_out(edited.blankets, edited.round)
-    } else if edited.blankets != @laid {
-      sheets.open(:edit_clash(edited))
-    }
-  }
-
-  play(:own(list))
-}
-
-pub fn use_edit(edited: GameState) {
-  set_out(edited.blankets, edited.round)
-  sheets.close()
-}
-
-task follow_the_address {
-  restart on address.link
-
-  if sheets.current == :link_clash { sheets.close() }  // It was about the link that has gone.
-  if address.choice != @choice { open(address.choice) } else if @is_as_linked { start_over() }
-  @linked = none
-  if @sent is some(sent) { open_sent(sent) }
-}
-
-// The round that the address would begin, if its blankets can be used here.
-live sent = if address.choice == @choice { address.link.opening(@picnic) } else { none }
-
-pub live is_link_spoiled =
-  address.choice == @choice and address.link.blankets is not none and @sent is none
-
-// Coming back to an unfinished round never moves a blanket, refunds a Peek or brings back dry
-// weather, and that goes for coming back by a link too. Only the player can give the round up.
-fn open_sent(opening: GameState) {
-  _ = catch_up()
-  if @unfinished is none {
-    set_out(opening.blankets, opening.round)
-    @linked = opening
-  } else if opening.blankets == @laid {
-    address.drop_blankets()
-  } else {
-    sheets.open(:link_clash)
-  }
-}
-
-// These blankets were chosen, and not just looked at, so they're kept in the old round's place.
-pub fn use_link() {
-  if @sent is some(sent) { set_out(sent.blankets, sent.round) }
-  put_link_away()
-}
-
-pub fn put_link_away() {
-  sheets.close()
-  address.drop_blankets()
-}
-
-// Once there has been play, a reload or Back has to find the round, and not the link's blankets.
-task leave_the_link {
-  run while @linked is not none and not @is_as_linked
-
-  @linked = none
-  address.drop_blankets()
 }

@@ -1,5 +1,6 @@
 // The card that says how a round has ended, or that it could end now.
 import ./game
+import ./navigation
 import ./rules/round { Score, clock }
 import ./sheets
 import ./stars { Stars }
@@ -20,7 +21,9 @@ pub view Outcome() {
         <div class="row">
           <button on.click={game.start_over()}>"Play again"</button>
           if game.choice.next() is some(next) {
-            <button class="primary" autofocus on.click={game.play(next)}>"Next picnic"</button>
+            <button class="primary" autofocus on.click={navigation.play(next)}>
+              "Next picnic"
+            </button>
           } else {
             <button class="primary" autofocus on.click={sheets.open(:picker)}>
               "More picnics"

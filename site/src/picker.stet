@@ -2,7 +2,7 @@
 import icons { Icon }
 import widgets/dialog
 import ./address
-import ./game
+import ./navigation
 import ./picture/paths { path_of }
 import ./progress
 import ./rules/choice { Choice, Level }
@@ -15,7 +15,7 @@ import ./stars { Stars }
 
 pub view Picker(on.close) {
   fn pick(choice: Choice) {
-    game.play(choice)
+    navigation.play(choice)
     on.close()
   }
 
