@@ -18,6 +18,7 @@ import ./ledger { Ledger }
 import ./navigation
 import ./outcome { Outcome }
 import ./picker { Picker }
+import ./rain  // Nothing calls this, and importing it starts its task.
 import ./shape_picker { ShapePicker }
 import ./share { ShareButton }
 import ./sheets

@@ -9,13 +9,14 @@ import ./address
 import ./game
 import ./preview
 import ./rules/proposal { Proposal, Source }
+import ./saving
 import ./sheets
 
 pub fn propose(proposal: Proposal) {
   // The round in the way may be another tab's, which this one hasn't heard of.
-  _ = game.catch_up()
+  _ = saving.catch_up()
 
-  if not game.is_unfinished {
+  if not saving.is_unfinished {
     match proposal.source {
       :link => preview.show(proposal.opening)
       :list_edit => game.set_out(proposal.opening)
