@@ -1,9 +1,9 @@
 main {
-  /* The picture is as large as the window's height allows. */
-  --picture-width: calc((100dvh - 6.25rem) * 900 / 752);
+  /* The picture is as large as the window's height allows. app.stet gives its sizes, in its own units. */
+  --widest-play: calc((100dvh - 6.25rem) * var(--picture-width) / var(--picture-height));
 
   display: grid;
-  grid-template: "header play" auto "notes play" 1fr / 21rem minmax(0, max(var(--picture-width), 30rem));
+  grid-template: "header play" auto "notes play" 1fr / 21rem minmax(0, max(var(--widest-play), 30rem));
   justify-content: center;
   gap: 1rem 1.75rem;
   min-height: 100dvh;
@@ -17,7 +17,7 @@ h2 { font-size: 1.2rem }
 nav { display: flex; flex-wrap: wrap; gap: 0.375rem; margin-block: 0.125rem 0.5rem }
 .story { color: var(--muted-foreground) }
 
-/* The longest wording has room from the start, so that the lawn can't jump in the middle of a drag. */
+/* The longest wording has room from the start, so that what's below doesn't jump when the search ends. */
 .finding { min-height: 2lh; margin-top: -0.5rem; font-weight: 600 }
 
 .notes { grid-area: notes; display: grid; gap: 0.75rem; align-content: start }
@@ -43,5 +43,5 @@ nav { display: flex; flex-wrap: wrap; gap: 0.375rem; margin-block: 0.125rem 0.5r
   h1 { font-size: 1.3rem }
 
   /* On a phone that's held sideways, this leaves room beside the lawn to scroll by. */
-  .play { position: static; justify-self: center; width: min(100%, max(var(--picture-width), 24rem)) }
+  .play { position: static; justify-self: center; width: min(100%, max(var(--widest-play), 24rem)) }
 }

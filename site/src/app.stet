@@ -18,7 +18,9 @@ import ./ledger { Ledger }
 import ./navigation
 import ./outcome { Outcome }
 import ./picker { Picker }
+import ./picture/scenery
 import ./rain  // Nothing calls this, and importing it starts its task.
+import ./rules/lawn
 import ./shape_picker { ShapePicker }
 import ./share { ShareButton }
 import ./sheets
@@ -33,6 +35,9 @@ with Stopwatch = BrowserStopwatch {}, Copier = BrowserCopier {}
 
 view Page() {
   <main
+    style.--picture-width={lawn.width}
+    style.--picture-height={scenery.height}
+    style.--path-height={scenery.path_height}
     class.held={steady.hold is not none}
     style.--page-height={steady.hold?.page_height}
     style.--play-left={steady.hold?.play.x}

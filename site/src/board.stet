@@ -10,10 +10,20 @@ import ./picture/scenery
 import ./picture/tags
 import ./picture/weather
 import ./rules/clubs { Club, max_clubs }
-import ./rules/grip
+import ./rules/grip { Press }
 import ./rules/lawn
 import ./rules/vector { Vector }
 import ./steady
+
+// The picture shrinks in a window that's narrower or shorter than this, in pixels, as on a phone.
+// Fingers and eyes don't, so its labels and handles grow.
+const least_roomy_width = 576
+const least_roomy_height = 520
+const small_window_zoom = 1.7
+
+// How many pixels from a handle's middle a press can be, and still take it.
+const finger_reach = 24.0
+const mouse_reach = 16.0
 
 // The guest that the pointer is resting on.
 var pointed_at: Size? = none
@@ -21,11 +31,11 @@ var pointed_at: Size? = none
 // A press on a name tag is noted here, and then bubbles up to the picture, which knows where it is.
 var pressed_tag: Club? = none
 
-// The picture shrinks on a phone, but fingers and eyes don't, so its labels and handles grow.
 var zoom = zoom_for(Window.size())
 
 fn zoom_for(window: (Int, Int)) -> F64 {
-  if window.0 < 576 or window.1 < 520 { 1.7 } else { 1.0 }
+  (width, height) = window
+  if width < least_roomy_width or height < least_roomy_height { small_window_zoom } else { 1.0 }
 }
 
 task follow_the_window {
@@ -53,19 +63,10 @@ fn press(event: PointerEvent) {
 
   steady.note_press()
   at = position(event)
-  reach = scale(event) * if event.touch { 24.0 } else { 16.0 }
-  if game.selected is some(club)
-      and grip.handle_under(game.layout[club], at, @zoom) is some(handle) {
-    game.grab(event.id, club, handle, at)
-  } else if tag is some(club) {
-    game.grab(event.id, club, :slide, at)
-  } else if game.selected is some(club)
-      and grip.handle_near(game.layout[club], at, reach) is some(handle) {
-    game.grab(event.id, club, handle, at)
-  } else if grip.blanket_at(game.layout, game.selected, at) is some(club) {
-    game.grab(event.id, club, :slide, at)
-  } else {
-    game.select(none)
+  reach = scale(event) * if event.touch { finger_reach } else { mouse_reach }
+  match grip.taken_by(Press { at, tag, reach }, game.layout, game.selected, @zoom) {
+    some((club, taken)) => game.grab(event.id, club, taken, at)
+    none => game.select(none)
   }
 }
 

@@ -1,22 +1,13 @@
-/* The card lies on the path, which is empty once everyone has a seat. */
 .outcome {
-  position: absolute;
-  inset: auto 1rem 0.9rem;
   display: flex;
   flex-wrap: wrap;
   align-items: center;
   gap: 0.5rem 1rem;
-  width: fit-content;
-  margin-inline: auto;
   padding: 0.65rem 1.1rem;
   border-radius: 0.9rem;
   background: var(--paper);
-  box-shadow: 0 4px 18px #0004;
   animation: rise 0.35s ease-out;
 }
-
-/* Those who were caught in the rain are still on the path, and shouldn't be hidden. */
-.soaked { bottom: 17% }
 
 p { flex: 1 1 auto; margin: 0 }
 b { display: block; font: 700 1.25rem var(--font-heading) }
@@ -25,11 +16,26 @@ b { display: block; font: 700 1.25rem var(--font-heading) }
 
 @keyframes rise { from { translate: 0 1rem; opacity: 0 } }
 
-/* While blankets can be moved, the card has just the bottom 88 units of the path, since a pin can
-   overhang the other 24. If it needs more room, it grows down past the picture. */
+/* In a narrow window, every card goes below the picture. */
+@media (width < 64rem) {
+  .outcome { margin-top: 0.6rem; box-shadow: 0 1px 6px #0003 }
+}
+
+/* In a wide one it lies on the path, which is empty once everyone has a seat. */
 @media (width >= 64rem) {
+  .outcome { width: fit-content; margin-inline: auto; box-shadow: 0 4px 18px #0004 }
+
+  /* Once play has stopped, the card is free to grow up over the lawn. */
+  .over-picture { position: absolute; inset: auto 1rem 0.9rem }
+
+  /* Those who were caught in the rain are still on the path, and shouldn't be hidden. */
+  .soaked { bottom: 17% }
+
+  /* While blankets can be moved, the card has just the part of the path that no pin can overhang.
+     If it needs more room, it grows down past the picture. */
   .below-lawn {
-    --room: calc(100cqw * 88 / 900);
+    --pin-overhang: 24;
+    --room: calc(100cqw * (var(--path-height) - var(--pin-overhang)) / var(--picture-width));
 
     display: grid;
     align-items: end;
@@ -38,7 +44,7 @@ b { display: block; font: 700 1.25rem var(--font-heading) }
     padding: 0 0.5rem clamp(0rem, var(--room) - 4rem, 0.9rem);
   }
 
-  .below-lawn .outcome { position: relative; inset: auto; flex-wrap: nowrap }
+  .below-lawn .outcome { position: relative; flex-wrap: nowrap }
   .below-lawn button { flex: none }
 
   @container (width < 46rem) {
@@ -46,10 +52,6 @@ b { display: block; font: 700 1.25rem var(--font-heading) }
     .below-lawn .outcome { padding: 0.2rem 0.5rem 0.2rem 0.75rem; font-size: 0.8rem; line-height: 1.3 }
     .below-lawn b { font-size: 1rem }
   }
-}
-
-@media (width < 64rem) {
-  .outcome { position: static; width: auto; margin-top: 0.6rem; box-shadow: 0 1px 6px #0003 }
 }
 
 @media (prefers-reduced-motion: reduce) {

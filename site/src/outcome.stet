@@ -11,7 +11,7 @@ pub view Outcome() {
 
   <div role="status">
     match game.round.phase {
-      :done(score) => <div class="outcome">
+      :done(score) => <div class="outcome over-picture">
         <span class="award"><Stars earned={score.stars()}/></span>
         <p>
           <b>{headline(score.is_helped, score.is_tidy, score.is_dry)}</b>
@@ -31,7 +31,7 @@ pub view Outcome() {
           }
         </div>
       </div>
-      :rained_off => <div class="outcome soaked">
+      :rained_off => <div class="outcome over-picture soaked">
         <p>
           <b>"Here comes the rain!"</b>
           "{@waiting.with_noun("guest is", "guests are")} still on the path, getting wet."

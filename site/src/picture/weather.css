@@ -9,7 +9,7 @@
 .flag { fill: var(--club); stroke: #fffaf0; stroke-width: 2; stroke-linejoin: round; animation: flutter 1.3s ease-in-out infinite alternate }
 
 @keyframes arrive { from { opacity: 0 } }
-@keyframes fall { to { translate: 0 752px } }
+@keyframes fall { to { translate: 0 calc(1px * var(--picture-height)) } }
 @keyframes unfurl { from { translate: 0 -80px } }
 @keyframes flutter { from { transform: skewX(-7deg) } to { transform: skewX(7deg) } }
 

@@ -52,14 +52,31 @@ pub fn Handle.extent(self, zoom: F64) -> F64 {
   (rim_width / 2.0 + if @grip == :turn { knob_radius } else { dot_radius }) * zoom
 }
 
+// `tag` is the club whose name tag was pressed, and `reach` is how far off a handle can be taken.
+pub data Press { at: Vector, tag: Club?, reach: F64 }
+
+// The blanket that a press takes, and how. What's drawn on top comes first, and then near misses.
+pub fn taken_by(press: Press, layout: Layout, selected: Club?, zoom: F64) -> (Club, Grip)? {
+  if selected is some(club) and handle_under(layout[club], press.at, zoom) is some(handle) {
+    return (club, handle)
+  }
+
+  if press.tag is some(club) { return (club, :slide) }
+  if selected is some(club) and handle_near(layout[club], press.at, press.reach) is some(handle) {
+    return (club, handle)
+  }
+
+  (try blanket_at(layout, selected, press.at), :slide)
+}
+
 // The handle that's drawn at a press. Where two overlap, the later one is on top.
-pub fn handle_under(blanket: Blanket, press: Vector, zoom: F64) -> Grip? {
+fn handle_under(blanket: Blanket, press: Vector, zoom: F64) -> Grip? {
   handles(blanket).last_where(handle => (handle.at - press).length() <= handle.extent(zoom))?.grip
 }
 
 // The handle that's within `reach` of a press that missed them all. The middle of a blanket is
 // always left for sliding, however small the blanket is and however large the finger.
-pub fn handle_near(blanket: Blanket, press: Vector, reach: F64) -> Grip? {
+fn handle_near(blanket: Blanket, press: Vector, reach: F64) -> Grip? {
   nearest = try handles(blanket).min_by(handle => (handle.at - press).length())
   if (nearest.at - press).length() > min(reach, (blanket.center - press).length()) { return none }
   nearest.grip
@@ -67,7 +84,7 @@ pub fn handle_near(blanket: Blanket, press: Vector, reach: F64) -> Grip? {
 
 // Where blankets overlap, a press takes the smallest, which has the least ground elsewhere to be
 // taken by. The one that's already selected counts as half its size.
-pub fn blanket_at(layout: Layout, selected: Club?, press: Vector) -> Club? {
+fn blanket_at(layout: Layout, selected: Club?, press: Vector) -> Club? {
   var under = List<(Club, F64)>()
   for club, blanket in layout {
     outline = blanket.outline()

@@ -60,6 +60,21 @@ test "a press takes the selected blanket, unless a much smaller one is there too
   expect blanket_at(layout, 1, at(20.0, 20.0)) is none
 }
 
+test "a press takes a drawn handle, or else a tag, or else a handle nearby, or else a blanket" {
+  layout: Layout = [rug, Blanket { ..rug, center: at(600.0, 300.0) }]
+  (right_dot, beside_it) = (Grip.stretch(at(1.0, 0.0)), at(514.0, 300.0))
+  for (press, taken) in [
+    (Press { at: at(505.0, 300.0), tag: 1, reach: 16.0 }, (Club(0), right_dot)),
+    (Press { at: beside_it, tag: 1, reach: 16.0 }, (1, Grip.slide)),
+    (Press { at: beside_it, tag: none, reach: 16.0 }, (0, right_dot)),
+    (Press { at: beside_it, tag: none, reach: 12.0 }, (1, Grip.slide)),
+  ] {
+    expect taken_by(press, layout, 0, 1.0) == taken
+  }
+
+  expect taken_by(Press { at: at(20.0, 20.0), tag: none, reach: 16.0 }, layout, 0, 1.0) is none
+}
+
 test "every handle is in the picture" (sample: Sample) {
   for handle in handles(sample.loose().kept_on_lawn()) {
     expect handle.at.kept_on_lawn(0.0) == handle.at
