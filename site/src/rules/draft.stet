@@ -26,6 +26,15 @@ const probe_pull = 12.0
 const thin = 20.0
 const near = 4.0
 
+// At each step the probes move on by this many points of the hem, so that a few of them soon try
+// all of it. No shape's number of points divides by this, so a probe doesn't keep to the same few.
+const probe_advance = 7
+
+// In the estimate of how many sit, a guest counts in full up to this strain, since they asked for
+// more room than they need. Over the next `fading_strain`, a guest's radius, they fade to nothing.
+const harmless_strain = 3.0
+const fading_strain = 20.0
+
 // `strain` is how far the guest is from having the room that they ask for.
 data Sitter { clubs: Clubs, at: Vector, speed: Vector = Vector {}, strain: F64 = 0.0 }
 
@@ -110,7 +119,7 @@ fn Draft.squeeze(self, allowed: Mixes, step: Size, edit pulls: [Change]) {
   var gaps = List.filled(@sketches.size, Gap { size: 0.0, outward: Vector {} })
   for club, sketch in @sketches {
     for probe in 0..probes {
-      at = sketch.on_hem(step * 7 + probe * sketch.rim_size() / probes)
+      at = sketch.on_hem(step * probe_advance + probe * sketch.rim_size() / probes)
       var under = Clubs.empty()
       for other, crossing in @sketches {
         if other == club { continue }
@@ -191,7 +200,7 @@ fn Draft.discomfort(self, guest: Size, at: Vector, gaps: [F64], enough: F64) -> 
 pub fn Draft.seated(self) -> Int {
   var total = 0.0
   for sitter in @sitters {
-    total += 1.0 - ((sitter.strain - 3.0) / 20.0).clamp(0.0, 1.0)
+    total += 1.0 - ((sitter.strain - harmless_strain) / fading_strain).clamp(0.0, 1.0)
   }
 
   total.floor().to_int_clamped()

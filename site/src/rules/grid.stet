@@ -25,7 +25,9 @@ pub fn layouts(club_count: Int, guests: [Clubs]) -> List<Layout> {
     for b in 0..most_clubs {
       for c in 0..most_clubs {
         if a == b or a == c or b == c { continue }
-        found.push(layout(club_count, guests, (a, b), (c, Club(6 - a - b - c))))
+        for d in 0..most_clubs {
+          if not [a, b, c].has(d) { found.push(layout(club_count, guests, (a, b), (c, d))) }
+        }
       }
     }
   }

@@ -1,12 +1,10 @@
 // Convex polygons, which are cut out of the lawn along blankets' hems.
 import ./lawn
 import ./outline { Hem, Outline }
-import ./vector { Vector }
+import ./vector { Bounds, Vector }
 
 // The corners go clockwise. A polygon that has been cut away to nothing has none.
 pub data Polygon { corners: List<Vector> }
-
-pub data Bounds { left: F64, top: F64, right: F64, bottom: F64 }
 
 pub fn Polygon.whole_lawn() -> Polygon {
   (x, y) = (F64(lawn.width), F64(lawn.height))
@@ -71,24 +69,6 @@ pub fn Polygon.area(self) -> F64 {
 }
 
 // The average of the corners, which is always inside.
-pub fn Polygon.middle(self) -> Vector {
-  var sum = Vector {}
-  for corner in @corners { sum += corner }
+pub fn Polygon.middle(self) -> Vector { Vector.average(@corners) }
 
-  sum / F64(@corners.size)
-}
-
-pub fn Polygon.bounds(self) -> Bounds {
-  far = F64.infinity()
-  var bounds = Bounds { left: far, top: far, right: -far, bottom: -far }
-  for corner in @corners {
-    bounds = Bounds {
-      left: min(bounds.left, corner.x),
-      top: min(bounds.top, corner.y),
-      right: max(bounds.right, corner.x),
-      bottom: max(bounds.bottom, corner.y),
-    }
-  }
-
-  bounds
-}
+pub fn Polygon.bounds(self) -> Bounds { Bounds.around(@corners) }

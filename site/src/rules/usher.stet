@@ -3,9 +3,8 @@
 import ./clubs { Club, Clubs }
 import ./lawn { Coordinate, Point, guest_radius }
 import ./outline { Outline, steps }
-import ./polygon { Polygon }
 import ./regions { Region }
-import ./vector { Vector }
+import ./vector { Bounds, Vector }
 
 // `margin` is how far a seat's middle keeps from any hem, `gap` how far it keeps from other seats,
 // and `stride` how closely the ground is searched.
@@ -25,7 +24,7 @@ pub fn find_seats(blankets: [Outline], region: Region, count: Int) -> List<Point
     spots = free_spots(blankets, region, comfort)
     if spots.is_empty() { continue }
 
-    middle = Polygon { corners: spots.map(spot => Vector.at(spot)) }.middle()
+    middle = Vector.average(spots.map(spot => Vector.at(spot)))
     tries = if comfort == :squeezed { 1 + sweeps } else { 1 }
     for attempt in 0..tries {
       // The sweeps are a little askew, so that a straight hem is filled from one end.
@@ -71,7 +70,7 @@ data Span { from: F64, to: F64 }
 fn Span.is_empty(self) -> Bool { @from > @to }
 
 fn free_spots(blankets: [Outline], region: Region, comfort: Comfort) -> List<Point> {
-  bounds = Polygon { corners: region.pieces.flat_map(piece => piece.corners) }.bounds()
+  bounds = Bounds.around(region.pieces.flat_map(piece => piece.corners))
   top = bounds.top.round().to_int_clamped(0, lawn.height) + comfort.margin
   bottom = bounds.bottom.round().to_int_clamped(0, lawn.height) - comfort.margin
 

@@ -29,4 +29,29 @@ pub fn Vector.kept_on_lawn(self, margin: F64) -> Vector {
   }
 }
 
+pub fn Vector.average(positions: [Vector]) -> Vector {
+  var sum = Vector {}
+  for position in positions { sum += position }
+
+  sum / F64(positions.size)
+}
+
+pub data Bounds { left: F64, top: F64, right: F64, bottom: F64 }
+
+// The smallest upright box that holds these positions.
+pub fn Bounds.around(positions: [Vector]) -> Bounds {
+  far = F64.infinity()
+  var bounds = Bounds { left: far, top: far, right: -far, bottom: -far }
+  for position in positions {
+    bounds = Bounds {
+      left: min(bounds.left, position.x),
+      top: min(bounds.top, position.y),
+      right: max(bounds.right, position.x),
+      bottom: max(bounds.bottom, position.y),
+    }
+  }
+
+  bounds
+}
+
 expect (Vector { x: 3.0, y: 4.0 }.turned(90.0) - Vector { x: -4.0, y: 3.0 }).length() < 1e-9
