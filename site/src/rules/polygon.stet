@@ -69,6 +69,6 @@ pub fn Polygon.area(self) -> F64 {
 }
 
 // The average of the corners, which is always inside.
-pub fn Polygon.middle(self) -> Vector { Vector.average(@corners) }
+pub fn Polygon.middle(self) -> Vector { vector.average(@corners) }
 
 pub fn Polygon.bounds(self) -> Bounds { Bounds.around(@corners) }

@@ -24,7 +24,7 @@ pub fn find_seats(blankets: [Outline], region: Region, count: Int) -> List<Point
     spots = free_spots(blankets, region, comfort)
     if spots.is_empty() { continue }
 
-    middle = Vector.average(spots.map(spot => Vector.at(spot)))
+    middle = vector.average(spots.map(spot => Vector.at(spot)))
     tries = if comfort == :squeezed { 1 + sweeps } else { 1 }
     for attempt in 0..tries {
       // The sweeps are a little askew, so that a straight hem is filled from one end.

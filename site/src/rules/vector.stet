@@ -29,7 +29,7 @@ pub fn Vector.kept_on_lawn(self, margin: F64) -> Vector {
   }
 }
 
-pub fn Vector.average(positions: [Vector]) -> Vector {
+pub fn average(positions: [Vector]) -> Vector {
   var sum = Vector {}
   for position in positions { sum += position }
 
