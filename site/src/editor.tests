@@ -34,6 +34,18 @@ test "a typed list becomes a picnic that can be won, and earns no level's stars"
   expect tab.count(css(".level")) == 8 and tab.count(css(".level .lit")) == 0
 }
 
+test "the example in README.md works as it's shown, without an exact aim" {
+  tab = open_tab("/")
+  type_in(tab, short_list)
+  expect tab.texts(css(".count")) == ["2 of 3 seated"]
+  expect verdicts(tab)[0] == "Chess + Choir: No patch"
+
+  // Chess's right edge is at 380.
+  drag(tab, choir_start, (each(350.0, 380.0, 410.0), 320.0))
+  expect tab.texts(css(".count")) == ["3 of 3 seated"]
+  expect outcome(tab) == ["A perfect picnic!"] and stars(tab) == "3 of 3 stars"
+}
+
 test "the list is summed up as it's typed, and a mistake holds it back" {
   tab = open_tab("/")
   tab.click("Your own clubs")
